@@ -1,0 +1,16 @@
+# Notes
+
+## Open questions
+- **When does the new service use its backup list?** The spec says only that it doesn't while all primary sites are healthy. We assume that it waits until every primary site is down. If it switches sooner, the records are still safe, but the outage figures are wrong.
+- **How small is a small weight?** We assume at most 20, which is enough for any split in steps of 5%. `--max-weight` changes that.
+- **How short is a short list?** A site with any normal share has to keep a weight, so a list is never cut. It names each site once.
+- **What does an old split do when a branch has no healthy site?** We assume that the other branches divide its traffic in proportion to their percentages, and that a branch of 0% gets nothing even then.
+- **Does a region whose own choice is down fall back to the choice for all other regions?** We assume not. Only a failover falls back.
+
+## Rules that must always hold
+1. No region is ever sent to a site that its old policy couldn't reach.
+2. A site with a positive normal share keeps a weight of at least one, and no weight is above the limit.
+3. A standby site never receives traffic while all primary sites are healthy.
+4. When one site goes down, a region that the old policy would still have answered still gets an answer, and not from that site.
+5. Every region is in exactly one record, and regions share a record just when their lists are identical.
+6. The comparison never hides a difference between the two models, however small.
