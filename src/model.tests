@@ -1,0 +1,38 @@
+// A slow, plain version of the old model, in floats. It follows one visitor down the policy, and
+// calls none of the program's code.
+import ./policy { Policy, Rule }
+
+// Returns the chance that a visitor from `region` is sent to `site`.
+pub fn chance(policy: Policy, region: Str, down: Set<Text>, site: Str) -> F64 {
+  match policy {
+    :site(name) => if name == site and not down.has(name) { 1.0 } else { 0.0 }
+    :split(branches) => {
+      var reached = 0.0, answered = 0.0
+      for branch in branches {
+        if not is_up(branch.policy, region, down) { continue }
+        answered += F64(branch.millionths)
+        reached += F64(branch.millionths) * chance(branch.policy, region, down, site)
+      }
+
+      if answered > 0.0 { reached / answered } else { 0.0 }
+    }
+    :failover(choices) => {
+      first = choices.first_where(choice => is_up(choice, region, down)) else return 0.0
+      chance(first, region, down, site)
+    }
+    :by_region(rules) => chance(chosen(rules, region) else return 0.0, region, down, site)
+  }
+}
+
+pub fn is_up(policy: Policy, region: Str, down: Set<Text>) -> Bool {
+  match policy {
+    :site(name) => not down.has(name)
+    :split(branches) => branches.any(it => it.millionths > 0 and is_up(it.policy, region, down))
+    :failover(choices) => choices.any(choice => is_up(choice, region, down))
+    :by_region(rules) => is_up(chosen(rules, region) else return false, region, down)
+  }
+}
+
+fn chosen(rules: [Rule], region: Str) -> Policy? {
+  rules.first_where(rule => rule.regions?.has(region) else true)?.policy
+}

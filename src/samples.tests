@@ -1,0 +1,68 @@
+// Short ways to write policies and shares in tests, and small random policies.
+import random
+import ./policy { Branch, Policy, Rule }
+import ./shares { Shares }
+
+// With so few names, a random policy often uses the same one in several places.
+pub const sites: List<Text> = ["a", "b", "c", "d", "e"]
+pub const regions: List<Text> = ["east", "west", "north"]
+
+pub fn site(name: Str) -> Policy { :site(name) }
+
+pub fn split(percentages: [(Int, Policy)]) -> Policy {
+  :split(percentages.map(((percent, policy)) => Branch { millionths: percent * 10_000, policy }))
+}
+
+pub fn failover(choices: [Policy]) -> Policy { :failover(copy choices) }
+
+pub fn by_region(region: Str, policy: Policy, otherwise: Policy? = none) -> Policy {
+  var rules: List<Rule> = [Rule { regions: set_of([region]), policy }]
+  if otherwise is some(other) { rules.push(Rule { regions: none, policy: other }) }
+  :by_region(rules)
+}
+
+pub fn set_of(names: [Str]) -> Set<Text> {
+  var set = Set<Text>()
+  for name in names { set.add(name) }
+  set
+}
+
+// Writes the shares in lowest terms, such as "a=2 b=1".
+pub fn ratio(given: Shares) -> Text {
+  var divisor = shares.nat(0)
+  for _, part in given.parts { divisor = divisor.gcd(part) }
+  terms = given.parts.map((name, part) => {
+    division = part.div_rem(divisor) else panic("a part is positive")
+    "{name}={division.quotient}"
+  })
+
+  terms.sorted().join(" ")
+}
+
+pub fn random_policy(seed: u64) -> Policy {
+  var rng = random.new(seed)
+  grow(edit rng, 4)
+}
+
+fn grow(edit rng: random.Rng, depth: Int) -> Policy {
+  match if depth == 0 { 0 } else { rng.below(6) } {
+    0 => :site(sites[rng.below(sites.size)])
+    1 | 2 => {
+      var branches = List<Branch>(), left = 1_000_000
+      for _ in 0..rng.below(4) {
+        millionths = [0, min(1, left), left / 2, rng.below(left + 1)][rng.below(4)]
+        branches.push(Branch { millionths, policy: grow(edit rng, depth - 1) })
+        left -= millionths
+      }
+
+      branches.push(Branch { millionths: left, policy: grow(edit rng, depth - 1) })
+      :split(branches)
+    }
+    3 | 4 => :failover(List.filled_by(1 + rng.below(3), _ => grow(edit rng, depth - 1)))
+    else => {
+      region = regions[rng.below(regions.size)]
+      chosen = grow(edit rng, depth - 1)
+      by_region(region, chosen, if rng.below(4) > 0 { grow(edit rng, depth - 1) } else { none })
+    }
+  }
+}

@@ -1,0 +1,64 @@
+// How one region's traffic is divided among sites. The arithmetic is exact, so that a tiny share
+// never rounds to nothing, and equal shares are equal however they were arrived at.
+import big { Nat }
+
+// Each site's share is its part divided by the sum of all the parts. A site that gets no traffic
+// isn't listed, so a region that gets no answer has no parts.
+pub data Shares { parts: Map<Text, Nat> }
+
+pub fn Shares.no_answer() -> Shares { Shares { parts: Map() } }
+
+pub fn Shares.all_to(site: Str) -> Shares {
+  var parts = Map<Text, Nat>()
+  parts[site] = nat(1)
+  Shares { parts }
+}
+
+pub fn Shares.has(self, site: Str) -> Bool { @parts.has(site) }
+
+pub fn Shares.is_empty(self) -> Bool { @parts.is_empty() }
+
+pub fn Shares.total(self) -> Nat {
+  var total = Nat.zero()
+  for _, part in @parts { total = total.add(part) }
+  total
+}
+
+// Some of a region's traffic, and where it goes. `size` is relative to the other streams.
+pub data Stream { size: Size, shares: Shares }
+
+// Adds up streams. One that has no answer is left out, so the others take its traffic in
+// proportion to their sizes.
+pub fn blend(streams: [Stream]) -> Shares {
+  claim every site: Text {
+    result.has(site) == any stream in streams { stream.shares.has(site) }
+  }
+
+  var common_total = nat(1)
+  for stream in streams {
+    if stream.shares.is_empty() { continue }
+    common_total = least_common_multiple(common_total, stream.shares.total())
+  }
+
+  var parts = Map<Text, Nat>()
+  for stream in streams {
+    if stream.shares.is_empty() { continue }
+    scale = divide(common_total, stream.shares.total()).mul(nat(stream.size))
+    for site, part in stream.shares.parts {
+      edit sum = parts.get_or_insert(site, Nat.zero())
+      sum = sum.add(part.mul(scale))
+    }
+  }
+
+  Shares { parts }
+}
+
+pub fn nat(number: Size) -> Nat { Nat.from_u64(u64(number)) }
+
+// Rounds down.
+fn divide(dividend: Nat, divisor: Nat) -> Nat {
+  division = dividend.div_rem(divisor) else panic("a listed site has a positive part")
+  division.quotient
+}
+
+fn least_common_multiple(a: Nat, b: Nat) -> Nat { a.mul(divide(b, a.gcd(b))) }
