@@ -19,33 +19,141 @@ fn Rule.covers(self, region: Str) -> Bool {
   if @regions is some(regions) { regions.has(region) } else { true }
 }
 
+// The site is at the end of a path that the region's traffic could take, in some outage or in none.
+pub spec fn can_reach(policy: Policy, region: Str, site: Str) -> Bool {
+  match policy {
+    :site(name) => name == site
+    :split(branches) => any branch in branches {
+      branch.millionths > 0 and can_reach(branch.policy, region, site)
+    }
+    :failover(choices) => any choice in choices { can_reach(choice, region, site) }
+    :by_region(rules) => any at, rule in rules {
+      decides(rules, at, region) and can_reach(rule.policy, region, site)
+    }
+  }
+}
+
+// The policy has an answer for the region while the sites in `down` are down.
+pub spec fn answers(policy: Policy, region: Str, down: Set<Text>) -> Bool {
+  match policy {
+    :site(name) => not down.has(name)
+    :split(branches) => any branch in branches {
+      branch.millionths > 0 and answers(branch.policy, region, down)
+    }
+    :failover(choices) => any choice in choices { answers(choice, region, down) }
+    :by_region(rules) => any at, rule in rules {
+      decides(rules, at, region) and answers(rule.policy, region, down)
+    }
+  }
+}
+
+// The site has a positive share of the region's traffic while the sites in `down` are down.
+pub spec fn serves(policy: Policy, region: Str, down: Set<Text>, site: Str) -> Bool {
+  match policy {
+    :site(name) => name == site and not down.has(name)
+    :split(branches) => any branch in branches {
+      branch.millionths > 0 and serves(branch.policy, region, down, site)
+    }
+    :failover(choices) => any at, choice in choices {
+      serves(choice, region, down, site)
+        and every earlier in 0..at { not answers(choices[earlier], region, down) }
+    }
+    :by_region(rules) => any at, rule in rules {
+      decides(rules, at, region) and serves(rule.policy, region, down, site)
+    }
+  }
+}
+
+spec fn decides(rules: [Rule], at: Int, region: Str) -> Bool {
+  0 <= at < rules.size
+    and rules[at].covers(region)
+    and every earlier in 0..at { not rules[earlier].covers(region) }
+}
+
 // Returns each site's effective share of a region's traffic while the sites in `down` are down.
 pub fn Policy.shares(self, region: Str, down: Set<Text>) -> Shares {
+  claim result.is_empty() == not answers(self, region, down)
+  claim every site: Text { result.has(site) == serves(self, region, down, site) }
+
   match self {
     :site(site) => if down.has(site) { Shares.no_answer() } else { Shares.all_to(site) }
-    :split(branches) => {
-      var streams = List<Stream>()
-      for branch in branches {
-        if branch.millionths == 0 { continue }
-        streams.push(Stream { size: branch.millionths, shares: branch.policy.shares(region, down) })
-      }
+    :split(branches) => split_shares(branches, region, down)
+    :failover(choices) => failover_shares(choices, region, down)
+    :by_region(rules) => regional_shares(rules, region, down)
+  }
+}
 
-      shares.blend(streams)
-    }
-    :failover(choices) => {
-      for choice in choices {
-        answer = choice.shares(region, down)
-        if not answer.is_empty() { return answer }
-      }
+fn split_shares(branches: [Branch], region: Str, down: Set<Text>) -> Shares {
+  claim result.is_empty() == not any branch in branches {
+    branch.millionths > 0 and answers(branch.policy, region, down)
+  }
 
-      Shares.no_answer()
+  claim every site: Text {
+    result.has(site) == any branch in branches {
+      branch.millionths > 0 and serves(branch.policy, region, down, site)
     }
-    :by_region(rules) => {
-      for rule in rules {
-        if rule.covers(region) { return rule.policy.shares(region, down) }
-      }
+  }
 
-      Shares.no_answer()
+  var streams = List<Stream>()
+  for at, branch in branches {
+    invariant streams.size == at
+    invariant every done in 0..at {
+      streams[done].size == branches[done].millionths
+        and streams[done].shares.is_empty() == not answers(branches[done].policy, region, down)
     }
+
+    invariant every done in 0..at {
+      every site: Text {
+        streams[done].shares.has(site) == serves(branches[done].policy, region, down, site)
+      }
+    }
+
+    streams.push(Stream { size: branch.millionths, shares: branch.policy.shares(region, down) })
+  }
+
+  shares.blend(streams)
+}
+
+fn failover_shares(choices: [Policy], region: Str, down: Set<Text>) -> Shares {
+  claim result.is_empty() == not any choice in choices { answers(choice, region, down) }
+  claim every site: Text {
+    result.has(site) == any at, choice in choices {
+      serves(choice, region, down, site)
+        and every earlier in 0..at { not answers(choices[earlier], region, down) }
+    }
+  }
+
+  for at, choice in choices {
+    invariant every earlier in 0..at { not answers(choices[earlier], region, down) }
+    invariant every earlier in 0..at {
+      every site: Text { not serves(choices[earlier], region, down, site) }
+    }
+
+    answer = choice.shares(region, down)
+    if not answer.is_empty() { return answer }
+  }
+
+  Shares.no_answer()
+}
+
+fn regional_shares(rules: [Rule], region: Str, down: Set<Text>) -> Shares {
+  claim result.is_empty() == not any at, rule in rules {
+    decides(rules, at, region) and answers(rule.policy, region, down)
+  }
+
+  claim every site: Text {
+    result.has(site) == any at, rule in rules {
+      decides(rules, at, region) and serves(rule.policy, region, down, site)
+    }
+  }
+
+  rule = rules.first_where(rule => rule.covers(region)) else return Shares.no_answer()
+  rule.policy.shares(region, down)
+}
+
+// A site that gets traffic is healthy, and the policy can reach it.
+pub proof fn serves_only_reachable_sites(policy: Policy, region: Str, down: Set<Text>, site: Str) {
+  claim if serves(policy, region, down, site) {
+    can_reach(policy, region, site) and not down.has(site)
   }
 }

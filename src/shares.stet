@@ -27,22 +27,25 @@ pub fn Shares.total(self) -> Nat {
 // Some of a region's traffic, and where it goes. `size` is relative to the other streams.
 pub data Stream { size: Size, shares: Shares }
 
+fn Stream.flows(self) -> Bool { @size > 0 and not @shares.is_empty() }
+
 // Adds up streams. One that has no answer is left out, so the others take its traffic in
 // proportion to their sizes.
 pub fn blend(streams: [Stream]) -> Shares {
+  claim result.is_empty() == not any stream in streams { stream.flows() }
   claim every site: Text {
-    result.has(site) == any stream in streams { stream.shares.has(site) }
+    result.has(site) == any stream in streams { stream.size > 0 and stream.shares.has(site) }
   }
 
   var common_total = nat(1)
   for stream in streams {
-    if stream.shares.is_empty() { continue }
+    if not stream.flows() { continue }
     common_total = least_common_multiple(common_total, stream.shares.total())
   }
 
   var parts = Map<Text, Nat>()
   for stream in streams {
-    if stream.shares.is_empty() { continue }
+    if not stream.flows() { continue }
     scale = divide(common_total, stream.shares.total()).mul(nat(stream.size))
     for site, part in stream.shares.parts {
       edit sum = parts.get_or_insert(site, Nat.zero())
