@@ -1,5 +1,6 @@
 // Short ways to write policies and shares in tests, and small random policies.
 import random
+import ./fraction { nat }
 import ./policy { Branch, Policy, Rule }
 import ./shares { Shares }
 
@@ -27,9 +28,19 @@ pub fn set_of(names: [Str]) -> Set<Text> {
   set
 }
 
+// Gives the parts to the sites a, b, c and so on, and leaves out each site whose part is 0.
+pub fn shares_of(parts: [Int]) -> Shares {
+  var result = Shares.no_answer()
+  for at, part in parts {
+    if part > 0 { result.parts[sites[at]] = nat(part) }
+  }
+
+  result
+}
+
 // Writes the shares in lowest terms, such as "a=2 b=1".
 pub fn ratio(given: Shares) -> Text {
-  var divisor = shares.nat(0)
+  var divisor = nat(0)
   for _, part in given.parts { divisor = divisor.gcd(part) }
   terms = given.parts.map((name, part) => {
     division = part.div_rem(divisor) else panic("a part is positive")

@@ -1,6 +1,7 @@
 // How one region's traffic is divided among sites. The arithmetic is exact, so that a tiny share
 // never rounds to nothing, and equal shares are equal however they were arrived at.
 import big { Nat }
+import ./fraction { Fraction, divide, least_common_multiple, nat }
 
 // Each site's share is its part divided by the sum of all the parts. A site that gets no traffic
 // isn't listed, so a region that gets no answer has no parts.
@@ -56,12 +57,20 @@ pub fn blend(streams: [Stream]) -> Shares {
   Shares { parts }
 }
 
-pub fn nat(number: Size) -> Nat { Nat.from_u64(u64(number)) }
+// Returns the least portion of a region's traffic that has to go somewhere else to turn one set of
+// shares into the other. Gaining or losing an answer moves all of it.
+pub fn moved(before: Shares, after: Shares) -> Fraction {
+  if before.is_empty() and after.is_empty() { return Fraction.zero() }
+  if before.is_empty() or after.is_empty() { return Fraction.all() }
 
-// Rounds down.
-fn divide(dividend: Nat, divisor: Nat) -> Nat {
-  division = dividend.div_rem(divisor) else panic("a listed site has a positive part")
-  division.quotient
+  total_before = before.total()
+  total_after = after.total()
+  var lost = Nat.zero()
+  for site, part in before.parts {
+    had = part.mul(total_after)
+    kept = if after.parts.get(site) is some(now) { now.mul(total_before) } else { Nat.zero() }
+    if had.checked_sub(kept) is some(loss) { lost = lost.add(loss) }
+  }
+
+  Fraction { numerator: lost, denominator: total_before.mul(total_after) }
 }
-
-fn least_common_multiple(a: Nat, b: Nat) -> Nat { a.mul(divide(b, a.gcd(b))) }
