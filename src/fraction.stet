@@ -14,10 +14,15 @@ pub fn Fraction.is_less_than(self, other: Fraction) -> Bool {
   @numerator.mul(other.denominator).compare(other.numerator.mul(@denominator)) < 0
 }
 
-// Returns this fraction of `whole`, to the nearest whole number. A half rounds up.
-pub fn Fraction.of(self, whole: Size) -> Int {
-  doubled = divide(@numerator.mul(nat(whole)).mul(nat(2)), @denominator)
-  halves = doubled.to_u64() else panic("a portion is no more than the whole")
+pub fn Fraction.of(self, scale: Size) -> Int { rescale(@numerator, @denominator, scale) }
+
+// Returns `scale` times `part` divided by `whole`, to the nearest whole number. A half rounds up.
+pub fn rescale(part: Nat, whole: Nat, scale: Size) -> Int {
+  claim if part.value() <= whole.value() { 0 <= result <= scale }
+
+  scaled = part.mul(nat(scale))
+  prove if part.value() <= whole.value() { scaled.value() <= whole.value() * scale }
+  halves = divide(scaled.add(scaled), whole).to_u64() else panic("a part is within its whole")
   (Int(halves) + 1) / 2
 }
 

@@ -157,3 +157,12 @@ pub proof fn serves_only_reachable_sites(policy: Policy, region: Str, down: Set<
     can_reach(policy, region, site) and not down.has(site)
   }
 }
+
+// A site's recovery never takes a region's answer away.
+pub proof fn recovery_keeps_answer(policy: Policy, region: Str, down: Set<Text>, fewer: Set<Text>) {
+  require every site: Text {
+    if fewer.has(site) { down.has(site) }
+  }
+
+  claim if answers(policy, region, down) { answers(policy, region, fewer) }
+}

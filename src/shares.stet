@@ -25,6 +25,17 @@ pub fn Shares.total(self) -> Nat {
   total
 }
 
+pub fn Shares.largest_part(self) -> Nat {
+  claim every _, part in @parts { part.value() <= result.value() }
+
+  var largest = Nat.zero()
+  for _, part in @parts {
+    if part.compare(largest) > 0 { largest = part }
+  }
+
+  largest
+}
+
 // Some of a region's traffic, and where it goes. `size` is relative to the other streams.
 pub data Stream { size: Size, shares: Shares }
 

@@ -1,0 +1,111 @@
+// The new model: a region has a primary list and a backup list, and nothing else.
+import ./policy { Policy, answers, can_reach, serves }
+import ./shares { Shares }
+import ./weights { Weight, WeightedList }
+
+pub data Lists { primary: WeightedList, backup: WeightedList }
+
+pub fn Lists.has(self, site: Str) -> Bool { @primary.has(site) or @backup.has(site) }
+
+// Returns each site's share of the region's traffic while the sites in `down` are down.
+pub fn Lists.shares(self, down: Set<Text>) -> Shares {
+  claim every site: Text {
+    if result.has(site) { @has(site) and not down.has(site) }
+  }
+
+  claim every site: Text {
+    if @primary.has(site) and not down.has(site) { result.has(site) }
+  }
+
+  // A standby gets nothing while any primary site is healthy.
+  claim if any site, _ in @primary.weights { not down.has(site) } {
+    every site: Text {
+      if result.has(site) { @primary.has(site) }
+    }
+  }
+
+  claim result.is_empty() == not has_healthy_site(self, down)
+
+  primary = @primary.shares(down)
+  if primary.is_empty() { @backup.shares(down) } else { primary }
+}
+
+// The primary list is what the policy does normally, and the backup list is what it does once all
+// of those sites are down.
+pub fn flatten(old_policy: Policy, region: Str, limit: Weight) -> Lists {
+  claim is_faithful(result, old_policy, region, limit)
+
+  no_sites = Set<Text>()
+  normal = old_policy.shares(region, no_sites)
+  primary_sites = Set.of(normal.parts.keys())
+  fallback = old_policy.shares(region, primary_sites)
+  lists = Lists {
+    primary: weights.approximate(normal, limit),
+    backup: weights.approximate(fallback, limit),
+  }
+
+  prove every site: Text {
+    if normal.has(site) { can_reach(old_policy, region, site) }
+  } by {
+    policy.serves_only_reachable_sites(old_policy, region, no_sites, site)
+  }
+
+  prove every site: Text {
+    if fallback.has(site) { can_reach(old_policy, region, site) and not normal.has(site) }
+  } by {
+    policy.serves_only_reachable_sites(old_policy, region, primary_sites, site)
+  }
+
+  // Either another primary site is left, or this is the very outage that the backup is made for.
+  prove every down: Set<Text> {
+    if down.size == 1 and answers(old_policy, region, down) { has_healthy_site(lists, down) }
+  } by {
+    policy.recovery_keeps_answer(old_policy, region, down, no_sites)
+    prove lists.has(normal.parts.keys()[0]) and primary_sites.has(normal.parts.keys()[0])
+    if not has_healthy_site(lists, down) {
+      policy.recovery_keeps_answer(old_policy, region, down, primary_sites)
+      prove lists.has(fallback.parts.keys()[0]) and not normal.has(fallback.parts.keys()[0])
+    }
+  }
+
+  lists
+}
+
+// All that a region's lists promise about the policy that they replace.
+pub spec fn is_faithful(lists: Lists, old_policy: Policy, region: Str, limit: Int) -> Bool {
+  lists_only_reachable_sites(lists, old_policy, region)
+    and keeps_normal_sites(lists, old_policy, region)
+    and has_small_weights(lists, limit)
+    and survives_one_outage(lists, old_policy, region)
+}
+
+pub spec fn lists_only_reachable_sites(lists: Lists, old_policy: Policy, region: Str) -> Bool {
+  every site: Text {
+    if lists.has(site) { can_reach(old_policy, region, site) }
+  }
+}
+
+// The primary sites are just those with a positive normal share, and none of them is also a
+// standby.
+pub spec fn keeps_normal_sites(lists: Lists, old_policy: Policy, region: Str) -> Bool {
+  every site: Text {
+    lists.primary.has(site) == serves(old_policy, region, Set(), site)
+      and not (lists.primary.has(site) and lists.backup.has(site))
+  }
+}
+
+pub spec fn has_small_weights(lists: Lists, limit: Int) -> Bool {
+  (every _, weight in lists.primary.weights { 1 <= weight <= limit })
+    and every _, weight in lists.backup.weights { 1 <= weight <= limit }
+}
+
+// Whichever one site goes down, if the old policy would still answer, so would the lists.
+pub spec fn survives_one_outage(lists: Lists, old_policy: Policy, region: Str) -> Bool {
+  every down: Set<Text> {
+    if down.size == 1 and answers(old_policy, region, down) { has_healthy_site(lists, down) }
+  }
+}
+
+spec fn has_healthy_site(lists: Lists, down: Set<Text>) -> Bool {
+  any site: Text { lists.has(site) and not down.has(site) }
+}

@@ -1,0 +1,56 @@
+// The new service's lists, and how exact shares become their small whole-number weights.
+import big { Nat }
+import ./fraction { nat, rescale }
+import ./shares { Shares }
+
+// The search for weights takes time in proportion to their limit, which is meant to be small.
+pub type Weight = Int where 1 <= it <= 1000
+
+pub data WeightedList { weights: Map<Text, Weight> }
+
+pub fn WeightedList.has(self, site: Str) -> Bool { @weights.has(site) }
+
+// The healthy sites divide the traffic by their weights.
+pub fn WeightedList.shares(self, down: Set<Text>) -> Shares {
+  claim every site: Text { result.has(site) == (@has(site) and not down.has(site)) }
+
+  var parts = Map<Text, Nat>()
+  for site, weight in @weights {
+    if not down.has(site) { parts[site] = nat(weight) }
+  }
+
+  Shares { parts }
+}
+
+// Tries each weight up to `limit` for the busiest site, with the others in proportion to it, and
+// keeps the list that moves the least traffic. A tie goes to the smaller weights.
+pub fn approximate(exact: Shares, limit: Weight) -> WeightedList {
+  claim every site: Text { result.has(site) == exact.has(site) }
+  claim every _, weight in result.weights { 1 <= weight <= limit }
+
+  var best = in_proportion(exact, 1)
+  var least_moved = shares.moved(exact, best.shares(Set()))
+  for top in 2..=limit {
+    if least_moved.is_zero() { break }
+    candidate = in_proportion(exact, top)
+    moved = shares.moved(exact, candidate.shares(Set()))
+    if moved.is_less_than(least_moved) {
+      best = candidate
+      least_moved = moved
+    }
+  }
+
+  best
+}
+
+// Gives the busiest site the weight `top`, and each other site the nearest weight that isn't 0.
+fn in_proportion(exact: Shares, top: Weight) -> WeightedList {
+  claim every site: Text { result.has(site) == exact.has(site) }
+  claim every _, weight in result.weights { weight <= top }
+
+  largest = exact.largest_part()
+  var weights = Map<Text, Weight>()
+  for site, part in exact.parts { weights[site] = max(1, rescale(part, largest, top)) }
+
+  WeightedList { weights }
+}
