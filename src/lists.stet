@@ -34,6 +34,7 @@ pub fn Lists.shares(self, down: Set<Text>) -> Shares {
 // of those sites are down.
 pub fn flatten(old_policy: Policy, region: Str, limit: Weight) -> Lists {
   claim is_faithful(result, old_policy, region, limit)
+  claim result.primary.weights.is_empty() == not answers(old_policy, region, Set())
 
   no_sites = Set<Text>()
   normal = old_policy.shares(region, no_sites)
@@ -44,6 +45,8 @@ pub fn flatten(old_policy: Policy, region: Str, limit: Weight) -> Lists {
     backup: weights.approximate(fallback, limit),
   }
 
+  prove if not normal.is_empty() { lists.primary.has(normal.parts.keys()[0]) }
+  prove if not lists.primary.weights.is_empty() { normal.has(lists.primary.weights.keys()[0]) }
   prove every site: Text {
     if normal.has(site) { can_reach(old_policy, region, site) }
   } by {

@@ -1,0 +1,62 @@
+// The new service's records. Regions with identical lists share one.
+import ./lists { Lists, flatten, is_faithful }
+import ./policy { Policy, answers }
+import ./weights { Weight }
+
+pub data Record { regions: List<Text>, lists: Lists }
+
+// The policy sends this region nowhere, even with every site healthy.
+pub data Unanswered { region: Text }
+
+// Records come in the order of their first regions, and each keeps its regions in the given order.
+pub fn convert(old_policy: Policy, regions: [Text], limit: Weight) -> List<Record> {
+  claim fails == any region in regions { not answers(old_policy, region, Set()) }
+  claim if succeeds {
+    every record in result { suits_its_regions(record, old_policy, limit) }
+  }
+
+  claim if succeeds { lists_differ(result) }
+
+  // No region is lost, repeated or made up.
+  claim if succeeds {
+    every region: Text { times_listed(result, region) == regions.count_of(region) }
+  }
+
+  var records = List<Record>()
+  for at, region in regions {
+    invariant every done in regions[..at] { answers(old_policy, done, Set()) }
+    invariant every record in records { suits_its_regions(record, old_policy, limit) }
+    invariant lists_differ(records)
+    invariant every name: Text { times_listed(records, name) == regions[..at].count_of(name) }
+
+    own_lists = flatten(old_policy, region, limit)
+    if own_lists.primary.weights.is_empty() { fail Unanswered { region } }
+
+    if records.find_where(record => record.lists == own_lists) is some(same) {
+      records[same].regions.push(region)
+    } else {
+      records.push(Record { regions: [region], lists: own_lists })
+    }
+  }
+
+  records
+}
+
+// Each of the record's regions would have got these very lists by itself, and they keep the rules
+// for it.
+spec fn suits_its_regions(record: Record, old_policy: Policy, limit: Weight) -> Bool {
+  every region in record.regions {
+    record.lists == flatten(old_policy, region, limit)
+      and is_faithful(record.lists, old_policy, region, limit)
+  }
+}
+
+spec fn lists_differ(records: [Record]) -> Bool {
+  every i in 0..records.size {
+    every j in 0..i { records[j].lists != records[i].lists }
+  }
+}
+
+spec fn times_listed(records: [Record], region: Text) -> Int {
+  records.sum(record => record.regions.count_of(region))
+}
