@@ -1,0 +1,122 @@
+// Reads a policy file, and refuses one that could be a slip of the operator's. README.md describes
+// the format.
+import json { Node }
+import ./policy { Branch, Millionths, Policy, Rule }
+
+// Sites and regions are in the file's order.
+pub data Network { sites: Set<Text>, regions: Set<Text>, policy: Policy }
+
+pub data InvalidInput { message: Text }
+
+// The policy is read and evaluated by recursion, so its depth needs a limit.
+const max_json_depth = 1000
+const percent_places = 4
+const whole: Millionths = 1_000_000
+
+pub fn parse(source: [u8]) -> Network {
+  read_network(source) catch json.Error(e) {
+    // The error's own text hides a misspelled key, which is just what the operator needs to see.
+    place = if e.path.is_empty() { "the input" } else { "{e.path}:" }
+    fail InvalidInput { message: "{place} {e.reason}" }
+  }
+}
+
+// The names that a policy may use.
+data Known { sites: Set<Text>, regions: Set<Text> }
+
+fn read_network(source: [u8]) -> Network {
+  document = json.parse_with(source, json.Options { max_depth: max_json_depth })
+  document.deny_unknown_names(["sites", "regions", "policy"])
+  known = Known {
+    sites: read_names(document.at("sites")),
+    regions: read_names(document.at("regions")),
+  }
+
+  root = known.read_policy(document.at("policy"))
+  Network { sites: known.sites, regions: known.regions, policy: root }
+}
+
+fn read_names(node: Node) -> Set<Text> {
+  var names = Set<Text>()
+  for item in some_items(node) {
+    name = item.text()
+    if not is_name(name) {
+      fail item.error("must be a name, with no spaces, commas or control characters")
+    }
+
+    if names.has(name) { fail item.error("is listed twice") }
+    names.add(name)
+  }
+
+  names
+}
+
+// The report puts spaces and commas between names, and prints them on a terminal.
+fn is_name(text: Str) -> Bool {
+  not text.is_empty()
+    and not text.chars.any(c => c == ',' or c.is_space() or c.is_unsafe_to_print())
+}
+
+fn Known.read_policy(self, node: Node) -> Policy {
+  if node.value() is :text(site) {
+    if not @sites.has(site) { fail node.error("isn't one of the sites") }
+    return :site(site)
+  }
+
+  if node.get("split") is some(branches) {
+    node.deny_unknown_names(["split"])
+    :split(@read_branches(branches))
+  } else if node.get("failover") is some(choices) {
+    node.deny_unknown_names(["failover"])
+    :failover(some_items(choices).map(choice => @read_policy(choice)))
+  } else if node.get("by_region") is some(listed) {
+    node.deny_unknown_names(["by_region", "otherwise"])
+    var rules = @read_rules(listed)
+    if node.get("otherwise") is some(other) {
+      rules.push(Rule { regions: none, policy: @read_policy(other) })
+    }
+
+    :by_region(rules)
+  } else {
+    fail node.error("must be a site's name, or an object with split, failover or by_region")
+  }
+}
+
+fn Known.read_branches(self, node: Node) -> List<Branch> {
+  branches = some_items(node).map(item => {
+    item.deny_unknown_names(["percent", "to"])
+    millionths = item.at("percent").decimal(0, whole, percent_places)
+    Branch { millionths, policy: @read_policy(item.at("to")) }
+  })
+
+  if branches.sum(branch => Int(branch.millionths)) != whole {
+    fail node.error("the percentages must add up to 100")
+  }
+
+  branches
+}
+
+fn Known.read_rules(self, node: Node) -> List<Rule> {
+  var rules = List<Rule>(), covered = Set<Text>()
+  for item in some_items(node) {
+    item.deny_unknown_names(["regions", "to"])
+    var regions = Set<Text>()
+    for entry in some_items(item.at("regions")) {
+      region = entry.text()
+      if not @regions.has(region) { fail entry.error("isn't one of the regions") }
+      if covered.has(region) { fail entry.error("is already in this by_region") }
+      covered.add(region)
+      regions.add(region)
+    }
+
+    rules.push(Rule { regions, policy: @read_policy(item.at("to")) })
+  }
+
+  rules
+}
+
+fn some_items(node: Node) -> List<Node> {
+  items = node.items().list()
+  if items.is_empty() { fail node.error("can't be empty") }
+  items
+}

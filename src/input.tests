@@ -1,0 +1,92 @@
+import ./samples { by_region, failover, site, split }
+
+fn file_with(policy_json: Str) -> Text {
+  `{"sites": ["a", "b"], "regions": ["east", "west"], "policy": ` + policy_json + "}"
+}
+
+fn complaint(file: Str) -> Text {
+  _ = parse(file) catch e { return e.message }
+  "accepted"
+}
+
+fn policy_complaint(policy_json: Str) -> Text { complaint(file_with(policy_json)) }
+
+test "every kind of policy is read" {
+  written = `
+    {
+      "by_region": [{"regions": ["east"], "to": {"failover": ["a", "b"]}}],
+      "otherwise": {"split": [{"percent": 100, "to": "b"}, {"percent": 0, "to": "a"}]}
+    }
+    `
+  network = parse(file_with(written))
+  expect network.sites.keys() == ["a", "b"] and network.regions.keys() == ["east", "west"]
+  expect network.policy == by_region(
+    "east",
+    failover([site("a"), site("b")]),
+    split([(100, site("b")), (0, site("a"))]),
+  )
+}
+
+fn split_json(first: Str, second: Str) -> Text {
+  `{"split": [{"to": "a", "percent": ` + first + `}, {"to": "b", "percent": ` + second + "}]}"
+}
+
+test "a percentage is read exactly" {
+  :split(branches) = parse(file_with(split_json("99.9999", "1e-4"))).policy else panic("a split")
+  expect branches.map(branch => Int(branch.millionths)) == [999_999, 1]
+}
+
+const not_a_policy = "must be a site's name, or an object with split, failover or by_region"
+const not_a_name = "must be a name, with no spaces, commas or control characters"
+const not_a_percentage = "must be a number from 0.0000 to 100.0000, with at most 4 decimal places"
+
+test "wrong percentages are refused" {
+  expect policy_complaint(split_json("60", each("39.9999", "40.0001")))
+    == "policy.split: the percentages must add up to 100"
+  expect policy_complaint(split_json(each("110", "-10", "0.00001", "1e99"), "0"))
+    == "policy.split[0].percent: {not_a_percentage}"
+}
+
+test "a policy of the wrong shape is refused" {
+  expect policy_complaint(each("7", "null", `{"fail_over": ["a"]}`)) == "policy: {not_a_policy}"
+  expect policy_complaint(`{"split": [{"percent": 100}]}`) == "policy.split[0].to: {not_a_policy}"
+  expect policy_complaint(`{"failover": []}`) == "policy.failover: can't be empty"
+  expect policy_complaint(`{"split": [], "failover": []}`) == "policy.failover: isn't allowed here"
+  expect policy_complaint(`{"by_region": [], "default": "b"}`)
+    == "policy.default: isn't allowed here"
+}
+
+test "a policy may only use the listed names, and a region has one rule" {
+  expect policy_complaint(`{"failover": ["a", "A"]}`)
+    == "policy.failover[1]: isn't one of the sites"
+  expect policy_complaint(`{"by_region": [{"regions": ["south"], "to": "a"}]}`)
+    == "policy.by_region[0].regions[0]: isn't one of the regions"
+
+  rule = `{"regions": ["east"], "to": "a"}`
+  expect policy_complaint(`{"by_region": [` + "{rule}, {rule}]}")
+    == "policy.by_region[1].regions[0]: is already in this by_region"
+}
+
+test "wrong names are refused" {
+  expect complaint(`{"sites": ["a", "a"]}`) == "sites[1]: is listed twice"
+  expect complaint(`{"sites": ["a"], "regions": []}`) == "regions: can't be empty"
+  expect complaint(`{"sites": ["` + each("", "a b", "a,b", `a\u001b`) + `"]}`)
+    == "sites[0]: {not_a_name}"
+}
+
+test "a file that isn't plain JSON is refused" {
+  expect complaint("") == "the input must be JSON, but is empty"
+  expect complaint("\{\n  oops")
+    == "the input must be JSON, but has a syntax error at line 2, column 3"
+  expect policy_complaint(`{"failover": ["a"], "failover": ["b"]}`)
+    == "the input has a duplicate key in an object"
+}
+
+fn nested_failovers(depth: Size) -> Text {
+  `{"failover": [`.repeat(depth) + `"a"` + "]}".repeat(depth)
+}
+
+expect policy_complaint(nested_failovers(499)) == "accepted"
+
+expect policy_complaint(nested_failovers(500))
+  == "the input is nested too deeply: the limit is 1000 levels"
