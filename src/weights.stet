@@ -10,6 +10,13 @@ pub data WeightedList { weights: Map<Text, Weight> }
 
 pub fn WeightedList.has(self, site: Str) -> Bool { @weights.has(site) }
 
+pub data Entry { site: Text, weight: Weight }
+
+// Sorted by name, so that identical lists are written alike.
+pub fn WeightedList.entries(self) -> List<Entry> {
+  @weights.map((site, weight) => Entry { site, weight }).sorted_by(entry => entry.site[..])
+}
+
 // The healthy sites divide the traffic by their weights.
 pub fn WeightedList.shares(self, down: Set<Text>) -> Shares {
   claim every site: Text { result.has(site) == (@has(site) and not down.has(site)) }
