@@ -14,6 +14,13 @@ pub fn Fraction.is_less_than(self, other: Fraction) -> Bool {
   @numerator.mul(other.denominator).compare(other.numerator.mul(@denominator)) < 0
 }
 
+// Returns 0 if `other` is at least as large.
+pub fn Fraction.excess_over(self, other: Fraction) -> Fraction {
+  numerator = @numerator.mul(other.denominator).checked_sub(other.numerator.mul(@denominator))
+    else return Fraction.zero()
+  Fraction { numerator, denominator: @denominator.mul(other.denominator) }
+}
+
 pub fn Fraction.of(self, scale: Size) -> Int { rescale(@numerator, @denominator, scale) }
 
 // Returns `scale` times `part` divided by `whole`, to the nearest whole number. A half rounds up.

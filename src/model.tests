@@ -1,5 +1,6 @@
-// A slow, plain version of the old model, in floats. It follows one visitor down the policy, and
-// calls none of the program's code.
+// Slow, plain versions of both models, in floats. They follow one visitor to a site, and call none
+// of the program's code.
+import ./lists { Lists }
 import ./policy { Policy, Rule }
 
 // Returns the chance that a visitor from `region` is sent to `site`.
@@ -35,4 +36,20 @@ pub fn is_up(policy: Policy, region: Str, down: Set<Text>) -> Bool {
 
 fn chosen(rules: [Rule], region: Str) -> Policy? {
   rules.first_where(rule => rule.regions?.has(region) else true)?.policy
+}
+
+// Returns the chance that the new service sends a visitor to `site`.
+pub fn chance_in_lists(lists: Lists, down: Set<Text>, site: Str) -> F64 {
+  for list in [lists.primary, lists.backup] {
+    var reached = 0, answered = 0
+    for name, weight in list.weights {
+      if down.has(name) { continue }
+      answered += weight
+      if name == site { reached += weight }
+    }
+
+    if answered > 0 { return F64(reached) / F64(answered) }
+  }
+
+  0.0
 }

@@ -151,6 +151,20 @@ fn regional_shares(rules: [Rule], region: Str, down: Set<Text>) -> Shares {
   rule.policy.shares(region, down)
 }
 
+// Lists which rule covers the region, or -1 if none does, at each choice by region that it meets.
+// Two regions with the same path get the same answers in every outage.
+pub fn Policy.path(self, region: Str) -> List<Int> {
+  match self {
+    :site(_) => []
+    :split(branches) => branches.flat_map(branch => branch.policy.path(region))
+    :failover(choices) => choices.flat_map(choice => choice.path(region))
+    :by_region(rules) => {
+      at = rules.find_where(rule => rule.covers(region)) else return [-1]
+      [at] + rules[at].policy.path(region)
+    }
+  }
+}
+
 // A site that gets traffic is healthy, and the policy can reach it.
 pub proof fn serves_only_reachable_sites(policy: Policy, region: Str, down: Set<Text>, site: Str) {
   claim if serves(policy, region, down, site) {

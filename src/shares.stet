@@ -25,6 +25,12 @@ pub fn Shares.total(self) -> Nat {
   total
 }
 
+// The caller passes `total()`, so that it isn't added up again for every site.
+pub fn Shares.fraction(self, site: Str, total: Nat) -> Fraction {
+  part = @parts.get(site) else return Fraction.zero()
+  Fraction { numerator: part, denominator: total }
+}
+
 pub fn Shares.largest_part(self) -> Nat {
   claim every _, part in @parts { part.value() <= result.value() }
 
