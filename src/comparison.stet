@@ -36,6 +36,22 @@ pub fn Change.loss(self) -> Fraction { @before.excess_over(@after) }
 // `changes` has each site that gets traffic in either model, sorted by name.
 pub data Outcome { moved: Fraction, changes: List<Change> }
 
+// A tie goes to the first site.
+pub fn Outcome.largest(self, size: fn(Change) -> Fraction) -> Change {
+  require @changes.size > 0
+
+  var best = 0, best_size = Fraction.zero()
+  for at, change in @changes {
+    own_size = size(change)
+    if best_size.is_less_than(own_size) {
+      best = at
+      best_size = own_size
+    }
+  }
+
+  @changes[best]
+}
+
 pub fn Group.compare(self, old_policy: Policy, lost_site: Str?) -> Outcome {
   var down = Set<Text>()
   if lost_site is some(site) { down.add(site) }

@@ -8,11 +8,12 @@ import ./records
 import ./report
 import ./weights { Weight }
 
-// Flattens a nested traffic policy into primary and backup lists with small weights.
+// Flattens a nested traffic policy into primary and backup lists, and compares the two.
 data Options {
   policy: cli.FileOrDash,   // the policy, as JSON, or - for standard input
   out: cli.File?,           // write the new records here, as JSON
   max_weight: Weight = 20,  // the largest weight that the new service allows
+  details: Bool,            // show every site's shares in each outage
 }
 
 Options is cli.Cli {
@@ -47,7 +48,7 @@ fn run(options: Options) {
     }
   }
 
-  io.with_stdout(add => add(report.records_section(converted))) catch e {
+  io.with_stdout(add => add(report.report(network, converted, options.details))) catch e {
     fail Failure.write_failed("the report is incomplete: {e}")
   }
 }

@@ -5,6 +5,7 @@ import server/scenarios {
 }
 
 const example: Str = embed "../examples/cdn.json"
+const example_report: Str = embed "../examples/cdn.txt"
 
 fn with_tool(scene: fn()) {
   scenarios.run(main, autostart: false, files: [("cdn.json", example), ("out.json", "old")], scene)
@@ -39,6 +40,13 @@ test "the example's records are written" with scenarios {
   with_tool(() => {
     expect run_command("cdn.json --out out.json").exit_code == 0
     expect json.equals(read_file("out.json") else "", expected)
+  })
+}
+
+test "the example's report is printed" with scenarios {
+  with_tool(() => {
+    expect run_command("cdn.json") == CommandResult { stdout: example_report }
+    expect run_command("cdn.json --details").stdout.contains("With nyc down")
   })
 }
 

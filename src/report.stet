@@ -1,22 +1,113 @@
 // What the operator reads before switching to the new records.
 import unicode
+import ./comparison { Group, Outcome }
+import ./fraction { Fraction }
+import ./input { Network }
 import ./records { Record }
 import ./weights { WeightedList }
 
-pub fn records_section(converted: [Record]) -> Text {
-  var rows: List<List<Text>> = [["regions", "primary", "backup"]]
-  for record in converted {
-    rows.push([
-      record.regions.join(", "),
-      list_text(record.lists.primary),
-      list_text(record.lists.backup),
-    ])
+// `details` adds a section for each outage, with every site's shares.
+pub fn report(network: Network, converted: [Record], details: Bool) -> Text {
+  groups = comparison.groups(network.policy, converted)
+  var sections: List<Text> = [records_section(converted), shares_section(network, groups, none)]
+  if details {
+    for site in network.sites { sections.push(shares_section(network, groups, site)) }
   }
 
-  "Records\n" + unicode.format_table(rows, [])
+  sections.push(outage_summary(network, groups))
+  sections.join("\n")
+}
+
+fn records_section(converted: [Record]) -> Text {
+  var text = "Records\n"
+  for record in converted {
+    text.add("  {record.regions.join(", ")}\n")
+    text.add("    primary  {list_text(record.lists.primary)}\n")
+    text.add("    backup   {list_text(record.lists.backup)}\n")
+  }
+
+  text
 }
 
 fn list_text(list: WeightedList) -> Text {
-  if list.weights.is_empty() { return "-" }
+  if list.weights.is_empty() { return "(empty)" }
   list.entries().map(entry => "{entry.site}={entry.weight}").join(" ")
+}
+
+const not_used = "no region uses it normally"
+const no_answer = "no answer in either model"
+
+fn shares_section(network: Network, groups: [Group], lost_site: Str?) -> Text {
+  var text = ""
+  for group in groups {
+    if lost_site is some(site) and not group.is_affected_by(site) { continue }
+    outcome = group.compare(network.policy, lost_site)
+    text.add("  {group.regions.join(", ")}: ")
+    if outcome.changes.is_empty() {
+      text.add("{no_answer}\n")
+      continue
+    }
+
+    text.add("{percent(outcome.moved)} moves\n")
+    var rows = List<List<Text>>()
+    for change in outcome.changes {
+      rows.push([change.site, percent(change.before), "->", percent(change.after)])
+    }
+
+    text.add(indented("    ", unicode.format_table(rows, [:left, :right, :left, :right])))
+  }
+
+  title = if lost_site is some(site) { "With {site} down" } else { "Normal conditions" }
+  "{title} (old -> new)\n" + if text.is_empty() { "  {not_used}\n" } else { text }
+}
+
+fn outage_summary(network: Network, groups: [Group]) -> Text {
+  var rows: List<List<Text>> = [["down", "regions", "moves", "largest changes (old -> new)"]]
+  var most_moved = Fraction.zero(), verdict = "The models agree in every outage listed."
+  for site in network.sites {
+    if not groups.any(group => group.is_affected_by(site)) { rows.push([site, "-", "-", not_used]) }
+    for group in groups {
+      if not group.is_affected_by(site) { continue }
+      outcome = group.compare(network.policy, site)
+      rows.push([site, short_name(group), percent(outcome.moved), largest_changes(outcome)])
+      if most_moved.is_less_than(outcome.moved) {
+        most_moved = outcome.moved
+        verdict = "At worst, {percent(most_moved)} moves, for {short_name(group)} with {site} down."
+      }
+    }
+  }
+
+  "Single-site outages (a region that isn't named is served as it is normally)\n"
+    + indented("  ", unicode.format_table(rows, [:left, :left, :right]))
+    + "  {verdict}\n"
+}
+
+// The section on normal conditions lists each group in full.
+fn short_name(group: Group) -> Text {
+  if group.regions.size <= 3 { return group.regions.join(", ") }
+  "{group.regions[0]} and {group.regions.size - 1} more"
+}
+
+// Names the site that loses the most, and the one that gains the most.
+fn largest_changes(outcome: Outcome) -> Text {
+  if outcome.changes.is_empty() { return no_answer }
+  if outcome.moved.is_zero() { return "none" }
+  [outcome.largest(change => change.loss()), outcome.largest(change => change.gain())]
+    .map(change => "{change.site} {percent(change.before)} -> {percent(change.after)}")
+    .join(", ")
+}
+
+// Only nothing is shown as 0%, and only everything as 100%.
+fn percent(portion: Fraction) -> Text {
+  if portion.is_zero() { return "0%" }
+  if not portion.is_less_than(Fraction.all()) { return "100%" }
+  match portion.of(10_000) {
+    0 => "<0.01%"
+    10_000 => ">99.99%"
+    hundredths => "{hundredths / 100}.{(hundredths % 100).zero_pad(2)}%"
+  }
+}
+
+fn indented(indent: Str, text: Str) -> Text {
+  text.lines().map(line => "{indent}{line}\n").join("")
 }
