@@ -29,3 +29,6 @@ Single-site outages (a region that isn't named is served as it is normally)
   sfo     us, br    3.10%  nyc 98.33% -> 95.24%, canary 1.67% -> 4.76%
   canary  us, br    0.77%  nyc 59.60% -> 58.82%, sfo 40.40% -> 41.18%
   At worst, 59.00% moves, for us, br with nyc down.
+
+Standbys left out (the old policy used them only with several sites down)
+  de, fr: nyc

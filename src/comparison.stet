@@ -26,6 +26,14 @@ pub fn groups(old_policy: Policy, converted: [Record]) -> List<Group> {
 // Losing a site that normally gets none of the group's traffic changes nothing in either model.
 pub fn Group.is_affected_by(self, lost_site: Str) -> Bool { @lists.primary.has(lost_site) }
 
+// Returns the standbys that two lists have no room for, such as a failover's third choice. No
+// single outage shows that they're gone.
+pub fn Group.dropped_sites(self, old_policy: Policy) -> List<Text> {
+  var reachable = Set<Text>()
+  old_policy.add_reachable_sites(@regions[0], edit reachable)
+  reachable.keys().filter(site => not @lists.has(site)).sorted()
+}
+
 // One site's share in the old model and in the new.
 pub data Change { site: Text, before: Fraction, after: Fraction }
 

@@ -36,6 +36,26 @@ test "regions that share a record but not a policy are compared separately" {
   expect groups_of(regional).map(group => group.regions.join("+")) == ["east+north", "west"]
 }
 
+test "a third choice is dropped, but a drained site was never there" {
+  tiers = failover([site("a"), site("b"), split([(100, site("c")), (0, site("d"))])])
+  expect groups_of(tiers)[0].dropped_sites(tiers) == ["c"]
+}
+
+test "a dropped site is reachable and unlisted, and no single outage uses it" (seed: u64) {
+  sample = failover([samples.random_policy(seed), site("a")])
+  for group in groups_of(sample) {
+    dropped = group.dropped_sites(sample)
+    for region in group.regions {
+      for name in samples.sites {
+        others = Set.of(samples.sites.filter(other => other != name))
+        expect dropped.has(name)
+          == (model.is_up(sample, region, others) and not group.lists.has(name))
+        expect dropped.all(standby => model.chance(sample, region, set_of([name]), standby) == 0.0)
+      }
+    }
+  }
+}
+
 fn is_near(exact: Fraction, expected: F64) -> Bool {
   (F64(exact.of(1_000_000_000_000)) / 1e12 - expected).abs() < 1e-11
 }

@@ -151,6 +151,21 @@ fn regional_shares(rules: [Rule], region: Str, down: Set<Text>) -> Shares {
   rule.policy.shares(region, down)
 }
 
+// Adds each site that the region's traffic could reach, however many others have to be down first.
+pub fn Policy.add_reachable_sites(self, region: Str, edit found: Set<Text>) {
+  match self {
+    :site(site) => found.add(site)
+    :split(branches) => for branch in branches {
+      if branch.millionths > 0 { branch.policy.add_reachable_sites(region, edit found) }
+    }
+    :failover(choices) => for choice in choices { choice.add_reachable_sites(region, edit found) }
+    :by_region(rules) => {
+      rule = rules.first_where(rule => rule.covers(region)) else return
+      rule.policy.add_reachable_sites(region, edit found)
+    }
+  }
+}
+
 // Lists which rule covers the region, or -1 if none does, at each choice by region that it meets.
 // Two regions with the same path get the same answers in every outage.
 pub fn Policy.path(self, region: Str) -> List<Int> {

@@ -15,6 +15,7 @@ pub fn report(network: Network, converted: [Record], details: Bool) -> Text {
   }
 
   sections.push(outage_summary(network, groups))
+  if dropped_section(network, groups) is some(section) { sections.push(section) }
   sections.join("\n")
 }
 
@@ -80,6 +81,17 @@ fn outage_summary(network: Network, groups: [Group]) -> Text {
   "Single-site outages (a region that isn't named is served as it is normally)\n"
     + indented("  ", unicode.format_table(rows, [:left, :left, :right]))
     + "  {verdict}\n"
+}
+
+fn dropped_section(network: Network, groups: [Group]) -> Text? {
+  var text = ""
+  for group in groups {
+    dropped = group.dropped_sites(network.policy)
+    if not dropped.is_empty() { text.add("  {short_name(group)}: {dropped.join(" ")}\n") }
+  }
+
+  if text.is_empty() { return none }
+  "Standbys left out (the old policy used them only with several sites down)\n{text}"
 }
 
 // The section on normal conditions lists each group in full.
