@@ -10,7 +10,7 @@ import ./weights { Weight }
 
 // Flattens a nested traffic policy into primary and backup lists, and compares the two.
 data Options {
-  policy: cli.FileOrDash,   // the policy, as JSON, or - for standard input
+  policy: cli.File,         // the policy, as JSON
   out: cli.File?,           // write the new records here, as JSON
   max_weight: Weight = 20,  // the largest weight that the new service allows
   details: Bool,            // show every site's shares in each outage
@@ -24,7 +24,8 @@ Options is cli.Cli {
 type Failure = bad_policy(Text) | cannot_start(Text) | write_failed(Text)
 
 fn read_policy(options: Options) -> List<u8> {
-  if options.policy.path() is some(path) and options.out is some(out) {
+  path = options.policy.path()
+  if options.out is some(out) {
     // If the output can't be looked at, saving it will say why.
     is_input = io.is_same_file(path, out.path()) catch _ { false }
     if is_input {
@@ -32,7 +33,7 @@ fn read_policy(options: Options) -> List<u8> {
     }
   }
 
-  io.reader_or_stdin(options.policy.path()).read_all() catch e { fail Failure.cannot_start("{e}") }
+  io.reader(path).read_all() catch e { fail Failure.cannot_start("{e}") }
 }
 
 fn run(options: Options) {

@@ -50,15 +50,16 @@ test "the example's report is printed" with scenarios {
   })
 }
 
-test "the policy can come from standard input, and the weights can be smaller" with scenarios {
+test "the weights can be smaller" with scenarios {
   with_tool(() => {
-    expect run_command("- --max-weight 3", input: example).stdout.contains("canary=1 nyc=3 sfo=2")
+    expect run_command("cdn.json --max-weight 3").stdout.contains("canary=1 nyc=3 sfo=2")
   })
 }
 
 test "a policy that's refused leaves the old records alone" with scenarios {
   with_tool(() => {
-    expect run_command("- -o out.json", input: example.replace("70", "60"))
+    write_file("short.json", example.replace("70", "60"))
+    expect run_command("short.json -o out.json")
       == refusal(1, "policy.by_region[0].to.failover[0].split: the percentages must add up to 100")
 
     uncovered = `{"by_region": [{"regions": ["de"], "to": "ams"}]}`

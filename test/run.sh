@@ -27,6 +27,12 @@ ln -s cdn.json link.json
 expect_exit 2 "$PROGRAM" cdn.json --out link.json
 expect_text err 'would overwrite the policy'
 
+expect_exit 2 "$PROGRAM" /dev/stdin --out cdn.json < cdn.json
+expect_text err 'would overwrite the policy'
+
+cat cdn.json | expect_exit 0 "$PROGRAM" /dev/stdin
+expect_text out 'ams=7 fra=3'
+
 expect_exit 2 "$PROGRAM" missing
 expect_text err 'no such file or folder'
 
