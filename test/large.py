@@ -1,0 +1,115 @@
+#!/usr/bin/env python3
+"""Runs the built program on a large network and on the deepest policy that it accepts, and checks
+the written records and the printed outage table against a model in exact fractions."""
+import json
+import math
+import os
+import random
+import re
+import subprocess
+import sys
+from fractions import Fraction
+
+sys.setrecursionlimit(10_000)
+rng = random.Random(1)
+SITES = [f"s{n}" for n in range(400)]
+MAX_WEIGHT = 20
+
+
+def split(policies):
+    cuts = [0] + sorted(rng.sample(range(1, 1_000_000), len(policies) - 1)) + [1_000_000]
+    return {"split": [{"percent": (high - low) / 10_000, "to": policy}
+                      for low, high, policy in zip(cuts, cuts[1:], policies)]}
+
+
+def pools():
+    near = [{"failover": [split(rng.sample(SITES, rng.randint(1, 6))), rng.choice(SITES)]}
+            for _ in range(5)]
+    return {"failover": [split(near), split(rng.sample(SITES, 4))]}
+
+
+def normalized(amounts):
+    total = sum(amounts.values())
+    return {site: Fraction(amount) / total for site, amount in amounts.items()}
+
+
+def old_shares(policy, down):
+    if isinstance(policy, str):
+        return {} if policy in down else {policy: 1}
+    if "failover" in policy:
+        return next(filter(None, (old_shares(it, down) for it in policy["failover"])), {})
+    amounts = {}
+    for branch in policy["split"]:
+        percent = Fraction(str(branch["percent"]))
+        for site, share in old_shares(branch["to"], down).items():
+            amounts[site] = amounts.get(site, 0) + percent * share
+    return normalized(amounts)
+
+
+def new_shares(record, down):
+    def healthy(entries):
+        return {it["site"]: it["weight"] for it in entries if it["site"] not in down}
+    return normalized(healthy(record["primary"]) or healthy(record["backup"]))
+
+
+def moved(old, new):
+    return 1 - sum(min(share, new.get(site, 0)) for site, share in old.items())
+
+
+def check_list(entries, shares):
+    """The list is the closest of those that are in proportion to the shares."""
+    def scaled(top):
+        scale = Fraction(top) / max(shares.values())
+        return {site: max(1, math.floor(share * scale + Fraction(1, 2)))
+                for site, share in shares.items()}
+    candidates = [scaled(top) for top in range(1, MAX_WEIGHT + 1)] if shares else [{}]
+    best = min(candidates, key=lambda weights: moved(shares, normalized(weights)))
+    assert [(it["site"], it["weight"]) for it in entries] == sorted(best.items()), entries
+
+
+def percent_text(portion):
+    if portion in (0, 1):
+        return f"{100 * portion}%"
+    hundredths = math.floor(portion * 10_000 + Fraction(1, 2))
+    usual = f"{hundredths // 100}.{hundredths % 100:02}%"
+    return {0: "<0.01%", 10_000: ">99.99%"}.get(hundredths, usual)
+
+
+def convert(regions, policy):
+    with open("policy.json", "w") as file:
+        json.dump({"sites": SITES, "regions": regions, "policy": policy}, file)
+    command = [os.environ["PROGRAM"], "policy.json", "--out", "records.json"]
+    report = subprocess.run(command, check=True, stdout=subprocess.PIPE, text=True).stdout
+    with open("records.json") as file:
+        return json.load(file)["records"], report
+
+
+def check_large_network():
+    policies = {f"r{n}": pools() for n in range(250)}
+    rules = [{"regions": [region], "to": policy} for region, policy in policies.items()]
+    records, report = convert(list(policies), {"by_region": rules})
+    assert [record["regions"] for record in records] == [[region] for region in policies]
+
+    expected_rows = []
+    for record, (region, policy) in zip(records, policies.items()):
+        normal = old_shares(policy, set())
+        check_list(record["primary"], normal)
+        check_list(record["backup"], old_shares(policy, set(normal)))
+        for site in normal:
+            portion = moved(old_shares(policy, {site}), new_shares(record, {site}))
+            expected_rows.append((site, region, percent_text(portion)))
+
+    rows = re.findall(r"^  (s\d+) +(r\d+) +(\S+%)", report, re.MULTILINE)
+    assert sorted(rows) == sorted(expected_rows)
+
+
+def check_deepest_policy():
+    policy = SITES[0]
+    for level in range(333):
+        policy = split([policy, SITES[level % 20]])
+    [record], _ = convert(["everywhere"], policy)
+    check_list(record["primary"], old_shares(policy, set()))
+
+
+check_large_network()
+check_deepest_policy()
