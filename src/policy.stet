@@ -66,8 +66,13 @@ pub spec fn serves(policy: Policy, region: Str, down: Set<Text>, site: Str) -> B
 
 spec fn decides(rules: [Rule], at: Int, region: Str) -> Bool {
   0 <= at < rules.size
-    and rules[at].covers(region)
-    and every earlier in 0..at { not rules[earlier].covers(region) }
+    and applies_to(rules[at], region)
+    and every earlier in 0..at { not applies_to(rules[earlier], region) }
+}
+
+// Kept apart from `Rule.covers`, so that a slip there can't change the claims too.
+spec fn applies_to(rule: Rule, region: Str) -> Bool {
+  rule.regions is none or (rule.regions is some(listed) and listed.has(region))
 }
 
 // Returns each site's effective share of a region's traffic while the sites in `down` are down.
