@@ -28,7 +28,6 @@ pub fn rescale(part: Nat, whole: Nat, scale: Size) -> Int {
   claim if part.value() <= whole.value() { 0 <= result <= scale }
 
   scaled = part.mul(nat(scale))
-  prove if part.value() <= whole.value() { scaled.value() <= whole.value() * scale }
   halves = divide(scaled.add(scaled), whole).to_u64() else panic("a part is within its whole")
   (Int(halves) + 1) / 2
 }

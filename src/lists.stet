@@ -53,6 +53,7 @@ pub fn flatten(old_policy: Policy, region: Str, limit: Weight) -> Lists {
     policy.serves_only_reachable_sites(old_policy, region, no_sites, site)
   }
 
+  // The backup was worked out with the primary sites down, so it has none of them.
   prove every site: Text {
     if fallback.has(site) { can_reach(old_policy, region, site) and not normal.has(site) }
   } by {
@@ -64,7 +65,6 @@ pub fn flatten(old_policy: Policy, region: Str, limit: Weight) -> Lists {
     if down.size == 1 and answers(old_policy, region, down) { has_healthy_site(lists, down) }
   } by {
     policy.recovery_keeps_answer(old_policy, region, down, no_sites)
-    prove lists.has(normal.parts.keys()[0]) and primary_sites.has(normal.parts.keys()[0])
     if not has_healthy_site(lists, down) {
       policy.recovery_keeps_answer(old_policy, region, down, primary_sites)
       prove lists.has(fallback.parts.keys()[0]) and not normal.has(fallback.parts.keys()[0])

@@ -24,9 +24,7 @@ pub fn convert(old_policy: Policy, regions: [Text], limit: Weight) -> List<Recor
 
   var records = List<Record>()
   for at, region in regions {
-    invariant every done in regions[..at] { answers(old_policy, done, Set()) }
     invariant every record in records { suits_its_regions(record, old_policy, limit) }
-    invariant lists_differ(records)
     invariant every name: Text { times_listed(records, name) == regions[..at].count_of(name) }
 
     own_lists = flatten(old_policy, region, limit)
