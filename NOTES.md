@@ -14,3 +14,14 @@
 4. When one site goes down, a region that the old policy would still have answered still gets an answer, and not from that site.
 5. Every region is in exactly one record, and regions share a record just when their lists are identical.
 6. The comparison never hides a difference between the two models, however small.
+
+## Other rules
+- A region that has no answer even with every site healthy is a mistake in the policy, and nothing is written.
+- Names are compared exactly, so `ams` and `AMS` differ. A name can't be empty or listed twice, or have spaces, commas or control characters.
+- An unknown key, an unlisted name, an empty list and a region that's twice in one `by_region` are refused.
+- The JSON may be nested 1,000 levels deep, which is 333 splits or 499 failovers.
+- If two lists of weights are equally close, the smaller weights win.
+- A list is sorted by site name. Records and regions keep the order of the file's `regions`.
+- The report groups regions that take the same path through the old policy, so it may show one record's regions in several groups.
+- Percentages are rounded to two places, but only nothing is `0%` and only everything is `100%`. What would round to those is `<0.01%` or `>99.99%`.
+- `--out` can't be the policy file. The records are saved before the report is printed, and the exit code is 0 however much the models differ.
