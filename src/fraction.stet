@@ -35,9 +35,23 @@ pub fn rescale(part: Nat, whole: Nat, scale: Size) -> Int {
 pub fn nat(number: Size) -> Nat { Nat.from_u64(u64(number)) }
 
 // Rounds down.
-pub fn divide(dividend: Nat, divisor: Nat) -> Nat {
+fn divide(dividend: Nat, divisor: Nat) -> Nat {
   division = dividend.div_rem(divisor) else panic("a divisor is positive")
   division.quotient
 }
 
-pub fn least_common_multiple(a: Nat, b: Nat) -> Nat { a.mul(divide(b, a.gcd(b))) }
+// Every divisor comes from `Nat.gcd`, which isn't proved, so the remainder is checked.
+pub fn divide_exactly(dividend: Nat, divisor: Nat) -> Nat {
+  claim result.value() * divisor.value() == dividend.value()
+  claim if dividend.value() > 0 { result.value() > 0 }
+
+  division = dividend.div_rem(divisor) else panic("a divisor is positive")
+  if not division.remainder.is_zero() { panic("a common multiple leaves no remainder") }
+  division.quotient
+}
+
+pub fn least_common_multiple(a: Nat, b: Nat) -> Nat {
+  claim if a.value() > 0 and b.value() > 0 { result.value() > 0 }
+
+  a.mul(divide_exactly(b, a.gcd(b)))
+}

@@ -32,7 +32,7 @@ pub fn set_of(names: [Str]) -> Set<Text> {
 pub fn shares_of(parts: [Int]) -> Shares {
   var result = Shares.no_answer()
   for at, part in parts {
-    if part > 0 { result.parts[sites[at]] = nat(part) }
+    if part > 0 { result.add(sites[at], nat(part)) }
   }
 
   result

@@ -1,18 +1,27 @@
 // How one region's traffic is divided among sites. The arithmetic is exact, so that a tiny share
 // never rounds to nothing, and equal shares are equal however they were arrived at.
 import big { Nat }
-import ./fraction { Fraction, divide, least_common_multiple, nat }
+import ./fraction { Fraction, divide_exactly, least_common_multiple, nat }
 
 // Each site's share is its part divided by the sum of all the parts. A site that gets no traffic
 // isn't listed, so a region that gets no answer has no parts.
-pub data Shares { parts: Map<Text, Nat> }
+pub type Shares { pub readonly parts: Map<Text, Nat> }
+  claim every _, part in @parts { part.value() > 0 }
 
 pub fn Shares.no_answer() -> Shares { Shares { parts: Map() } }
 
 pub fn Shares.all_to(site: Str) -> Shares {
-  var parts = Map<Text, Nat>()
-  parts[site] = nat(1)
-  Shares { parts }
+  var all = Shares.no_answer()
+  all.add(site, nat(1))
+  all
+}
+
+pub fn Shares.add(edit self, site: Str, part: Nat) {
+  proved require part.value() > 0
+  claim every name: Text { @has(name) == ((old self).has(name) or name == site) }
+
+  edit sum = @parts.get_or_insert(site, Nat.zero())
+  sum = sum.add(part)
 }
 
 pub fn Shares.has(self, site: Str) -> Bool { @parts.has(site) }
@@ -20,6 +29,8 @@ pub fn Shares.has(self, site: Str) -> Bool { @parts.has(site) }
 pub fn Shares.is_empty(self) -> Bool { @parts.is_empty() }
 
 pub fn Shares.total(self) -> Nat {
+  claim (result.value() > 0) == not @is_empty()
+
   var total = Nat.zero()
   for _, part in @parts { total = total.add(part) }
   total
@@ -57,21 +68,27 @@ pub fn blend(streams: [Stream]) -> Shares {
 
   var common_total = nat(1)
   for stream in streams {
+    invariant common_total.value() > 0
+
     if not stream.flows() { continue }
     common_total = least_common_multiple(common_total, stream.shares.total())
   }
 
-  var parts = Map<Text, Nat>()
+  var blended = Shares.no_answer()
   for stream in streams {
     if not stream.flows() { continue }
-    scale = divide(common_total, stream.shares.total()).mul(nat(stream.size))
-    for site, part in stream.shares.parts {
-      edit sum = parts.get_or_insert(site, Nat.zero())
-      sum = sum.add(part.mul(scale))
-    }
+    scale = divide_exactly(common_total, stream.shares.total()).mul(nat(stream.size))
+    blended.add_scaled(stream.shares, scale)
   }
 
-  Shares { parts }
+  blended
+}
+
+fn Shares.add_scaled(edit self, other: Shares, scale: Nat) {
+  proved require scale.value() > 0
+  claim every site: Text { @has(site) == ((old self).has(site) or other.has(site)) }
+
+  for site, part in other.parts { @add(site, part.mul(scale)) }
 }
 
 // Returns the least portion of a region's traffic that has to go somewhere else to turn one set of

@@ -1,5 +1,4 @@
 // The new service's lists, and how exact shares become their small whole-number weights.
-import big { Nat }
 import ./fraction { nat, rescale }
 import ./shares { Shares }
 
@@ -21,12 +20,12 @@ pub fn WeightedList.entries(self) -> List<Entry> {
 pub fn WeightedList.shares(self, down: Set<Text>) -> Shares {
   claim every site: Text { result.has(site) == (@has(site) and not down.has(site)) }
 
-  var parts = Map<Text, Nat>()
+  var healthy = Shares.no_answer()
   for site, weight in @weights {
-    if not down.has(site) { parts[site] = nat(weight) }
+    if not down.has(site) { healthy.add(site, nat(weight)) }
   }
 
-  Shares { parts }
+  healthy
 }
 
 // Tries each weight up to `limit` for the busiest site, with the others in proportion to it, and
