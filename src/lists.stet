@@ -60,6 +60,40 @@ pub fn flatten(old_policy: Policy, region: Str, limit: Weight) -> Lists {
     policy.serves_only_reachable_sites(old_policy, region, primary_sites, site)
   }
 
+  // Another set of the same sites may be in another order, which changes nothing.
+  prove is_outage_of_all(lists.primary, primary_sites)
+  prove every down: Set<Text> {
+    if is_outage_of_all(lists.primary, down) {
+      every site: Text {
+        lists.backup.has(site) == serves(old_policy, region, down, site)
+      }
+    }
+  } by {
+    prove every site: Text {
+      lists.backup.has(site) == serves(old_policy, region, down, site)
+    } by {
+      policy.serves_only_reachable_sites(old_policy, region, down, site)
+      policy.serves_only_reachable_sites(old_policy, region, primary_sites, site)
+      if not down.has(site) {
+        policy.outage_keeps_serving_site(old_policy, region, down, primary_sites, site)
+        policy.outage_keeps_serving_site(old_policy, region, primary_sites, down, site)
+      }
+    }
+  }
+
+  // The lost site is idle, or else it's among those that were down when the backup was worked out.
+  prove every down: Set<Text> {
+    every site: Text {
+      if down.size == 1 and serves(old_policy, region, down, site) { lists.has(site) }
+    }
+  } by {
+    if policy.are_idle(old_policy, region, down) {
+      policy.idle_outage_keeps_sites(old_policy, region, down, site)
+    } else if not primary_sites.has(site) {
+      policy.outage_keeps_serving_site(old_policy, region, down, primary_sites, site)
+    }
+  }
+
   // Either another primary site is left, or this is the very outage that the backup is made for.
   prove every down: Set<Text> {
     if down.size == 1 and answers(old_policy, region, down) { has_healthy_site(lists, down) }
@@ -78,8 +112,10 @@ pub fn flatten(old_policy: Policy, region: Str, limit: Weight) -> Lists {
 pub spec fn is_faithful(lists: Lists, old_policy: Policy, region: Str, limit: Int) -> Bool {
   lists_only_reachable_sites(lists, old_policy, region)
     and keeps_normal_sites(lists, old_policy, region)
+    and keeps_standbys(lists, old_policy, region)
     and has_small_weights(lists, limit)
     and survives_one_outage(lists, old_policy, region)
+    and covers_one_outage(lists, old_policy, region)
 }
 
 pub spec fn lists_only_reachable_sites(lists: Lists, old_policy: Policy, region: Str) -> Bool {
@@ -97,6 +133,21 @@ pub spec fn keeps_normal_sites(lists: Lists, old_policy: Policy, region: Str) ->
   }
 }
 
+// The backup sites are just those that the old policy uses once every primary site is down.
+pub spec fn keeps_standbys(lists: Lists, old_policy: Policy, region: Str) -> Bool {
+  every down: Set<Text> {
+    if is_outage_of_all(lists.primary, down) {
+      every site: Text {
+        lists.backup.has(site) == serves(old_policy, region, down, site)
+      }
+    }
+  }
+}
+
+spec fn is_outage_of_all(list: WeightedList, down: Set<Text>) -> Bool {
+  every site: Text { down.has(site) == list.has(site) }
+}
+
 pub spec fn has_small_weights(lists: Lists, limit: Int) -> Bool {
   (every _, weight in lists.primary.weights { 1 <= weight <= limit })
     and every _, weight in lists.backup.weights { 1 <= weight <= limit }
@@ -106,6 +157,15 @@ pub spec fn has_small_weights(lists: Lists, limit: Int) -> Bool {
 pub spec fn survives_one_outage(lists: Lists, old_policy: Policy, region: Str) -> Bool {
   every down: Set<Text> {
     if down.size == 1 and answers(old_policy, region, down) { has_healthy_site(lists, down) }
+  }
+}
+
+// Whichever one site goes down, each site that the old policy would then use is in a list.
+pub spec fn covers_one_outage(lists: Lists, old_policy: Policy, region: Str) -> Bool {
+  every down: Set<Text> {
+    every site: Text {
+      if down.size == 1 and serves(old_policy, region, down, site) { lists.has(site) }
+    }
   }
 }
 

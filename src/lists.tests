@@ -39,7 +39,9 @@ test "the lists keep the rules, by the plain model" (seed: u64, limit: SmallLimi
   sample = samples.random_policy(seed)
   for region in samples.regions {
     lists = flatten(sample, region, limit)
+    primary_sites = Set.of(lists.primary.weights.keys())
     for name in samples.sites {
+      expect lists.backup.has(name) == (model.chance(sample, region, primary_sites, name) > 0.0)
       expect lists.shares(Set()).has(name) == (model.chance(sample, region, Set(), name) > 0.0)
 
       others = Set.of(samples.sites.filter(other => other != name))

@@ -1,4 +1,6 @@
 // The old model: nested policies that choose by region, divide by percentage and fail over.
+part lemmas/outages
+
 import ./shares { Shares, Stream }
 
 pub type Policy =
@@ -183,20 +185,4 @@ pub fn Policy.path(self, region: Str) -> List<Int> {
       [at] + rules[at].policy.path(region)
     }
   }
-}
-
-// A site that gets traffic is healthy, and the policy can reach it.
-pub proof fn serves_only_reachable_sites(policy: Policy, region: Str, down: Set<Text>, site: Str) {
-  claim if serves(policy, region, down, site) {
-    can_reach(policy, region, site) and not down.has(site)
-  }
-}
-
-// A site's recovery never takes a region's answer away.
-pub proof fn recovery_keeps_answer(policy: Policy, region: Str, down: Set<Text>, fewer: Set<Text>) {
-  require every site: Text {
-    if fewer.has(site) { down.has(site) }
-  }
-
-  claim if answers(policy, region, down) { answers(policy, region, fewer) }
 }

@@ -1,0 +1,116 @@
+// How a policy's answer changes as sites go down and recover.
+part of policy
+
+// A site that gets traffic is healthy, and the policy can reach it.
+pub proof fn serves_only_reachable_sites(policy: Policy, region: Str, down: Set<Text>, site: Str) {
+  claim if serves(policy, region, down, site) {
+    can_reach(policy, region, site) and not down.has(site)
+  }
+}
+
+// A site's recovery never takes a region's answer away.
+pub proof fn recovery_keeps_answer(policy: Policy, region: Str, down: Set<Text>, fewer: Set<Text>) {
+  require every site: Text {
+    if fewer.has(site) { down.has(site) }
+  }
+
+  claim if answers(policy, region, down) { answers(policy, region, fewer) }
+}
+
+// A site that gets traffic keeps getting some, however many other sites go down.
+pub proof fn outage_keeps_serving_site(
+  policy: Policy,
+  region: Str,
+  down: Set<Text>,
+  more: Set<Text>,
+  site: Str,
+) {
+  require not more.has(site)
+  require every name: Text {
+    if down.has(name) { more.has(name) }
+  }
+
+  claim if serves(policy, region, down, site) { serves(policy, region, more, site) }
+
+  match policy {
+    :site(_) => {}
+    :split(branches) => prove every branch in branches {
+      if serves(branch.policy, region, down, site) { serves(branch.policy, region, more, site) }
+    } by {
+      outage_keeps_serving_site(branch.policy, region, down, more, site)
+    }
+    :failover(choices) => {
+      prove every choice in choices {
+        if serves(choice, region, down, site) { serves(choice, region, more, site) }
+      } by {
+        outage_keeps_serving_site(choice, region, down, more, site)
+      }
+
+      prove every choice in choices {
+        if answers(choice, region, more) { answers(choice, region, down) }
+      } by {
+        recovery_keeps_answer(choice, region, more, down)
+      }
+    }
+    :by_region(rules) => prove every rule in rules {
+      if serves(rule.policy, region, down, site) { serves(rule.policy, region, more, site) }
+    } by {
+      outage_keeps_serving_site(rule.policy, region, down, more, site)
+    }
+  }
+}
+
+// None of the sites in `down` has a normal share of the region's traffic.
+pub spec fn are_idle(policy: Policy, region: Str, down: Set<Text>) -> Bool {
+  every site: Text {
+    if down.has(site) { not serves(policy, region, Set(), site) }
+  }
+}
+
+// Losing sites that are idle doesn't change which sites get traffic.
+pub proof fn idle_outage_keeps_sites(policy: Policy, region: Str, down: Set<Text>, site: Str) {
+  require are_idle(policy, region, down)
+  claim serves(policy, region, down, site) == serves(policy, region, Set(), site)
+  claim answers(policy, region, down) == answers(policy, region, Set())
+
+  recovery_keeps_answer(policy, region, down, Set())
+  match policy {
+    :site(_) => {}
+    :split(branches) => prove every branch in branches {
+      if branch.millionths > 0 {
+        serves(branch.policy, region, down, site) == serves(branch.policy, region, Set(), site)
+          and answers(branch.policy, region, down) == answers(branch.policy, region, Set())
+      }
+    } by {
+      idle_outage_keeps_sites(branch.policy, region, down, site)
+    }
+    :failover(choices) => {
+      prove every choice in choices {
+        if answers(choice, region, down) { answers(choice, region, Set()) }
+      } by {
+        recovery_keeps_answer(choice, region, down, Set())
+      }
+
+      prove every at, choice in choices {
+        if every earlier in 0..at { not answers(choices[earlier], region, Set()) } {
+          serves(choice, region, down, site) == serves(choice, region, Set(), site)
+            and answers(choice, region, down) == answers(choice, region, Set())
+        }
+      } by {
+        idle_outage_keeps_sites(choice, region, down, site)
+      }
+
+      if choices.find_where(choice => answers(choice, region, Set())) is some(first) {
+        prove answers(choices[first], region, down)
+      }
+    }
+    :by_region(rules) => prove every at, rule in rules {
+      if decides(rules, at, region) {
+        serves(rule.policy, region, down, site) == serves(rule.policy, region, Set(), site)
+          and answers(rule.policy, region, down) == answers(rule.policy, region, Set())
+      }
+    } by {
+      idle_outage_keeps_sites(rule.policy, region, down, site)
+    }
+  }
+}
