@@ -43,6 +43,7 @@ fn divide(dividend: Nat, divisor: Nat) -> Nat {
 // Every divisor comes from `Nat.gcd`, which isn't proved, so the remainder is checked.
 pub fn divide_exactly(dividend: Nat, divisor: Nat) -> Nat {
   claim result.value() * divisor.value() == dividend.value()
+  claim divisor.value() > 0 and result.value() == dividend.value() / divisor.value()
   claim if dividend.value() > 0 { result.value() > 0 }
 
   division = dividend.div_rem(divisor) else panic("a divisor is positive")

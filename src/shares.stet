@@ -1,12 +1,27 @@
 // How one region's traffic is divided among sites. The arithmetic is exact, so that a tiny share
 // never rounds to nothing, and equal shares are equal however they were arrived at.
+part lemmas/blending
+
 import big { Nat }
 import ./fraction { Fraction, divide_exactly, least_common_multiple, nat }
+import ./ratio { Ratio, Term, mean }
 
 // Each site's share is its part divided by the sum of all the parts. A site that gets no traffic
 // isn't listed, so a region that gets no answer has no parts.
 pub type Shares { pub readonly parts: Map<Text, Nat> }
   claim every _, part in @parts { part.value() > 0 }
+
+pub spec fn Shares.share(self, site: Str) -> Ratio { Ratio.of(@part(site), @whole()) }
+
+pub spec fn Shares.part(self, site: Str) -> Int {
+  if @parts.get(site) is some(part) { part.value() } else { 0 }
+}
+
+pub spec fn Shares.whole(self) -> Int {
+  claim result >= 0, (result > 0) == not @parts.is_empty()
+
+  @parts.entry_list().sum(entry => entry.value.value())
+}
 
 pub fn Shares.no_answer() -> Shares { Shares { parts: Map() } }
 
@@ -19,6 +34,11 @@ pub fn Shares.all_to(site: Str) -> Shares {
 pub fn Shares.add(edit self, site: Str, part: Nat) {
   proved require part.value() > 0
   claim every name: Text { @has(name) == ((old self).has(name) or name == site) }
+  claim every name: Text {
+    @part(name) == (old self).part(name) + if name == site { part.value() } else { 0 }
+  }
+
+  claim @whole() == (old self).whole() + part.value()
 
   edit sum = @parts.get_or_insert(site, Nat.zero())
   sum = sum.add(part)
@@ -29,7 +49,7 @@ pub fn Shares.has(self, site: Str) -> Bool { @parts.has(site) }
 pub fn Shares.is_empty(self) -> Bool { @parts.is_empty() }
 
 pub fn Shares.total(self) -> Nat {
-  claim (result.value() > 0) == not @is_empty()
+  claim result.value() == @whole()
 
   var total = Nat.zero()
   for _, part in @parts { total = total.add(part) }
@@ -58,12 +78,25 @@ pub data Stream { size: Size, shares: Shares }
 
 fn Stream.flows(self) -> Bool { @size > 0 and not @shares.is_empty() }
 
+// A stream that has no answer counts for nothing.
+spec fn Stream.flow(self) -> Int {
+  if @shares.is_empty() { 0 } else { @size }
+}
+
+pub spec fn Stream.term(self, site: Str) -> Term {
+  Term { weight: @flow(), value: if @flow() > 0 { @shares.share(site) } else { Ratio.zero() } }
+}
+
 // Adds up streams. One that has no answer is left out, so the others take its traffic in
 // proportion to their sizes.
 pub fn blend(streams: [Stream]) -> Shares {
   claim result.is_empty() == not any stream in streams { stream.flows() }
   claim every site: Text {
     result.has(site) == any stream in streams { stream.size > 0 and stream.shares.has(site) }
+  }
+
+  claim every site: Text {
+    result.share(site).equals(mean(streams.map(stream => stream.term(site))))
   }
 
   var common_total = nat(1)
@@ -74,11 +107,32 @@ pub fn blend(streams: [Stream]) -> Shares {
     common_total = least_common_multiple(common_total, stream.shares.total())
   }
 
+  spec common = common_total.value()
   var blended = Shares.no_answer()
-  for stream in streams {
+  for at, stream in streams {
+    invariant blended.is_empty() == not any done in 0..at { streams[done].flows() }
+    invariant every site: Text {
+      blended.has(site)
+        == any done in 0..at { streams[done].size > 0 and streams[done].shares.has(site) }
+    }
+
+    invariant every done in 0..at { streams[done].fills(common) }
+    invariant blended.whole() == common * streams[..at].sum(done => done.flow())
+    invariant every site: Text {
+      blended.part(site) == streams[..at].sum(done => done.amount(site, common))
+    }
+
     if not stream.flows() { continue }
     scale = divide_exactly(common_total, stream.shares.total()).mul(nat(stream.size))
+    prove scale.value() == stream.scale(common)
+    prove stream.fills(common)
     blended.add_scaled(stream.shares, scale)
+  }
+
+  prove every site: Text {
+    blended.share(site).equals(mean(streams.map(stream => stream.term(site))))
+  } by {
+    scaled_parts_make_mean(streams, site, common)
   }
 
   blended
@@ -87,6 +141,11 @@ pub fn blend(streams: [Stream]) -> Shares {
 fn Shares.add_scaled(edit self, other: Shares, scale: Nat) {
   proved require scale.value() > 0
   claim every site: Text { @has(site) == ((old self).has(site) or other.has(site)) }
+  claim every site: Text {
+    @part(site) == (old self).part(site) + other.part(site) * scale.value()
+  }
+
+  claim @whole() == (old self).whole() + other.whole() * scale.value()
 
   for site, part in other.parts { @add(site, part.mul(scale)) }
 }

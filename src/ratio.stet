@@ -1,0 +1,155 @@
+// Exact rational numbers for claims. None of this is built, and it shares nothing with the code's
+// own arithmetic.
+
+// It isn't kept in lowest terms, so compare with `equals` and not with `==`.
+pub spec data Ratio { top: Int, bottom: Int } where bottom > 0
+
+pub spec fn Ratio.zero() -> Ratio { Ratio { top: 0, bottom: 1 } }
+
+// A part of nothing is 0.
+pub spec fn Ratio.of(part: Int, whole: Int) -> Ratio {
+  if whole > 0 { Ratio { top: part, bottom: whole } } else { Ratio.zero() }
+}
+
+pub spec fn Ratio.equals(self, other: Ratio) -> Bool { @top * other.bottom == other.top * @bottom }
+
+pub spec fn Ratio.plus(self, other: Ratio) -> Ratio {
+  Ratio { top: @top * other.bottom + other.top * @bottom, bottom: @bottom * other.bottom }
+}
+
+pub spec fn Ratio.times(self, factor: Int) -> Ratio {
+  Ratio { top: @top * factor, bottom: @bottom }
+}
+
+pub spec data Term { weight: Int, value: Ratio }
+
+// The weighted mean, or 0 if the weights add up to nothing.
+pub spec fn mean(terms: [Term]) -> Ratio {
+  opaque
+  Ratio.of(weighted_sum(terms).top, weighted_sum(terms).bottom * terms.sum(term => term.weight))
+}
+
+spec fn weighted_sum(terms: [Term]) -> Ratio {
+  last = terms.last() else return Ratio.zero()
+  weighted_sum(terms[..terms.size - 1]).plus(last.value.times(last.weight))
+}
+
+pub proof fn equals_is_transitive(a: Ratio, b: Ratio, c: Ratio) {
+  require a.equals(b), b.equals(c)
+  claim a.equals(c)
+
+  multiply_both_sides(a.top * b.bottom, b.top * a.bottom, c.bottom)
+  multiply_both_sides(b.top * c.bottom, c.top * b.bottom, a.bottom)
+  scaling_keeps_order(a.top * c.bottom, c.top * a.bottom, b.bottom)
+}
+
+// If each weighted term is some amount over one common denominator, the amounts can just be added.
+pub proof fn mean_over_common_denominator(terms: [Term], amounts: [Int], common: Int) {
+  require common > 0, amounts.size == terms.size
+  require every at, term in terms {
+    Ratio.of(amounts[at], common).equals(term.value.times(term.weight))
+  }
+
+  claim Ratio.of(amounts.sum(), common * terms.sum(term => term.weight)).equals(mean(terms))
+
+  sum_over_common_denominator(terms, amounts, common)
+  unfold mean(terms)
+  dividing_keeps_equality(
+    amounts.sum(),
+    common,
+    weighted_sum(terms),
+    terms.sum(term => term.weight),
+  )
+}
+
+proof fn sum_over_common_denominator(terms: [Term], amounts: [Int], common: Int) {
+  require common > 0, amounts.size == terms.size
+  require every at, term in terms {
+    Ratio.of(amounts[at], common).equals(term.value.times(term.weight))
+  }
+
+  claim Ratio.of(amounts.sum(), common).equals(weighted_sum(terms))
+  decreases terms.size
+
+  if terms.size > 0 {
+    last = terms.size - 1
+    sum_over_common_denominator(terms[..last], amounts[..last], common)
+    adding_keeps_equality(
+      amounts[..last].sum(),
+      amounts[last],
+      common,
+      weighted_sum(terms[..last]),
+      terms[last].value.times(terms[last].weight),
+    )
+    prove amounts.sum() == amounts[..last].sum() + amounts[last]
+  }
+}
+
+proof fn adding_keeps_equality(first: Int, second: Int, common: Int, a: Ratio, b: Ratio) {
+  require common > 0, Ratio.of(first, common).equals(a), Ratio.of(second, common).equals(b)
+  claim Ratio.of(first + second, common).equals(a.plus(b))
+
+  multiply_both_sides(first * a.bottom, a.top * common, b.bottom)
+  multiply_both_sides(second * b.bottom, b.top * common, a.bottom)
+}
+
+proof fn dividing_keeps_equality(amount: Int, common: Int, a: Ratio, divisor: Int) {
+  require common > 0, Ratio.of(amount, common).equals(a)
+  claim Ratio.of(amount, common * divisor).equals(Ratio.of(a.top, a.bottom * divisor))
+
+  multiply_both_sides(amount * a.bottom, a.top * common, divisor)
+  scaling_keeps_order(divisor, 0, common)
+  scaling_keeps_order(divisor, 0, a.bottom)
+}
+
+pub proof fn equal_terms_have_equal_means(a: [Term], b: [Term]) {
+  require a.size == b.size
+  require every at in 0..a.size {
+    a[at].weight == b[at].weight and a[at].value.equals(b[at].value)
+  }
+
+  claim mean(a).equals(mean(b))
+
+  equal_terms_have_equal_sums(a, b)
+  unfold mean(a)
+  unfold mean(b)
+  dividing_keeps_equality(
+    weighted_sum(a).top,
+    weighted_sum(a).bottom,
+    weighted_sum(b),
+    a.sum(term => term.weight),
+  )
+}
+
+proof fn equal_terms_have_equal_sums(a: [Term], b: [Term]) {
+  require a.size == b.size
+  require every at in 0..a.size {
+    a[at].weight == b[at].weight and a[at].value.equals(b[at].value)
+  }
+
+  claim weighted_sum(a).equals(weighted_sum(b))
+  claim a.sum(term => term.weight) == b.sum(term => term.weight)
+  decreases a.size
+
+  if a.size > 0 {
+    last = a.size - 1
+    equal_terms_have_equal_sums(a[..last], b[..last])
+    adding_equal_terms(weighted_sum(a[..last]), weighted_sum(b[..last]), a[last], b[last])
+  }
+}
+
+proof fn adding_equal_terms(sum_a: Ratio, sum_b: Ratio, a: Term, b: Term) {
+  require sum_a.equals(sum_b), a.weight == b.weight, a.value.equals(b.value)
+  claim sum_a.plus(a.value.times(a.weight)).equals(sum_b.plus(b.value.times(b.weight)))
+
+  multiply_both_sides(
+    sum_a.top * sum_b.bottom,
+    sum_b.top * sum_a.bottom,
+    a.value.bottom * b.value.bottom,
+  )
+  multiply_both_sides(
+    a.value.top * b.value.bottom,
+    b.value.top * a.value.bottom,
+    a.weight * sum_a.bottom * sum_b.bottom,
+  )
+}
