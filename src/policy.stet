@@ -1,6 +1,7 @@
 // The old model: nested policies that choose by region, divide by percentage and fail over.
 part lemmas/outages
 
+import ./ratio { Ratio, Term, mean }
 import ./shares { Shares, Stream }
 
 pub type Policy =
@@ -66,6 +67,30 @@ pub spec fn serves(policy: Policy, region: Str, down: Set<Text>, site: Str) -> B
   }
 }
 
+// The portion of the region's traffic that the site gets while the sites in `down` are down.
+pub spec fn share(policy: Policy, region: Str, down: Set<Text>, site: Str) -> Ratio {
+  match policy {
+    :site(name) => Ratio.of(if name == site and not down.has(name) { 1 } else { 0 }, 1)
+    :split(branches) => mean(branches.map(branch => branch_term(branch, region, down, site)))
+    :failover(choices) => {
+      at = choices.find_where(choice => answers(choice, region, down)) else return Ratio.zero()
+      share(choices[at], region, down, site)
+    }
+    :by_region(rules) => {
+      at = rules.find_where(rule => applies_to(rule, region)) else return Ratio.zero()
+      share(rules[at].policy, region, down, site)
+    }
+  }
+}
+
+spec fn branch_term(branch: Branch, region: Str, down: Set<Text>, site: Str) -> Term {
+  if branch.millionths > 0 and answers(branch.policy, region, down) {
+    Term { weight: branch.millionths, value: share(branch.policy, region, down, site) }
+  } else {
+    Term { weight: 0, value: Ratio.zero() }
+  }
+}
+
 spec fn decides(rules: [Rule], at: Int, region: Str) -> Bool {
   0 <= at < rules.size
     and applies_to(rules[at], region)
@@ -81,6 +106,10 @@ spec fn applies_to(rule: Rule, region: Str) -> Bool {
 pub fn Policy.shares(self, region: Str, down: Set<Text>) -> Shares {
   claim result.is_empty() == not answers(self, region, down)
   claim every site: Text { result.has(site) == serves(self, region, down, site) }
+  claim every site: Text { result.share(site).equals(share(self, region, down, site)) }
+  claim every site: Text {
+    serves(self, region, down, site) == (share(self, region, down, site).top > 0)
+  }
 
   match self {
     :site(site) => if down.has(site) { Shares.no_answer() } else { Shares.all_to(site) }
@@ -101,6 +130,10 @@ fn split_shares(branches: [Branch], region: Str, down: Set<Text>) -> Shares {
     }
   }
 
+  claim every site: Text {
+    result.share(site).equals(mean(branches.map(branch => branch_term(branch, region, down, site))))
+  }
+
   var streams = List<Stream>()
   for at, branch in branches {
     invariant streams.size == at
@@ -115,10 +148,27 @@ fn split_shares(branches: [Branch], region: Str, down: Set<Text>) -> Shares {
       }
     }
 
+    invariant every done in 0..at {
+      every site: Text {
+        streams[done].shares.share(site).equals(share(branches[done].policy, region, down, site))
+      }
+    }
+
     streams.push(Stream { size: branch.millionths, shares: branch.policy.shares(region, down) })
   }
 
-  shares.blend(streams)
+  blended = shares.blend(streams)
+  prove every site: Text {
+    blended.share(site)
+      .equals(mean(branches.map(branch => branch_term(branch, region, down, site))))
+  } by {
+    found = streams.map(stream => stream.term(site))
+    wanted = branches.map(branch => branch_term(branch, region, down, site))
+    ratio.equal_terms_have_equal_means(found, wanted)
+    ratio.equals_is_transitive(blended.share(site), mean(found), mean(wanted))
+  }
+
+  blended
 }
 
 fn failover_shares(choices: [Policy], region: Str, down: Set<Text>) -> Shares {
@@ -128,6 +178,16 @@ fn failover_shares(choices: [Policy], region: Str, down: Set<Text>) -> Shares {
       serves(choice, region, down, site)
         and every earlier in 0..at { not answers(choices[earlier], region, down) }
     }
+  }
+
+  claim every site: Text {
+    result.share(site).equals(
+      if choices.find_where(choice => answers(choice, region, down)) is some(at) {
+        share(choices[at], region, down, site)
+      } else {
+        Ratio.zero()
+      }
+    )
   }
 
   for at, choice in choices {
@@ -152,6 +212,16 @@ fn regional_shares(rules: [Rule], region: Str, down: Set<Text>) -> Shares {
     result.has(site) == any at, rule in rules {
       decides(rules, at, region) and serves(rule.policy, region, down, site)
     }
+  }
+
+  claim every site: Text {
+    result.share(site).equals(
+      if rules.find_where(rule => applies_to(rule, region)) is some(at) {
+        share(rules[at].policy, region, down, site)
+      } else {
+        Ratio.zero()
+      }
+    )
   }
 
   rule = rules.first_where(rule => rule.covers(region)) else return Shares.no_answer()
