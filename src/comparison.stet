@@ -1,7 +1,7 @@
 // Compares the old policy with the new records, normally and with one site down.
 import ./fraction { Fraction }
 import ./lists { Lists }
-import ./policy { Policy }
+import ./policy { Policy, can_reach, path_of, treats_alike }
 import ./records { Record }
 import ./shares { Shares }
 
@@ -9,18 +9,72 @@ import ./shares { Shares }
 // Sharing a record isn't enough, since different policies can flatten to the same lists.
 pub data Group { regions: List<Text>, lists: Lists } where regions.size > 0
 
+// The first region gets what each of the others does, in every outage.
+pub spec fn Group.is_uniform(self, old_policy: Policy) -> Bool {
+  every region in @regions { treats_alike(old_policy, @regions[0], region) }
+}
+
 pub fn groups(old_policy: Policy, converted: [Record]) -> List<Group> {
+  claim every group in result { group.is_uniform(old_policy) }
+
+  // Each region is compared by its own record's lists, and none is left out.
+  claim every group in result {
+    any record in converted { group.is_part_of(record) }
+  }
+
+  claim every record in converted { covers(result, record) }
+
   var found = List<Group>()
-  for record in converted {
-    var by_path = Map<List<Int>, List<Text>>()
-    for region in record.regions {
-      by_path.get_or_insert(old_policy.path(region), []).push(region)
+  for at, record in converted {
+    invariant every group in found { group.is_uniform(old_policy) }
+    invariant every group in found {
+      any source in converted { group.is_part_of(source) }
     }
 
-    for _, regions in by_path { found.push(Group { regions, lists: record.lists }) }
+    invariant every done in 0..at { covers(found, converted[done]) }
+
+    found.append(groups_in(record, old_policy))
   }
 
   found
+}
+
+fn groups_in(record: Record, old_policy: Policy) -> List<Group> {
+  claim every group in result { group.is_uniform(old_policy) and group.is_part_of(record) }
+  claim covers(result, record)
+
+  var by_path = Map<List<Int>, List<Text>>()
+  for at, region in record.regions {
+    invariant every path, regions in by_path {
+      regions.size > 0 and every member in regions {
+        path_of(old_policy, member) == path and record.regions.has(member)
+      }
+    }
+
+    invariant every done in 0..at {
+      any _, regions in by_path { regions.has(record.regions[done]) }
+    }
+
+    by_path.get_or_insert(old_policy.path(region), []).push(region)
+  }
+
+  prove every _, regions in by_path {
+    every region in regions { treats_alike(old_policy, regions[0], region) }
+  } by {
+    policy.same_path_treats_alike(old_policy, regions[0], region)
+  }
+
+  by_path.map((_, regions) => Group { regions, lists: record.lists })
+}
+
+pub spec fn Group.is_part_of(self, record: Record) -> Bool {
+  identical(@lists, record.lists) and every region in @regions { record.regions.has(region) }
+}
+
+pub spec fn covers(found: [Group], record: Record) -> Bool {
+  every region in record.regions {
+    any group in found { group.regions.has(region) and group.is_part_of(record) }
+  }
 }
 
 // Losing a site that normally gets none of the group's traffic changes nothing in either model.
@@ -29,6 +83,10 @@ pub fn Group.is_affected_by(self, lost_site: Str) -> Bool { @lists.primary.has(l
 // Returns the standbys that two lists have no room for, such as a failover's third choice. No
 // single outage shows that they're gone.
 pub fn Group.dropped_sites(self, old_policy: Policy) -> List<Text> {
+  claim every site: Text {
+    result.has(site) == (can_reach(old_policy, @regions[0], site) and not @lists.has(site))
+  }
+
   var reachable = Set<Text>()
   old_policy.add_reachable_sites(@regions[0], edit reachable)
   reachable.keys().filter(site => not @lists.has(site)).sorted()

@@ -1,5 +1,5 @@
 // The old model: nested policies that choose by region, divide by percentage and fail over.
-part lemmas/outages
+part lemmas/outages, lemmas/paths
 
 import ./ratio { Ratio, Term, mean }
 import ./shares { Shares, Stream }
@@ -77,7 +77,7 @@ pub spec fn share(policy: Policy, region: Str, down: Set<Text>, site: Str) -> Ra
       share(choices[at], region, down, site)
     }
     :by_region(rules) => {
-      at = rules.find_where(rule => applies_to(rule, region)) else return Ratio.zero()
+      at = deciding_rule(rules, region) else return Ratio.zero()
       share(rules[at].policy, region, down, site)
     }
   }
@@ -95,6 +95,10 @@ spec fn decides(rules: [Rule], at: Int, region: Str) -> Bool {
   0 <= at < rules.size
     and applies_to(rules[at], region)
     and every earlier in 0..at { not applies_to(rules[earlier], region) }
+}
+
+spec fn deciding_rule(rules: [Rule], region: Str) -> Int? {
+  rules.find_where(rule => applies_to(rule, region))
 }
 
 // Kept apart from `Rule.covers`, so that a slip there can't change the claims too.
@@ -216,7 +220,7 @@ fn regional_shares(rules: [Rule], region: Str, down: Set<Text>) -> Shares {
 
   claim every site: Text {
     result.share(site).equals(
-      if rules.find_where(rule => applies_to(rule, region)) is some(at) {
+      if deciding_rule(rules, region) is some(at) {
         share(rules[at].policy, region, down, site)
       } else {
         Ratio.zero()
@@ -230,6 +234,10 @@ fn regional_shares(rules: [Rule], region: Str, down: Set<Text>) -> Shares {
 
 // Adds each site that the region's traffic could reach, however many others have to be down first.
 pub fn Policy.add_reachable_sites(self, region: Str, edit found: Set<Text>) {
+  claim every site: Text {
+    found.has(site) == ((old found).has(site) or can_reach(self, region, site))
+  }
+
   match self {
     :site(site) => found.add(site)
     :split(branches) => for branch in branches {
@@ -246,6 +254,8 @@ pub fn Policy.add_reachable_sites(self, region: Str, edit found: Set<Text>) {
 // Lists which rule covers the region, or -1 if none does, at each choice by region that it meets.
 // Two regions with the same path get the same answers in every outage.
 pub fn Policy.path(self, region: Str) -> List<Int> {
+  claim result == path_of(self, region)
+
   match self {
     :site(_) => []
     :split(branches) => branches.flat_map(branch => branch.policy.path(region))
@@ -255,4 +265,24 @@ pub fn Policy.path(self, region: Str) -> List<Int> {
       [at] + rules[at].policy.path(region)
     }
   }
+}
+
+pub spec fn path_of(policy: Policy, region: Str) -> List<Int> {
+  match policy {
+    :site(_) => []
+    :split(branches) => branches.flat_map(branch => path_of(branch.policy, region))
+    :failover(choices) => choices.flat_map(choice => path_of(choice, region))
+    :by_region(rules) => {
+      at = deciding_rule(rules, region) else return [-1]
+      [at] + path_of(rules[at].policy, region)
+    }
+  }
+}
+
+// The two regions can reach the same sites, and get the same shares whichever sites are down.
+pub spec fn treats_alike(policy: Policy, a: Str, b: Str) -> Bool {
+  (every site: Text { can_reach(policy, a, site) == can_reach(policy, b, site) })
+    and every down: Set<Text> {
+      every site: Text { share(policy, a, down, site) == share(policy, b, down, site) }
+    }
 }
