@@ -1,8 +1,11 @@
 // An exact portion of a region's traffic.
 import big { Nat }
+import ./ratio { Ratio }
 
 // It isn't kept in lowest terms, so compare with `is_less_than` and not with `==`.
 pub data Fraction { numerator: Nat, denominator: Nat } where not denominator.is_zero()
+
+pub spec fn Fraction.value(self) -> Ratio { Ratio.of(@numerator.value(), @denominator.value()) }
 
 pub fn Fraction.zero() -> Fraction { Fraction { numerator: Nat.zero(), denominator: nat(1) } }
 
@@ -11,6 +14,8 @@ pub fn Fraction.all() -> Fraction { Fraction { numerator: nat(1), denominator: n
 pub fn Fraction.is_zero(self) -> Bool { @numerator.is_zero() }
 
 pub fn Fraction.is_less_than(self, other: Fraction) -> Bool {
+  claim result == not other.value().is_at_most(@value())
+
   @numerator.mul(other.denominator).compare(other.numerator.mul(@denominator)) < 0
 }
 

@@ -13,6 +13,14 @@ pub spec fn Ratio.of(part: Int, whole: Int) -> Ratio {
 
 pub spec fn Ratio.equals(self, other: Ratio) -> Bool { @top * other.bottom == other.top * @bottom }
 
+pub spec fn Ratio.is_at_most(self, other: Ratio) -> Bool {
+  @top * other.bottom <= other.top * @bottom
+}
+
+pub spec fn Ratio.distance_to(self, other: Ratio) -> Ratio {
+  Ratio { top: (@top * other.bottom - other.top * @bottom).abs(), bottom: @bottom * other.bottom }
+}
+
 pub spec fn Ratio.plus(self, other: Ratio) -> Ratio {
   Ratio { top: @top * other.bottom + other.top * @bottom, bottom: @bottom * other.bottom }
 }

@@ -1,6 +1,6 @@
 // How one region's traffic is divided among sites. The arithmetic is exact, so that a tiny share
 // never rounds to nothing, and equal shares are equal however they were arrived at.
-part lemmas/blending
+part lemmas/blending, lemmas/moving
 
 import big { Nat }
 import ./fraction { Fraction, divide_exactly, least_common_multiple, nat }
@@ -153,6 +153,22 @@ fn Shares.add_scaled(edit self, other: Shares, scale: Nat) {
 // Returns the least portion of a region's traffic that has to go somewhere else to turn one set of
 // shares into the other. Gaining or losing an answer moves all of it.
 pub fn moved(before: Shares, after: Shares) -> Fraction {
+  claim if not before.is_empty() and not after.is_empty() {
+    result.value() == Ratio.of(losses(before, after), before.whole() * after.whole())
+  }
+
+  // No difference is hidden or understated, whether a site loses or gains.
+  claim result.is_zero() == every site: Text { before.share(site).equals(after.share(site)) }
+  claim every site: Text {
+    before.share(site).distance_to(after.share(site)).is_at_most(result.value())
+  }
+
+  prove every site: Text {
+    0 <= before.part(site) <= before.whole() and 0 <= after.part(site) <= after.whole()
+  }
+
+  prove if not before.is_empty() { before.share(before.parts.keys()[0]).top > 0 }
+  prove if not after.is_empty() { after.share(after.parts.keys()[0]).top > 0 }
   if before.is_empty() and after.is_empty() { return Fraction.zero() }
   if before.is_empty() or after.is_empty() { return Fraction.all() }
 
@@ -165,5 +181,41 @@ pub fn moved(before: Shares, after: Shares) -> Fraction {
     if had.checked_sub(kept) is some(loss) { lost = lost.add(loss) }
   }
 
+  prove lost.value() == losses(before, after)
+  prove every site: Text {
+    before.share(site).distance_to(after.share(site)).top <= lost.value()
+  } by {
+    losses_cover_each_change(before, after, site)
+  }
+
+  prove every site: Text {
+    before.share(site)
+      .distance_to(after.share(site))
+      .is_at_most(Ratio.of(lost.value(), before.whole() * after.whole()))
+  } by {
+    scaling_keeps_order(
+      before.share(site).distance_to(after.share(site)).top,
+      lost.value(),
+      before.whole() * after.whole(),
+    )
+  }
+
+  prove if every site: Text { before.share(site).equals(after.share(site)) } {
+    lost.value() == 0
+  } by {
+    prove every entry in before.parts.entry_list() { loss(entry, before, after) == 0 } by {
+      prove before.share(entry.key).equals(after.share(entry.key))
+    }
+  }
+
   Fraction { numerator: lost, denominator: total_before.mul(total_after) }
+}
+
+// What one of the sites in `before` loses, over the product of the two wholes. A gain is negative.
+spec fn loss(entry: MapEntry<Text, Nat>, before: Shares, after: Shares) -> Int {
+  entry.value.value() * after.whole() - after.part(entry.key) * before.whole()
+}
+
+spec fn losses(before: Shares, after: Shares) -> Int {
+  before.parts.entry_list().sum(entry => max(loss(entry, before, after), 0))
 }
