@@ -1,9 +1,10 @@
 // Compares the old policy with the new records, normally and with one site down.
 import ./fraction { Fraction }
 import ./lists { Lists }
-import ./policy { Policy, can_reach, path_of, treats_alike }
+import ./policy { Policy, can_reach, path_of, share, treats_alike }
 import ./records { Record }
 import ./shares { Shares }
+import ./ratio
 
 // Regions that take the same path through the old policy, so that one can stand for them all.
 // Sharing a record isn't enough, since different policies can flatten to the same lists.
@@ -77,6 +78,14 @@ pub spec fn covers(found: [Group], record: Record) -> Bool {
   }
 }
 
+pub fn outage_of(site: Str) -> Set<Text> {
+  claim every name: Text { result.has(name) == (name == site) }
+
+  var down = Set<Text>()
+  down.add(site)
+  down
+}
+
 // Losing a site that normally gets none of the group's traffic changes nothing in either model.
 pub fn Group.is_affected_by(self, lost_site: Str) -> Bool { @lists.primary.has(lost_site) }
 
@@ -118,21 +127,112 @@ pub fn Outcome.largest(self, size: fn(Change) -> Fraction) -> Change {
   @changes[best]
 }
 
-pub fn Group.compare(self, old_policy: Policy, lost_site: Str?) -> Outcome {
-  var down = Set<Text>()
-  if lost_site is some(site) { down.add(site) }
+pub fn Group.compare(self, old_policy: Policy, down: Set<Text>) -> Outcome {
+  claim @is_measured_by(result.moved, old_policy, down)
+  claim every change in result.changes { @has_change(change, old_policy, down) }
+  claim every site: Text {
+    (any change in result.changes { change.site == site })
+      == (share(old_policy, @regions[0], down, site).top > 0 or @lists.share(down, site).top > 0)
+  }
+
   before = old_policy.shares(@regions[0], down)
   after = @lists.shares(down)
-  Outcome { moved: shares.moved(before, after), changes: changes(before, after) }
+  moved = shares.moved(before, after)
+  prove every site: Text {
+    share(old_policy, @regions[0], down, site)
+      .distance_to(after.share(site))
+      .is_at_most(moved.value())
+  } by {
+    ratio.equal_ratios_are_as_far(
+      before.share(site),
+      share(old_policy, @regions[0], down, site),
+      after.share(site),
+      moved.value(),
+    )
+  }
+
+  prove every site: Text {
+    before.share(site).equals(after.share(site))
+      == share(old_policy, @regions[0], down, site).equals(after.share(site))
+  } by {
+    exact = share(old_policy, @regions[0], down, site)
+    if exact.equals(after.share(site)) {
+      ratio.equals_is_transitive(before.share(site), exact, after.share(site))
+    }
+
+    if before.share(site).equals(after.share(site)) {
+      ratio.equals_is_transitive(exact, before.share(site), after.share(site))
+    }
+  }
+
+  found = changes(before, after)
+  prove every change in found { @has_change(change, old_policy, down) } by {
+    ratio.equals_is_transitive(
+      change.before.value(),
+      before.share(change.site),
+      share(old_policy, @regions[0], down, change.site),
+    )
+  }
+
+  Outcome { moved, changes: found }
+}
+
+// `moved` is zero just when the models agree, and no site's share differs by more.
+pub spec fn Group.is_measured_by(
+  self,
+  moved: Fraction,
+  old_policy: Policy,
+  down: Set<Text>,
+) -> Bool {
+  (moved.value().top == 0) == @has_same_shares(old_policy, down)
+    and @differs_by_at_most(moved, old_policy, down)
+}
+
+pub spec fn Group.has_same_shares(self, old_policy: Policy, down: Set<Text>) -> Bool {
+  every site: Text {
+    share(old_policy, @regions[0], down, site).equals(@lists.share(down, site))
+  }
+}
+
+pub spec fn Group.differs_by_at_most(
+  self,
+  bound: Fraction,
+  old_policy: Policy,
+  down: Set<Text>,
+) -> Bool {
+  every site: Text {
+    share(old_policy, @regions[0], down, site)
+      .distance_to(@lists.share(down, site))
+      .is_at_most(bound.value())
+  }
+}
+
+pub spec fn Group.has_change(self, change: Change, old_policy: Policy, down: Set<Text>) -> Bool {
+  change.before.value().equals(share(old_policy, @regions[0], down, change.site))
+    and change.after.value().equals(@lists.share(down, change.site))
 }
 
 fn changes(before: Shares, after: Shares) -> List<Change> {
+  claim every site: Text {
+    (any change in result { change.site == site }) == (before.has(site) or after.has(site))
+  }
+
+  claim every change in result {
+    change.before.value().equals(before.share(change.site))
+      and change.after.value().equals(after.share(change.site))
+  }
+
   total_before = before.total()
   total_after = after.total()
-  sites = before.parts.keys() + after.parts.keys().filter(site => not before.has(site))
-  sites.sorted().map(site => Change {
+  sites_in_either(before, after).map(site => Change {
     site,
     before: before.fraction(site, total_before),
     after: after.fraction(site, total_after),
   })
+}
+
+fn sites_in_either(before: Shares, after: Shares) -> List<Text> {
+  claim every site: Text { result.has(site) == (before.has(site) or after.has(site)) }
+
+  (before.parts.keys() + after.parts.keys().filter(site => not before.has(site))).sorted()
 }

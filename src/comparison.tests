@@ -9,7 +9,8 @@ fn groups_of(old_policy: Policy, limit: SmallLimit = 20) -> List<Group> {
 
 // In whole percentages.
 fn describe(old_policy: Policy, lost_site: Str?) -> Text {
-  outcome = groups_of(old_policy)[0].compare(old_policy, lost_site)
+  down = if lost_site is some(name) { outage_of(name) } else { Set<Text>() }
+  outcome = groups_of(old_policy)[0].compare(old_policy, down)
   sites = outcome.changes.map(it => " {it.site}:{it.before.of(100)}>{it.after.of(100)}")
   "{outcome.moved.of(100)} moved{sites.join("")}"
 }
@@ -67,8 +68,8 @@ test "every region in every outage matches the plain models" (seed: u64, limit: 
   expect found.flat_map(group => group.regions).sorted() == samples.regions.sorted()
   for group in found {
     for lost_site in samples.sites + ["no site"] {
-      outcome =
-        group.compare(sample, if group.is_affected_by(lost_site) { lost_site } else { none })
+      down = if group.is_affected_by(lost_site) { outage_of(lost_site) } else { Set<Text>() }
+      outcome = group.compare(sample, down)
       for region in group.regions {
         expect_as_modeled(outcome, sample, group.lists, region, set_of([lost_site]))
       }

@@ -1,11 +1,21 @@
 // The new model: a region has a primary list and a backup list, and nothing else.
 import ./policy { Policy, answers, can_reach, serves }
+import ./ratio { Ratio }
 import ./shares { Shares }
 import ./weights { Weight, WeightedList }
 
 pub data Lists { primary: WeightedList, backup: WeightedList }
 
 pub fn Lists.has(self, site: Str) -> Bool { @primary.has(site) or @backup.has(site) }
+
+// The portion of the region's traffic that the site gets while the sites in `down` are down.
+pub spec fn Lists.share(self, down: Set<Text>, site: Str) -> Ratio {
+  if @primary.healthy_weight(down) > 0 {
+    @primary.share(down, site)
+  } else {
+    @backup.share(down, site)
+  }
+}
 
 // Returns each site's share of the region's traffic while the sites in `down` are down.
 pub fn Lists.shares(self, down: Set<Text>) -> Shares {
@@ -25,6 +35,7 @@ pub fn Lists.shares(self, down: Set<Text>) -> Shares {
   }
 
   claim result.is_empty() == not has_healthy_site(self, down)
+  claim every site: Text { result.share(site) == @share(down, site) }
 
   primary = @primary.shares(down)
   if primary.is_empty() { @backup.shares(down) } else { primary }

@@ -51,6 +51,21 @@ pub proof fn equals_is_transitive(a: Ratio, b: Ratio, c: Ratio) {
   scaling_keeps_order(a.top * c.bottom, c.top * a.bottom, b.bottom)
 }
 
+pub proof fn equal_ratios_are_as_far(a: Ratio, same_as_a: Ratio, b: Ratio, bound: Ratio) {
+  require a.equals(same_as_a), a.distance_to(b).is_at_most(bound)
+  claim same_as_a.distance_to(b).is_at_most(bound)
+
+  gap = a.distance_to(b).top
+  same_gap = same_as_a.distance_to(b).top
+  multiply_both_sides(a.top * same_as_a.bottom, same_as_a.top * a.bottom, b.bottom)
+  scaling_keeps_order(a.top * b.bottom, b.top * a.bottom, same_as_a.bottom)
+  scaling_keeps_order(same_as_a.top * b.bottom, b.top * same_as_a.bottom, a.bottom)
+  prove gap * same_as_a.bottom == same_gap * a.bottom
+  multiply_both_sides(gap * same_as_a.bottom, same_gap * a.bottom, bound.bottom)
+  scaling_keeps_order(gap * bound.bottom, bound.top * a.bottom * b.bottom, same_as_a.bottom)
+  scaling_keeps_order(same_gap * bound.bottom, bound.top * same_as_a.bottom * b.bottom, a.bottom)
+}
+
 // If each weighted term is some amount over one common denominator, the amounts can just be added.
 pub proof fn mean_over_common_denominator(terms: [Term], amounts: [Int], common: Int) {
   require common > 0, amounts.size == terms.size

@@ -1,6 +1,6 @@
 // What the operator reads before switching to the new records.
 import unicode
-import ./comparison { Group, Outcome }
+import ./comparison { Group, Outcome, outage_of }
 import ./fraction { Fraction }
 import ./input { Network }
 import ./records { Record }
@@ -39,10 +39,11 @@ const not_used = "no region uses it normally"
 const no_answer = "no answer in either model"
 
 fn shares_section(network: Network, groups: [Group], lost_site: Str?) -> Text {
+  down = if lost_site is some(site) { outage_of(site) } else { Set<Text>() }
   var text = ""
   for group in groups {
     if lost_site is some(site) and not group.is_affected_by(site) { continue }
-    outcome = group.compare(network.policy, lost_site)
+    outcome = group.compare(network.policy, down)
     text.add("  {group.regions.join(", ")}: ")
     if outcome.changes.is_empty() {
       text.add("{no_answer}\n")
@@ -69,7 +70,7 @@ fn outage_summary(network: Network, groups: [Group]) -> Text {
     if not groups.any(group => group.is_affected_by(site)) { rows.push([site, "-", "-", not_used]) }
     for group in groups {
       if not group.is_affected_by(site) { continue }
-      outcome = group.compare(network.policy, site)
+      outcome = group.compare(network.policy, outage_of(site))
       rows.push([site, short_name(group), percent(outcome.moved), largest_changes(outcome)])
       if most_moved.is_less_than(outcome.moved) {
         most_moved = outcome.moved

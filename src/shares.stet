@@ -58,6 +58,9 @@ pub fn Shares.total(self) -> Nat {
 
 // The caller passes `total()`, so that it isn't added up again for every site.
 pub fn Shares.fraction(self, site: Str, total: Nat) -> Fraction {
+  proved require total.value() == @whole()
+  claim result.value().equals(@share(site))
+
   part = @parts.get(site) else return Fraction.zero()
   Fraction { numerator: part, denominator: total }
 }

@@ -1,5 +1,6 @@
 // The new service's lists, and how exact shares become their small whole-number weights.
 import ./fraction { nat, rescale }
+import ./ratio { Ratio }
 import ./shares { Shares }
 
 // The search for weights takes time in proportion to their limit, which is meant to be small.
@@ -16,12 +17,27 @@ pub fn WeightedList.entries(self) -> List<Entry> {
   @weights.map((site, weight) => Entry { site, weight }).sorted_by(entry => entry.site[..])
 }
 
+pub spec fn WeightedList.healthy_weight(self, down: Set<Text>) -> Int {
+  @weights.entry_list().sum(entry => if down.has(entry.key) { 0 } else { entry.value })
+}
+
 // The healthy sites divide the traffic by their weights.
+pub spec fn WeightedList.share(self, down: Set<Text>, site: Str) -> Ratio {
+  Ratio.of(if down.has(site) { 0 } else { @weights.get(site) else 0 }, @healthy_weight(down))
+}
+
 pub fn WeightedList.shares(self, down: Set<Text>) -> Shares {
   claim every site: Text { result.has(site) == (@has(site) and not down.has(site)) }
+  claim result.whole() == @healthy_weight(down)
+  claim every site: Text { result.share(site) == @share(down, site) }
 
   var healthy = Shares.no_answer()
   for site, weight in @weights {
+    invariant every name: Text {
+      healthy.part(name)
+        == if down.has(name) or _rest.has(name) { 0 } else { @weights.get(name) else 0 }
+    }
+
     if not down.has(site) { healthy.add(site, nat(weight)) }
   }
 
