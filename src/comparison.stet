@@ -1,6 +1,6 @@
 // Compares the old policy with the new records, normally and with one site down.
 import ./fraction { Fraction }
-import ./lists { Lists }
+import ./lists { Lists, keeps_normal_sites }
 import ./policy { Policy, can_reach, path_of, share, treats_alike }
 import ./records { Record }
 import ./shares { Shares }
@@ -88,6 +88,34 @@ pub fn outage_of(site: Str) -> Set<Text> {
 
 // Losing a site that normally gets none of the group's traffic changes nothing in either model.
 pub fn Group.is_affected_by(self, lost_site: Str) -> Bool { @lists.primary.has(lost_site) }
+
+// The group's lists were made for its policy, which has an answer for it.
+pub spec fn Group.is_converted_from(self, old_policy: Policy) -> Bool {
+  keeps_normal_sites(@lists, old_policy, @regions[0]) and not @lists.primary.weights.is_empty()
+}
+
+pub spec fn Group.is_served_normally(self, old_policy: Policy, down: Set<Text>) -> Bool {
+  every site: Text {
+    share(old_policy, @regions[0], down, site) == share(old_policy, @regions[0], Set(), site)
+      and @lists.share(down, site) == @lists.share(Set(), site)
+  }
+}
+
+// So the report loses nothing by skipping such an outage.
+pub proof fn unaffected_group_is_served_normally(group: Group, old_policy: Policy, lost_site: Str) {
+  require group.is_converted_from(old_policy), not group.is_affected_by(lost_site)
+  claim group.is_served_normally(old_policy, outage_of(lost_site))
+
+  down = outage_of(lost_site)
+  prove group.lists.primary.healthy_weight(down) == group.lists.primary.healthy_weight(Set())
+  prove group.lists.primary.healthy_weight(down) > 0
+  prove every site: Text {
+    share(old_policy, group.regions[0], down, site)
+      == share(old_policy, group.regions[0], Set(), site)
+  } by {
+    policy.idle_outage_keeps_shares(old_policy, group.regions[0], down, site)
+  }
+}
 
 // Returns the standbys that two lists have no room for, such as a failover's third choice. No
 // single outage shows that they're gone.

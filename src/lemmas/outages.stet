@@ -114,3 +114,44 @@ pub proof fn idle_outage_keeps_sites(policy: Policy, region: Str, down: Set<Text
     }
   }
 }
+
+// Nor does it change how much each of them gets.
+pub proof fn idle_outage_keeps_shares(policy: Policy, region: Str, down: Set<Text>, site: Str) {
+  require are_idle(policy, region, down)
+  claim share(policy, region, down, site) == share(policy, region, Set(), site)
+
+  match policy {
+    :site(_) => {}
+    :split(branches) => {
+      prove every branch in branches {
+        branch_term(branch, region, down, site) == branch_term(branch, region, Set(), site)
+      } by {
+        if branch.millionths > 0 {
+          idle_outage_keeps_sites(branch.policy, region, down, site)
+          idle_outage_keeps_shares(branch.policy, region, down, site)
+        }
+      }
+
+      map_same(
+        branches,
+        branch => branch_term(branch, region, down, site),
+        branch => branch_term(branch, region, Set(), site),
+      )
+    }
+    :failover(choices) => {
+      prove every choice in choices {
+        if answers(choice, region, down) { answers(choice, region, Set()) }
+      } by {
+        recovery_keeps_answer(choice, region, down, Set())
+      }
+
+      if choices.find_where(choice => answers(choice, region, Set())) is some(first) {
+        idle_outage_keeps_sites(choices[first], region, down, site)
+        idle_outage_keeps_shares(choices[first], region, down, site)
+      }
+    }
+    :by_region(rules) => if deciding_rule(rules, region) is some(at) {
+      idle_outage_keeps_shares(rules[at].policy, region, down, site)
+    }
+  }
+}
