@@ -1,5 +1,5 @@
 // The new service's records. Regions with identical lists share one.
-import ./lists { Lists, flatten, is_faithful }
+import ./lists { Lists, flatten, is_faithful, keeps_normal_sites }
 import ./policy { Policy, answers }
 import ./weights { Weight }
 
@@ -15,6 +15,10 @@ pub fn convert(old_policy: Policy, regions: [Text], limit: Weight) -> List<Recor
     every record in result { suits_its_regions(record, old_policy, limit) }
   }
 
+  claim if succeeds {
+    every record in result { record.is_converted_from(old_policy) }
+  }
+
   claim if succeeds { lists_differ(result) }
 
   // No region is lost, repeated or made up.
@@ -25,6 +29,10 @@ pub fn convert(old_policy: Policy, regions: [Text], limit: Weight) -> List<Recor
   var records = List<Record>()
   for at, region in regions {
     invariant every record in records { suits_its_regions(record, old_policy, limit) }
+    invariant every record in records {
+      record.regions.size > 0 and not record.lists.primary.weights.is_empty()
+    }
+
     invariant every name: Text { times_listed(records, name) == regions[..at].count_of(name) }
 
     own_lists = flatten(old_policy, region, limit)
@@ -47,6 +55,13 @@ spec fn suits_its_regions(record: Record, old_policy: Policy, limit: Weight) -> 
     record.lists == flatten(old_policy, region, limit)
       and is_faithful(record.lists, old_policy, region, limit)
   }
+}
+
+// The record isn't empty, and its primary sites are those that each of its regions uses normally.
+pub spec fn Record.is_converted_from(self, old_policy: Policy) -> Bool {
+  @regions.size > 0
+    and not @lists.primary.weights.is_empty()
+    and every region in @regions { keeps_normal_sites(@lists, old_policy, region) }
 }
 
 spec fn lists_differ(records: [Record]) -> Bool {

@@ -1,13 +1,16 @@
 // What the operator reads before switching to the new records.
 import unicode
-import ./comparison { Group, Outcome, outage_of }
+import ./comparison { Group, outage_of }
 import ./fraction { Fraction }
 import ./input { Network }
 import ./records { Record }
+import ./summary { Row, Shift }
 import ./weights { WeightedList }
 
 // `details` adds a section for each outage, with every site's shares.
 pub fn report(network: Network, converted: [Record], details: Bool) -> Text {
+  proved require every record in converted { record.is_converted_from(network.policy) }
+
   groups = comparison.groups(network.policy, converted)
   var sections: List<Text> = [records_section(converted), shares_section(network, groups, none)]
   if details {
@@ -64,24 +67,37 @@ fn shares_section(network: Network, groups: [Group], lost_site: Str?) -> Text {
 }
 
 fn outage_summary(network: Network, groups: [Group]) -> Text {
-  var rows: List<List<Text>> = [["down", "regions", "moves", "largest changes (old -> new)"]]
+  proved require every group in groups { group.is_converted_from(network.policy) }
+
+  rows = summary.outage_rows(network.policy, groups, network.sites.keys())
   var most_moved = Fraction.zero(), verdict = "The models agree in every outage listed."
-  for site in network.sites {
-    if not groups.any(group => group.is_affected_by(site)) { rows.push([site, "-", "-", not_used]) }
-    for group in groups {
-      if not group.is_affected_by(site) { continue }
-      outcome = group.compare(network.policy, outage_of(site))
-      rows.push([site, short_name(group), percent(outcome.moved), largest_changes(outcome)])
-      if most_moved.is_less_than(outcome.moved) {
-        most_moved = outcome.moved
-        verdict = "At worst, {percent(most_moved)} moves, for {short_name(group)} with {site} down."
-      }
+  for row in rows {
+    if most_moved.is_less_than(row.moved) {
+      most_moved = row.moved
+      verdict = "At worst, {percent(most_moved)} moves, for {short_name(groups[row.group])} with {row.lost_site} down."
     }
   }
 
   "Single-site outages (a region that isn't named is served as it is normally)\n"
-    + indented("  ", unicode.format_table(rows, [:left, :left, :right]))
+    + indented("  ", outage_table(network.sites, groups, rows))
     + "  {verdict}\n"
+}
+
+fn outage_table(sites: Set<Text>, groups: [Group], rows: [Row]) -> Text {
+  var cells: List<List<Text>> = [["down", "regions", "moves", "largest changes (old -> new)"]]
+  by_site = rows.group_by(row => row.lost_site)
+  for site in sites {
+    own_rows = by_site.get(site) else {
+      cells.push([site, "-", "-", not_used])
+      continue
+    }
+
+    for row in own_rows {
+      cells.push([site, short_name(groups[row.group]), percent(row.moved), shift_text(row.shift)])
+    }
+  }
+
+  unicode.format_table(cells, [:left, :left, :right])
 }
 
 fn dropped_section(network: Network, groups: [Group]) -> Text? {
@@ -101,13 +117,14 @@ fn short_name(group: Group) -> Text {
   "{group.regions[0]} and {group.regions.size - 1} more"
 }
 
-// Names the site that loses the most, and the one that gains the most.
-fn largest_changes(outcome: Outcome) -> Text {
-  if outcome.changes.is_empty() { return no_answer }
-  if outcome.moved.is_zero() { return "none" }
-  [outcome.largest(change => change.loss()), outcome.largest(change => change.gain())]
-    .map(change => "{change.site} {percent(change.before)} -> {percent(change.after)}")
-    .join(", ")
+fn shift_text(shift: Shift) -> Text {
+  match shift {
+    :unanswered => no_answer
+    :unchanged => "none"
+    :largest(loss, gain) => [loss, gain]
+      .map(change => "{change.site} {percent(change.before)} -> {percent(change.after)}")
+      .join(", ")
+  }
 }
 
 // Only nothing is shown as 0%, and only everything as 100%.
