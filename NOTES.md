@@ -23,5 +23,6 @@
 - If two lists of weights are equally close, the smaller weights win.
 - A list is sorted by site name. Records and regions keep the order of the file's `regions`.
 - The report groups regions that take the same path through the old policy, so it may show one record's regions in several groups.
+- The verdict below the outage table covers every region in every single-site outage, including a region that doesn't use the lost site and whose shares differ normally. A tie goes to the first row of the table.
 - Percentages are rounded to two places, but only nothing is `0%` and only everything is `100%`. What would round to those is `<0.01%` or `>99.99%`.
 - `--out` can't be the policy file. The records are saved before the report is printed, and the exit code is 0 however much the models differ.

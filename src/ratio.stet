@@ -51,6 +51,15 @@ pub proof fn equals_is_transitive(a: Ratio, b: Ratio, c: Ratio) {
   scaling_keeps_order(a.top * c.bottom, c.top * a.bottom, b.bottom)
 }
 
+pub proof fn at_most_is_transitive(a: Ratio, b: Ratio, c: Ratio) {
+  require a.is_at_most(b), b.is_at_most(c)
+  claim a.is_at_most(c)
+
+  scaling_keeps_order(a.top * b.bottom, b.top * a.bottom, c.bottom)
+  scaling_keeps_order(b.top * c.bottom, c.top * b.bottom, a.bottom)
+  scaling_keeps_order(a.top * c.bottom, c.top * a.bottom, b.bottom)
+}
+
 pub proof fn equal_ratios_are_as_far(a: Ratio, same_as_a: Ratio, b: Ratio, bound: Ratio) {
   require a.equals(same_as_a), a.distance_to(b).is_at_most(bound)
   claim same_as_a.distance_to(b).is_at_most(bound)

@@ -69,18 +69,21 @@ fn shares_section(network: Network, groups: [Group], lost_site: Str?) -> Text {
 fn outage_summary(network: Network, groups: [Group]) -> Text {
   proved require every group in groups { group.is_converted_from(network.policy) }
 
-  rows = summary.outage_rows(network.policy, groups, network.sites.keys())
-  var most_moved = Fraction.zero(), verdict = "The models agree in every outage listed."
-  for row in rows {
-    if most_moved.is_less_than(row.moved) {
-      most_moved = row.moved
-      verdict = "At worst, {percent(most_moved)} moves, for {short_name(groups[row.group])} with {row.lost_site} down."
-    }
-  }
-
+  found = summary.summarize(network.policy, groups, network.sites.keys())
   "Single-site outages (a region that isn't named is served as it is normally)\n"
-    + indented("  ", outage_table(network.sites, groups, rows))
-    + "  {verdict}\n"
+    + indented("  ", outage_table(network.sites, groups, found.rows))
+    + "  {verdict(groups, found.worst)}\n"
+}
+
+const models_agree = "The models agree in every outage listed."
+
+fn verdict(groups: [Group], worst: Row?) -> Text {
+  claim (result == models_agree) == (worst is none)
+
+  row = worst else return models_agree
+  group = groups[row.group]
+  aside = if group.is_affected_by(row.lost_site) { "" } else { ", as it does normally" }
+  "At worst, {percent(row.moved)} moves, for {short_name(group)} with {row.lost_site} down{aside}."
 }
 
 fn outage_table(sites: Set<Text>, groups: [Group], rows: [Row]) -> Text {
@@ -129,6 +132,8 @@ fn shift_text(shift: Shift) -> Text {
 
 // Only nothing is shown as 0%, and only everything as 100%.
 fn percent(portion: Fraction) -> Text {
+  claim (result == "0%") == portion.is_zero()
+
   if portion.is_zero() { return "0%" }
   if not portion.is_less_than(Fraction.all()) { return "100%" }
   match portion.of(10_000) {

@@ -63,6 +63,23 @@ test "a difference too small for the figures is still reported" {
   expect text.contains("east: <0.01% moves\n    a  50.00%  ->  50.00%\n")
 }
 
+test "the verdict counts a region that another site's outage leaves as it is" {
+  rounded = split([(1, site("a")), (99, site("b"))])
+  verdict = "  At worst, 3.76% moves, for east with c down, as it does normally.\n"
+  expect report_on(rounded).ends_with(verdict)
+
+  // West's own outages move nothing in one case, and 0.54% in the other.
+  nearly_even = split([(34, site("a")), (33, site("b")), (33, site("c"))])
+  west = each(failover([site("c"), site("a")]), nearly_even)
+  expect report_on(by_region("east", rounded, west), ["east", "west"]).ends_with(verdict)
+}
+
+test "a normal difference that no outage leaves in place isn't in the verdict" {
+  text = report_on(split([(1, site("a")), (1, site("b")), (98, site("c"))]))
+  expect text.contains("east: 7.09% moves")
+  expect text.ends_with("  At worst, 3.75% moves, for east with a down.\n")
+}
+
 test "a large group is shortened only in the outage table" {
   text = report_on(failover([site("a"), site("b")]), ["r1", "r2", "r3", "r4"])
   expect text.contains("r1, r2, r3, r4: 0% moves") and text.contains("a     r1 and 3 more")

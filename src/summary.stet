@@ -2,6 +2,7 @@
 import ./comparison { Change, Group, Outcome, outage_of }
 import ./fraction { Fraction }
 import ./policy { Policy }
+import ./ratio
 
 // How the models differ for one group, with one site down. `group` is its position in the list.
 pub data Row { lost_site: Text, group: Size, moved: Fraction, shift: Shift }
@@ -15,6 +16,124 @@ pub spec fn Row.is_true(self, old_policy: Policy, groups: [Group]) -> Bool {
 
 pub spec fn has_row(rows: [Row], lost_site: Str, group: Int) -> Bool {
   any row in rows { row.lost_site == lost_site and row.group == group }
+}
+
+pub data Summary { rows: List<Row>, worst: Row? }
+
+// `worst` is the outage that moves the most. It may be one that has no row, since a group whose
+// shares differ normally still differs when a site that it doesn't use is down.
+pub fn summarize(old_policy: Policy, groups: [Group], sites: [Text]) -> Summary {
+  proved require every group in groups { group.is_converted_from(old_policy) }
+  claim result.rows == outage_rows(old_policy, groups, sites)
+  claim (result.worst is none) == every site in sites {
+    every group in groups { group.has_same_shares(old_policy, outage_of(site)) }
+  }
+
+  claim if result.worst is some(worst) {
+    sites.has(worst.lost_site)
+      and worst.is_true(old_policy, groups)
+      and (every row in result.rows { row.moved.value().is_at_most(worst.moved.value()) })
+      and every site in sites {
+        every group in groups {
+          group.differs_by_at_most(worst.moved, old_policy, outage_of(site))
+        }
+      }
+  }
+
+  rows = outage_rows(old_policy, groups, sites)
+  candidates = rows + idle_rows(old_policy, groups, sites)
+  prove every site in sites {
+    every group in groups {
+      any row in candidates { group.is_measured_by(row.moved, old_policy, outage_of(site)) }
+    }
+  }
+
+  worst = most_moved(candidates)
+  proof if worst is some(found) {
+    prove every site in sites {
+      every group in groups {
+        group.differs_by_at_most(found.moved, old_policy, outage_of(site))
+      }
+    } by {
+      prove every row in candidates {
+        if group.differs_by_at_most(row.moved, old_policy, outage_of(site)) {
+          group.differs_by_at_most(found.moved, old_policy, outage_of(site))
+        }
+      } by {
+        comparison.larger_bound_holds(group, row.moved, found.moved, old_policy, outage_of(site))
+      }
+    }
+  }
+
+  Summary { rows, worst }
+}
+
+// A tie goes to the first. Returns none if nothing moves.
+fn most_moved(rows: [Row]) -> Row? {
+  claim (result is none) == every row in rows { row.moved.is_zero() }
+  claim if result is some(worst) {
+    rows.has(worst)
+      and not worst.moved.is_zero()
+      and every row in rows { row.moved.value().is_at_most(worst.moved.value()) }
+  }
+
+  if rows.is_empty() { return none }
+  var worst = 0
+  for at, row in rows {
+    invariant 0 <= worst < rows.size
+    invariant every done in 0..at {
+      rows[done].moved.value().is_at_most(rows[worst].moved.value())
+    }
+
+    if rows[worst].moved.is_less_than(row.moved) {
+      prove every done in 0..at { rows[done].moved.value().is_at_most(row.moved.value()) } by {
+        ratio.at_most_is_transitive(
+          rows[done].moved.value(),
+          rows[worst].moved.value(),
+          row.moved.value(),
+        )
+      }
+
+      worst = at
+    }
+  }
+
+  if rows[worst].moved.is_zero() { none } else { rows[worst] }
+}
+
+// For each group, the first site that it doesn't use normally stands for all such sites.
+fn idle_rows(old_policy: Policy, groups: [Group], sites: [Text]) -> List<Row> {
+  proved require every group in groups { group.is_converted_from(old_policy) }
+  claim every row in result { sites.has(row.lost_site) and row.is_true(old_policy, groups) }
+  claim every group in groups { has_idle_outages(result, group, old_policy, sites) }
+
+  var rows = List<Row>()
+  for at, group in groups {
+    invariant every row in rows { sites.has(row.lost_site) and row.is_true(old_policy, groups) }
+    invariant every done in 0..at { has_idle_outages(rows, groups[done], old_policy, sites) }
+
+    idle = sites.first_where(site => not group.is_affected_by(site)) else continue
+    row = row_for(idle, at, old_policy, groups)
+    prove every site in sites {
+      group.is_affected_by(site) or group.is_measured_by(row.moved, old_policy, outage_of(site))
+    } by {
+      if not group.is_affected_by(site) {
+        comparison.unaffected_group_is_served_normally(group, old_policy, idle)
+        comparison.unaffected_group_is_served_normally(group, old_policy, site)
+      }
+    }
+
+    rows.push(row)
+  }
+
+  rows
+}
+
+spec fn has_idle_outages(rows: [Row], group: Group, old_policy: Policy, sites: [Text]) -> Bool {
+  every site in sites {
+    group.is_affected_by(site)
+      or any row in rows { group.is_measured_by(row.moved, old_policy, outage_of(site)) }
+  }
 }
 
 // Has a row for each site and each group that uses it normally, in the order of the sites.
