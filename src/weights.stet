@@ -12,8 +12,20 @@ pub fn WeightedList.has(self, site: Str) -> Bool { @weights.has(site) }
 
 pub data Entry { site: Text, weight: Weight }
 
+// The entries have each of the list's sites once, with its own weight, and nothing else.
+pub spec fn WeightedList.is_written_as(self, entries: [Entry]) -> Bool {
+  entries.size == @weights.size
+    and (every entry in entries { @weights.get(entry.site) == entry.weight })
+    and every site, weight in @weights {
+      any entry in entries { entry.site == site and entry.weight == weight }
+    }
+}
+
 // Sorted by name, so that identical lists are written alike.
 pub fn WeightedList.entries(self) -> List<Entry> {
+  claim @is_written_as(result)
+  claim every at in 1..result.size { result[at - 1].site <= result[at].site }
+
   @weights.map((site, weight) => Entry { site, weight }).sorted_by(entry => entry.site[..])
 }
 
