@@ -3,9 +3,7 @@ import cli
 import io
 import system
 import ./input
-import ./output
-import ./records
-import ./report
+import ./migration
 import ./weights { Weight }
 
 // Flattens a nested traffic policy into primary and backup lists, and compares the two.
@@ -43,35 +41,24 @@ fn save_records(path: Path, text: Str) {
 }
 
 fn run(options: Options) {
-  // All that's saved is the conversion of the whole policy that was read, within the chosen limit.
+  // All that's ever saved is a file that keeps the rules for the policy that was read.
   claim never uses files except [read_policy, save_records]
   claim before save_records(_, text) {
-    any records.convert(_, _, _) returned converted { output.has_records(text, converted) }
-  }
-
-  claim before records.convert(old_policy, regions, limit) {
-    limit == options.max_weight and any input.parse(_) returned network {
-      identical(old_policy, network.policy) and regions == network.regions.keys()
+    any input.parse(_) returned network {
+      migration.is_faithful_file(text, network, options.max_weight)
     }
-  }
-
-  // The report is about those same records, and every site in the file.
-  claim before report.report(network, converted, _) {
-    (any input.parse(_) returned parsed { identical(network, parsed) })
-      and any records.convert(_, _, _) returned found { identical(converted, found) }
   }
 
   claim if succeeds and options.out is not none { save_records returned _ }
 
   source = read_policy(options)
   network = input.parse(source) catch e { fail Failure.bad_policy(e.message) }
-  converted = records.convert(network.policy, network.regions.keys(), options.max_weight) catch e {
+  prepared = migration.prepare(network, options.max_weight, options.details) catch e {
     fail Failure.bad_policy("the policy has no answer for {e.region}, even with every site healthy")
   }
 
-  if options.out is some(out) { save_records(out.path(), output.records_json(converted)) }
-
-  io.with_stdout(add => add(report.report(network, converted, options.details))) catch e {
+  if options.out is some(out) { save_records(out.path(), prepared.records_json) }
+  io.with_stdout(add => add(prepared.report)) catch e {
     fail Failure.write_failed("the report is incomplete: {e}")
   }
 }

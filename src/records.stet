@@ -64,12 +64,12 @@ pub spec fn Record.is_converted_from(self, old_policy: Policy) -> Bool {
     and every region in @regions { keeps_normal_sites(@lists, old_policy, region) }
 }
 
-spec fn lists_differ(records: [Record]) -> Bool {
+pub spec fn lists_differ(records: [Record]) -> Bool {
   every i in 0..records.size {
     every j in 0..i { records[j].lists != records[i].lists }
   }
 }
 
-spec fn times_listed(records: [Record], region: Text) -> Int {
+pub spec fn times_listed(records: [Record], region: Text) -> Int {
   records.sum(record => record.regions.count_of(region))
 }

@@ -1,0 +1,47 @@
+// All that the command works out from a policy: the file for the name service, and the report.
+import ./input { Network }
+import ./lists { is_faithful }
+import ./output
+import ./policy { answers }
+import ./records { Record, lists_differ, times_listed }
+import ./report
+import ./weights { Weight }
+
+pub data Migration { records_json: Text, report: Text }
+
+pub fn prepare(network: Network, limit: Weight, details: Bool) -> Migration {
+  claim fails == any region in network.regions { not answers(network.policy, region, Set()) }
+  claim if succeeds { is_faithful_file(result.records_json, network, limit) }
+
+  // The report is about the records in that file, and every site in the network.
+  claim if succeeds {
+    any report.report(reported, converted, _) returned text {
+      identical(reported, network)
+        and output.has_records(result.records_json, converted)
+        and result.report == text
+    }
+  }
+
+  converted = records.convert(network.policy, network.regions.keys(), limit)
+  records_json = output.records_json(converted)
+  prove output.has_records(records_json, converted) and keep_rules(converted, network, limit)
+  Migration { records_json, report: report.report(network, converted, details) }
+}
+
+pub spec fn is_faithful_file(text: [u8], network: Network, limit: Int) -> Bool {
+  any written: List<Record> {
+    output.has_records(text, written) and keep_rules(written, network, limit)
+  }
+}
+
+spec fn keep_rules(written: [Record], network: Network, limit: Int) -> Bool {
+  lists_differ(written)
+    and (every region: Text {
+      times_listed(written, region) == if network.regions.has(region) { 1 } else { 0 }
+    })
+    and every record in written {
+      record.regions.size > 0 and every region in record.regions {
+        is_faithful(record.lists, network.policy, region, limit)
+      }
+    }
+}
