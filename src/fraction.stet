@@ -31,10 +31,22 @@ pub fn Fraction.of(self, scale: Size) -> Int { rescale(@numerator, @denominator,
 // Returns `scale` times `part` divided by `whole`, to the nearest whole number. A half rounds up.
 pub fn rescale(part: Nat, whole: Nat, scale: Size) -> Int {
   claim if part.value() <= whole.value() { 0 <= result <= scale }
+  claim whole.value() > 0 and result == rounded(part.value() * scale, whole.value())
 
   scaled = part.mul(nat(scale))
   halves = divide(scaled.add(scaled), whole).to_u64() else panic("a part is within its whole")
   (Int(halves) + 1) / 2
+}
+
+pub spec fn rounded(dividend: Int, divisor: Int) -> Int {
+  if divisor > 0 { (2 * dividend / divisor + 1) / 2 } else { 0 }
+}
+
+pub proof fn rounding_keeps_order(smaller: Int, larger: Int, scale: Int, divisor: Int) {
+  require 0 <= smaller <= larger, scale >= 0
+  claim rounded(smaller * scale, divisor) <= rounded(larger * scale, divisor)
+
+  scaling_keeps_order(smaller, larger, scale)
 }
 
 pub fn nat(number: Size) -> Nat { Nat.from_u64(u64(number)) }

@@ -1,5 +1,5 @@
 // The new model: a region has a primary list and a backup list, and nothing else.
-import ./policy { Policy, answers, can_reach, serves }
+import ./policy { Policy, answers, can_reach, serves, share }
 import ./ratio { Ratio }
 import ./shares { Shares }
 import ./weights { Weight, WeightedList }
@@ -64,6 +64,9 @@ pub fn flatten(old_policy: Policy, region: Str, limit: Weight) -> Lists {
     policy.serves_only_reachable_sites(old_policy, region, no_sites, site)
   }
 
+  proof parts_have_policy_order(lists.primary, normal, old_policy, region, no_sites)
+  proof parts_have_policy_order(lists.backup, fallback, old_policy, region, primary_sites)
+
   // The backup was worked out with the primary sites down, so it has none of them.
   prove every site: Text {
     if fallback.has(site) { can_reach(old_policy, region, site) and not normal.has(site) }
@@ -125,6 +128,10 @@ pub spec fn is_faithful(lists: Lists, old_policy: Policy, region: Str, limit: In
     and keeps_normal_sites(lists, old_policy, region)
     and keeps_standbys(lists, old_policy, region)
     and has_small_weights(lists, limit)
+    and keeps_order(lists.primary, old_policy, region, Set())
+    and (any down: Set<Text> {
+      is_outage_of_all(lists.primary, down) and keeps_order(lists.backup, old_policy, region, down)
+    })
     and survives_one_outage(lists, old_policy, region)
     and covers_one_outage(lists, old_policy, region)
 }
@@ -162,6 +169,59 @@ spec fn is_outage_of_all(list: WeightedList, down: Set<Text>) -> Bool {
 pub spec fn has_small_weights(lists: Lists, limit: Int) -> Bool {
   (every _, weight in lists.primary.weights { 1 <= weight <= limit })
     and every _, weight in lists.backup.weights { 1 <= weight <= limit }
+}
+
+// A site with a larger share under the old policy never has a smaller weight.
+pub spec fn keeps_order(
+  list: WeightedList,
+  old_policy: Policy,
+  region: Str,
+  down: Set<Text>,
+) -> Bool {
+  every a, weight_a in list.weights {
+    every b, weight_b in list.weights {
+      if share(old_policy, region, down, a).is_at_most(share(old_policy, region, down, b)) {
+        weight_a <= weight_b
+      }
+    }
+  }
+}
+
+proof fn parts_have_policy_order(
+  list: WeightedList,
+  exact: Shares,
+  old_policy: Policy,
+  region: Str,
+  down: Set<Text>,
+) {
+  require list.keeps_order_of(exact), every site: Text { list.has(site) == exact.has(site) }
+  require every site: Text {
+    exact.share(site).equals(share(old_policy, region, down, site))
+  }
+
+  claim keeps_order(list, old_policy, region, down)
+
+  prove every a, _ in list.weights {
+    every b, _ in list.weights {
+      if share(old_policy, region, down, a).is_at_most(share(old_policy, region, down, b)) {
+        exact.part(a) <= exact.part(b)
+      }
+    }
+  } by {
+    if share(old_policy, region, down, a).is_at_most(share(old_policy, region, down, b)) {
+      ratio.at_most_is_transitive(
+        exact.share(a),
+        share(old_policy, region, down, a),
+        share(old_policy, region, down, b),
+      )
+      ratio.at_most_is_transitive(
+        exact.share(a),
+        share(old_policy, region, down, b),
+        exact.share(b),
+      )
+      scaling_keeps_order(exact.part(a), exact.part(b), exact.whole())
+    }
+  }
 }
 
 // Whichever one site goes down, if the old policy would still answer, so would the lists.

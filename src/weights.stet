@@ -1,5 +1,5 @@
 // The new service's lists, and how exact shares become their small whole-number weights.
-import ./fraction { nat, rescale }
+import ./fraction { nat, rescale, rounded }
 import ./ratio { Ratio }
 import ./shares { Shares }
 
@@ -61,10 +61,13 @@ pub fn WeightedList.shares(self, down: Set<Text>) -> Shares {
 pub fn approximate(exact: Shares, limit: Weight) -> WeightedList {
   claim every site: Text { result.has(site) == exact.has(site) }
   claim every _, weight in result.weights { 1 <= weight <= limit }
+  claim result.keeps_order_of(exact)
 
   var best = in_proportion(exact, 1)
   var least_moved = shares.moved(exact, best.shares(Set()))
   for top in 2..=limit {
+    invariant best.keeps_order_of(exact)
+
     if least_moved.is_zero() { break }
     candidate = in_proportion(exact, top)
     moved = shares.moved(exact, candidate.shares(Set()))
@@ -81,10 +84,34 @@ pub fn approximate(exact: Shares, limit: Weight) -> WeightedList {
 fn in_proportion(exact: Shares, top: Weight) -> WeightedList {
   claim every site: Text { result.has(site) == exact.has(site) }
   claim every _, weight in result.weights { weight <= top }
+  claim result.keeps_order_of(exact)
 
   largest = exact.largest_part()
   var weights = Map<Text, Weight>()
   for site, part in exact.parts { weights[site] = max(1, rescale(part, largest, top)) }
 
+  prove every site, weight in weights {
+    weight == max(1, rounded(exact.part(site) * top, largest.value()))
+  }
+
+  prove every a, weight_a in weights {
+    every b, weight_b in weights {
+      if exact.part(a) <= exact.part(b) { weight_a <= weight_b }
+    }
+  } by {
+    if exact.part(a) <= exact.part(b) {
+      fraction.rounding_keeps_order(exact.part(a), exact.part(b), top, largest.value())
+    }
+  }
+
   WeightedList { weights }
+}
+
+// A larger share never has a smaller weight, so equal shares have equal weights.
+pub spec fn WeightedList.keeps_order_of(self, exact: Shares) -> Bool {
+  every a, weight_a in @weights {
+    every b, weight_b in @weights {
+      if exact.part(a) <= exact.part(b) { weight_a <= weight_b }
+    }
+  }
 }
