@@ -1,7 +1,7 @@
 // Reads a policy file, and refuses one that could be a slip of the operator's. README.md describes
 // the format.
 import json { Node }
-import ./policy { Branch, Millionths, Policy, Rule }
+import ./policy { Branch, Millionths, Policy, Rule, can_reach }
 
 // Sites and regions are in the file's order.
 pub data Network { sites: Set<Text>, regions: Set<Text>, policy: Policy }
@@ -14,10 +14,21 @@ const percent_places = 4
 const whole: Millionths = 1_000_000
 
 pub fn parse(source: [u8]) -> Network {
+  // The report tries the outage of each listed site, so no other may get traffic.
+  claim if succeeds { reaches_only(result.policy, result.sites) }
+
   read_network(source) catch json.Error(e) {
     // The error's own text hides a misspelled key, which is just what the operator needs to see.
     place = if e.path.is_empty() { "the input" } else { "{e.path}:" }
     fail InvalidInput { message: "{place} {e.reason}" }
+  }
+}
+
+pub spec fn reaches_only(policy: Policy, sites: Set<Text>) -> Bool {
+  every region: Text {
+    every site: Text {
+      if can_reach(policy, region, site) { sites.has(site) }
+    }
   }
 }
 
@@ -58,6 +69,8 @@ fn is_name(text: Str) -> Bool {
 }
 
 fn Known.read_policy(self, node: Node) -> Policy {
+  claim if succeeds { reaches_only(result, @sites) }
+
   if node.value() is :text(site) {
     if not @sites.has(site) { fail node.error("isn't one of the sites") }
     return :site(site)
@@ -83,6 +96,10 @@ fn Known.read_policy(self, node: Node) -> Policy {
 }
 
 fn Known.read_branches(self, node: Node) -> List<Branch> {
+  claim if succeeds {
+    every branch in result { reaches_only(branch.policy, @sites) }
+  }
+
   branches = some_items(node).map(item => {
     item.deny_unknown_names(["percent", "to"])
     millionths = item.at("percent").decimal(0, whole, percent_places)
@@ -97,6 +114,10 @@ fn Known.read_branches(self, node: Node) -> List<Branch> {
 }
 
 fn Known.read_rules(self, node: Node) -> List<Rule> {
+  claim if succeeds {
+    every rule in result { reaches_only(rule.policy, @sites) }
+  }
+
   var rules = List<Rule>(), covered = Set<Text>()
   for item in some_items(node) {
     item.deny_unknown_names(["regions", "to"])

@@ -27,6 +27,13 @@ test "every kind of policy is read" {
   )
 }
 
+test "any policy is read back as it was written" (seed: u64) {
+  sample = samples.random_policy(seed)
+  network = parse(samples.policy_file(sample))
+  expect network.policy == sample
+  expect network.sites.keys() == samples.sites and network.regions.keys() == samples.regions
+}
+
 fn split_json(first: Str, second: Str) -> Text {
   `{"split": [{"to": "a", "percent": ` + first + `}, {"to": "b", "percent": ` + second + "}]}"
 }

@@ -1,4 +1,5 @@
 // Short ways to write policies and shares in tests, and small random policies.
+import json
 import random
 import ./fraction { nat }
 import ./policy { Branch, Policy, Rule }
@@ -71,9 +72,58 @@ fn grow(edit rng: random.Rng, depth: Int) -> Policy {
     }
     3 | 4 => :failover(List.filled_by(1 + rng.below(3), _ => grow(edit rng, depth - 1)))
     else => {
-      region = regions[rng.below(regions.size)]
-      chosen = grow(edit rng, depth - 1)
-      by_region(region, chosen, if rng.below(4) > 0 { grow(edit rng, depth - 1) } else { none })
+      var left = copy regions, rules = List<Rule>()
+      rng.shuffle(edit left)
+      while rules.is_empty() or (not left.is_empty() and rng.below(2) == 0) {
+        covered = left.split_off(rng.below(left.size))
+        rules.push(Rule { regions: Set.of(covered), policy: grow(edit rng, depth - 1) })
+      }
+
+      if rng.below(4) > 0 {
+        rules.push(Rule { regions: none, policy: grow(edit rng, depth - 1) })
+      }
+
+      :by_region(rules)
+    }
+  }
+}
+
+// Writes a policy file as README.md describes it.
+pub fn policy_file(policy: Policy) -> Text {
+  `{"sites": `
+    + json.encode(sites)
+    + `, "regions": `
+    + json.encode(regions)
+    + `, "policy": `
+    + policy_json(policy)
+    + "}"
+}
+
+fn policy_json(policy: Policy) -> Text {
+  match policy {
+    :site(name) => json.quote(name)
+    :split(branches) => {
+      written = branches.map(branch => {
+        percent = "{branch.millionths / 10_000}.{(branch.millionths % 10_000).zero_pad(4)}"
+        `{"percent": ` + percent + `, "to": ` + policy_json(branch.policy) + "}"
+      })
+
+      `{"split": [` + written.join(", ") + "]}"
+    }
+    :failover(choices) =>
+      `{"failover": [` + choices.map(choice => policy_json(choice)).join(", ") + "]}"
+    :by_region(rules) => {
+      var written = List<Text>(), otherwise = ""
+      for rule in rules {
+        to = policy_json(rule.policy)
+        if rule.regions is some(covered) {
+          written.push(`{"regions": ` + json.encode(covered.keys()) + `, "to": ` + to + "}")
+        } else {
+          otherwise = `, "otherwise": ` + to
+        }
+      }
+
+      `{"by_region": [` + written.join(", ") + "]" + otherwise + "}"
     }
   }
 }
