@@ -4,6 +4,12 @@ import server/scenarios {
   CommandResult, check_all_or_nothing, read_file, run_command, start_command, write_file,
 }
 
+import ./model
+import ./policy { Policy }
+import ./samples
+
+type SmallLimit = Int where 1 <= it <= 30
+
 const example: Str = embed "../examples/cdn.json"
 const example_report: Str = embed "../examples/cdn.txt"
 
@@ -40,6 +46,79 @@ test "the example's records are written" with scenarios {
   with_tool(() => {
     expect run_command("cdn.json --out out.json").exit_code == 0
     expect json.equals(read_file("out.json") else "", expected)
+  })
+}
+
+// Reads a list by the names that README.md gives, and not by the program's own types.
+fn read_list(node: json.Node) -> Map<Text, Int> {
+  var list = Map<Text, Int>()
+  for entry in node.items() {
+    entry.deny_unknown_names(["site", "weight"])
+    expect not list.has(entry.at("site").text())
+    list[entry.at("site").text()] = entry.at("weight").int()
+  }
+
+  list
+}
+
+// The list has the sites that the old policy uses in this outage, each weighted in proportion to
+// the busiest.
+fn expect_list(list: Map<Text, Int>, sample: Policy, region: Str, down: Set<Text>, limit: Int) {
+  chances = samples.sites.map(name => model.chance(sample, region, down, name))
+  expect list.keys() == samples.sites.filter(name => model.chance(sample, region, down, name) > 0.0)
+  top = list.values().max() else return
+  busiest = chances.max_by(chance => chance) else panic("there are sites")
+  expect top <= limit
+  for name, weight in list {
+    exact = F64(top) * model.chance(sample, region, down, name) / busiest
+    expect weight >= 1 and (F64(weight) - max(exact, 1.0)).abs() < 0.5 + 1e-9
+  }
+}
+
+fn expect_records(saved: Str, sample: Policy, limit: Int) {
+  var regions = List<Text>(), seen = List<(Map<Text, Int>, Map<Text, Int>)>()
+  document = json.parse(saved)
+  for record in document.at("records").items() {
+    record.deny_unknown_names(["regions", "primary", "backup"])
+    primary = read_list(record.at("primary"))
+    backup = read_list(record.at("backup"))
+    expect not seen.has((primary, backup))
+    seen.push((primary, backup))
+    for entry in record.at("regions").items() {
+      region = entry.text()
+      regions.push(region)
+      expect_list(primary, sample, region, Set(), limit)
+      expect_list(backup, sample, region, Set.of(primary.keys()), limit)
+    }
+  }
+
+  expect regions.sorted() == samples.regions.sorted()
+}
+
+test "any policy is saved as records that keep the rules, or refused" (seed: u64, limit: SmallLimit)
+    with scenarios {
+  sample = samples.random_policy(seed)
+  with_tool(() => {
+    write_file("policy.json", samples.policy_file(sample))
+    exit_code = run_command("policy.json -o out.json --max-weight {limit}").exit_code
+    saved = read_file("out.json") else panic("the old file or the new one is there")
+    if samples.regions.all(region => model.is_up(sample, region, Set())) {
+      expect exit_code == 0
+      expect_records(saved, sample, limit)
+    } else {
+      expect exit_code == 1 and saved == "old"
+    }
+  })
+}
+
+test "names that JSON has to escape are saved as they were read" with scenarios {
+  name = json.quote(each(`a"b`, `a\b`, "zürich", "東京", "a=1", "{Char.of(0x1f30d) else ' '}"))
+  with_tool(() => {
+    write_file("odd.json", `{"sites": [N], "regions": [N], "policy": N}`.replace("N", name))
+    expect run_command("odd.json -o out.json").exit_code == 0
+    expected =
+      `{"records": [{"regions": [N], "primary": [{"site": N, "weight": 1}], "backup": []}]}`
+    expect json.equals(read_file("out.json") else "", expected.replace("N", name))
   })
 }
 
