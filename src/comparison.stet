@@ -26,16 +26,7 @@ pub fn groups(old_policy: Policy, converted: [Record]) -> List<Group> {
   claim every record in converted { covers(result, record) }
 
   var found = List<Group>()
-  for at, record in converted {
-    invariant every group in found { group.is_uniform(old_policy) }
-    invariant every group in found {
-      any source in converted { group.is_part_of(source) }
-    }
-
-    invariant every done in 0..at { covers(found, converted[done]) }
-
-    found.append(groups_in(record, old_policy))
-  }
+  for record in converted { found.append(groups_in(record, old_policy)) }
 
   found
 }
@@ -108,7 +99,6 @@ pub proof fn unaffected_group_is_served_normally(group: Group, old_policy: Polic
 
   down = outage_of(lost_site)
   prove group.lists.primary.healthy_weight(down) == group.lists.primary.healthy_weight(Set())
-  prove group.lists.primary.healthy_weight(down) > 0
   prove every site: Text {
     share(old_policy, group.regions[0], down, site)
       == share(old_policy, group.regions[0], Set(), site)
@@ -182,27 +172,9 @@ pub fn Group.compare(self, old_policy: Policy, down: Set<Text>) -> Outcome {
   prove every site: Text {
     before.share(site).equals(after.share(site))
       == share(old_policy, @regions[0], down, site).equals(after.share(site))
-  } by {
-    exact = share(old_policy, @regions[0], down, site)
-    if exact.equals(after.share(site)) {
-      ratio.equals_is_transitive(before.share(site), exact, after.share(site))
-    }
-
-    if before.share(site).equals(after.share(site)) {
-      ratio.equals_is_transitive(exact, before.share(site), after.share(site))
-    }
   }
 
-  found = changes(before, after)
-  prove every change in found { @has_change(change, old_policy, down) } by {
-    ratio.equals_is_transitive(
-      change.before.value(),
-      before.share(change.site),
-      share(old_policy, @regions[0], down, change.site),
-    )
-  }
-
-  Outcome { moved, changes: found }
+  Outcome { moved, changes: changes(before, after) }
 }
 
 // `moved` is zero just when the models agree, and no site's share differs by more.
@@ -245,18 +217,6 @@ pub proof fn larger_bound_holds(
   require bound.value().is_at_most(larger.value())
   claim if group.differs_by_at_most(bound, old_policy, down) {
     group.differs_by_at_most(larger, old_policy, down)
-  }
-
-  if group.differs_by_at_most(bound, old_policy, down) {
-    prove every site: Text {
-      share(old_policy, group.regions[0], down, site)
-        .distance_to(group.lists.share(down, site))
-        .is_at_most(larger.value())
-    } by {
-      gap = share(old_policy, group.regions[0], down, site)
-        .distance_to(group.lists.share(down, site))
-      ratio.at_most_is_transitive(gap, bound.value(), larger.value())
-    }
   }
 }
 

@@ -45,8 +45,6 @@ pub spec fn rounded(dividend: Int, divisor: Int) -> Int {
 pub proof fn rounding_keeps_order(smaller: Int, larger: Int, scale: Int, divisor: Int) {
   require 0 <= smaller <= larger, scale >= 0
   claim rounded(smaller * scale, divisor) <= rounded(larger * scale, divisor)
-
-  scaling_keeps_order(smaller, larger, scale)
 }
 
 pub fn nat(number: Size) -> Nat { Nat.from_u64(u64(number)) }

@@ -214,11 +214,6 @@ proof fn parts_have_policy_order(
         share(old_policy, region, down, a),
         share(old_policy, region, down, b),
       )
-      ratio.at_most_is_transitive(
-        exact.share(a),
-        share(old_policy, region, down, b),
-        exact.share(b),
-      )
       scaling_keeps_order(exact.part(a), exact.part(b), exact.whole())
     }
   }

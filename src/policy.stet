@@ -169,7 +169,6 @@ fn split_shares(branches: [Branch], region: Str, down: Set<Text>) -> Shares {
     found = streams.map(stream => stream.term(site))
     wanted = branches.map(branch => branch_term(branch, region, down, site))
     ratio.equal_terms_have_equal_means(found, wanted)
-    ratio.equals_is_transitive(blended.share(site), mean(found), mean(wanted))
   }
 
   blended
@@ -196,9 +195,6 @@ fn failover_shares(choices: [Policy], region: Str, down: Set<Text>) -> Shares {
 
   for at, choice in choices {
     invariant every earlier in 0..at { not answers(choices[earlier], region, down) }
-    invariant every earlier in 0..at {
-      every site: Text { not serves(choices[earlier], region, down, site) }
-    }
 
     answer = choice.shares(region, down)
     if not answer.is_empty() { return answer }

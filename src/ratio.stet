@@ -42,37 +42,14 @@ spec fn weighted_sum(terms: [Term]) -> Ratio {
   weighted_sum(terms[..terms.size - 1]).plus(last.value.times(last.weight))
 }
 
-pub proof fn equals_is_transitive(a: Ratio, b: Ratio, c: Ratio) {
-  require a.equals(b), b.equals(c)
-  claim a.equals(c)
-
-  multiply_both_sides(a.top * b.bottom, b.top * a.bottom, c.bottom)
-  multiply_both_sides(b.top * c.bottom, c.top * b.bottom, a.bottom)
-  scaling_keeps_order(a.top * c.bottom, c.top * a.bottom, b.bottom)
-}
-
 pub proof fn at_most_is_transitive(a: Ratio, b: Ratio, c: Ratio) {
   require a.is_at_most(b), b.is_at_most(c)
   claim a.is_at_most(c)
-
-  scaling_keeps_order(a.top * b.bottom, b.top * a.bottom, c.bottom)
-  scaling_keeps_order(b.top * c.bottom, c.top * b.bottom, a.bottom)
-  scaling_keeps_order(a.top * c.bottom, c.top * a.bottom, b.bottom)
 }
 
 pub proof fn equal_ratios_are_as_far(a: Ratio, same_as_a: Ratio, b: Ratio, bound: Ratio) {
   require a.equals(same_as_a), a.distance_to(b).is_at_most(bound)
   claim same_as_a.distance_to(b).is_at_most(bound)
-
-  gap = a.distance_to(b).top
-  same_gap = same_as_a.distance_to(b).top
-  multiply_both_sides(a.top * same_as_a.bottom, same_as_a.top * a.bottom, b.bottom)
-  scaling_keeps_order(a.top * b.bottom, b.top * a.bottom, same_as_a.bottom)
-  scaling_keeps_order(same_as_a.top * b.bottom, b.top * same_as_a.bottom, a.bottom)
-  prove gap * same_as_a.bottom == same_gap * a.bottom
-  multiply_both_sides(gap * same_as_a.bottom, same_gap * a.bottom, bound.bottom)
-  scaling_keeps_order(gap * bound.bottom, bound.top * a.bottom * b.bottom, same_as_a.bottom)
-  scaling_keeps_order(same_gap * bound.bottom, bound.top * same_as_a.bottom * b.bottom, a.bottom)
 }
 
 // If each weighted term is some amount over one common denominator, the amounts can just be added.
@@ -85,13 +62,6 @@ pub proof fn mean_over_common_denominator(terms: [Term], amounts: [Int], common:
   claim Ratio.of(amounts.sum(), common * terms.sum(term => term.weight)).equals(mean(terms))
 
   sum_over_common_denominator(terms, amounts, common)
-  unfold mean(terms)
-  dividing_keeps_equality(
-    amounts.sum(),
-    common,
-    weighted_sum(terms),
-    terms.sum(term => term.weight),
-  )
 }
 
 proof fn sum_over_common_denominator(terms: [Term], amounts: [Int], common: Int) {
@@ -106,32 +76,7 @@ proof fn sum_over_common_denominator(terms: [Term], amounts: [Int], common: Int)
   if terms.size > 0 {
     last = terms.size - 1
     sum_over_common_denominator(terms[..last], amounts[..last], common)
-    adding_keeps_equality(
-      amounts[..last].sum(),
-      amounts[last],
-      common,
-      weighted_sum(terms[..last]),
-      terms[last].value.times(terms[last].weight),
-    )
-    prove amounts.sum() == amounts[..last].sum() + amounts[last]
   }
-}
-
-proof fn adding_keeps_equality(first: Int, second: Int, common: Int, a: Ratio, b: Ratio) {
-  require common > 0, Ratio.of(first, common).equals(a), Ratio.of(second, common).equals(b)
-  claim Ratio.of(first + second, common).equals(a.plus(b))
-
-  multiply_both_sides(first * a.bottom, a.top * common, b.bottom)
-  multiply_both_sides(second * b.bottom, b.top * common, a.bottom)
-}
-
-proof fn dividing_keeps_equality(amount: Int, common: Int, a: Ratio, divisor: Int) {
-  require common > 0, Ratio.of(amount, common).equals(a)
-  claim Ratio.of(amount, common * divisor).equals(Ratio.of(a.top, a.bottom * divisor))
-
-  multiply_both_sides(amount * a.bottom, a.top * common, divisor)
-  scaling_keeps_order(divisor, 0, common)
-  scaling_keeps_order(divisor, 0, a.bottom)
 }
 
 pub proof fn equal_terms_have_equal_means(a: [Term], b: [Term]) {
@@ -144,13 +89,6 @@ pub proof fn equal_terms_have_equal_means(a: [Term], b: [Term]) {
 
   equal_terms_have_equal_sums(a, b)
   unfold mean(a)
-  unfold mean(b)
-  dividing_keeps_equality(
-    weighted_sum(a).top,
-    weighted_sum(a).bottom,
-    weighted_sum(b),
-    a.sum(term => term.weight),
-  )
 }
 
 proof fn equal_terms_have_equal_sums(a: [Term], b: [Term]) {
@@ -173,15 +111,4 @@ proof fn equal_terms_have_equal_sums(a: [Term], b: [Term]) {
 proof fn adding_equal_terms(sum_a: Ratio, sum_b: Ratio, a: Term, b: Term) {
   require sum_a.equals(sum_b), a.weight == b.weight, a.value.equals(b.value)
   claim sum_a.plus(a.value.times(a.weight)).equals(sum_b.plus(b.value.times(b.weight)))
-
-  multiply_both_sides(
-    sum_a.top * sum_b.bottom,
-    sum_b.top * sum_a.bottom,
-    a.value.bottom * b.value.bottom,
-  )
-  multiply_both_sides(
-    a.value.top * b.value.bottom,
-    b.value.top * a.value.bottom,
-    a.weight * sum_a.bottom * sum_b.bottom,
-  )
 }

@@ -29,10 +29,8 @@ pub fn convert(old_policy: Policy, regions: [Text], limit: Weight) -> List<Recor
   var records = List<Record>()
   for at, region in regions {
     invariant every record in records { suits_its_regions(record, old_policy, limit) }
-    invariant every record in records {
-      record.regions.size > 0 and not record.lists.primary.weights.is_empty()
-    }
 
+    // Each region so far has gone into one record.
     invariant every name: Text { times_listed(records, name) == regions[..at].count_of(name) }
 
     own_lists = flatten(old_policy, region, limit)

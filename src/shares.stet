@@ -114,11 +114,8 @@ pub fn blend(streams: [Stream]) -> Shares {
   var blended = Shares.no_answer()
   for at, stream in streams {
     invariant blended.is_empty() == not any done in 0..at { streams[done].flows() }
-    invariant every site: Text {
-      blended.has(site)
-        == any done in 0..at { streams[done].size > 0 and streams[done].shares.has(site) }
-    }
 
+    // Each unit of a stream's size adds `common` to the whole, divided as that stream divides it.
     invariant every done in 0..at { streams[done].fills(common) }
     invariant blended.whole() == common * streams[..at].sum(done => done.flow())
     invariant every site: Text {

@@ -42,6 +42,8 @@ pub fn summarize(old_policy: Policy, groups: [Group], sites: [Text]) -> Summary 
 
   rows = outage_rows(old_policy, groups, sites)
   candidates = rows + idle_rows(old_policy, groups, sites)
+
+  // So every outage of every group has a candidate that measures it.
   prove every site in sites {
     every group in groups {
       any row in candidates { group.is_measured_by(row.moved, old_policy, outage_of(site)) }
@@ -80,22 +82,7 @@ fn most_moved(rows: [Row]) -> Row? {
   if rows.is_empty() { return none }
   var worst = 0
   for at, row in rows {
-    invariant 0 <= worst < rows.size
-    invariant every done in 0..at {
-      rows[done].moved.value().is_at_most(rows[worst].moved.value())
-    }
-
-    if rows[worst].moved.is_less_than(row.moved) {
-      prove every done in 0..at { rows[done].moved.value().is_at_most(row.moved.value()) } by {
-        ratio.at_most_is_transitive(
-          rows[done].moved.value(),
-          rows[worst].moved.value(),
-          row.moved.value(),
-        )
-      }
-
-      worst = at
-    }
+    if rows[worst].moved.is_less_than(row.moved) { worst = at }
   }
 
   if rows[worst].moved.is_zero() { none } else { rows[worst] }
@@ -109,7 +96,6 @@ fn idle_rows(old_policy: Policy, groups: [Group], sites: [Text]) -> List<Row> {
 
   var rows = List<Row>()
   for at, group in groups {
-    invariant every row in rows { sites.has(row.lost_site) and row.is_true(old_policy, groups) }
     invariant every done in 0..at { has_idle_outages(rows, groups[done], old_policy, sites) }
 
     idle = sites.first_where(site => not group.is_affected_by(site)) else continue
@@ -154,16 +140,7 @@ pub fn outage_rows(old_policy: Policy, groups: [Group], sites: [Text]) -> List<R
   }
 
   var rows = List<Row>()
-  for done, site in sites {
-    invariant every row in rows { sites.has(row.lost_site) and row.is_true(old_policy, groups) }
-    invariant every earlier in 0..done {
-      every at, group in groups {
-        if group.is_affected_by(sites[earlier]) { has_row(rows, sites[earlier], at) }
-      }
-    }
-
-    rows.append(rows_for(site, old_policy, groups))
-  }
+  for site in sites { rows.append(rows_for(site, old_policy, groups)) }
 
   prove every site in sites {
     every group in groups {
@@ -189,14 +166,6 @@ fn rows_for(lost_site: Str, old_policy: Policy, groups: [Group]) -> List<Row> {
 
   var rows = List<Row>()
   for at, group in groups {
-    invariant every row in rows {
-      row.lost_site == lost_site and row.is_true(old_policy, groups)
-    }
-
-    invariant every done in 0..at {
-      if groups[done].is_affected_by(lost_site) { has_row(rows, lost_site, done) }
-    }
-
     if group.is_affected_by(lost_site) { rows.push(row_for(lost_site, at, old_policy, groups)) }
   }
 

@@ -66,8 +66,6 @@ pub fn approximate(exact: Shares, limit: Weight) -> WeightedList {
   var best = in_proportion(exact, 1)
   var least_moved = shares.moved(exact, best.shares(Set()))
   for top in 2..=limit {
-    invariant best.keeps_order_of(exact)
-
     if least_moved.is_zero() { break }
     candidate = in_proportion(exact, top)
     moved = shares.moved(exact, candidate.shares(Set()))

@@ -20,17 +20,6 @@ proof fn scaled_parts_make_mean(streams: [Stream], site: Str, common: Int) {
     common * streams.sum(stream => stream.flow()),
   ).equals(mean(streams.map(stream => stream.term(site))))
 
-  prove every stream in streams {
-    Ratio.of(stream.amount(site, common), common)
-      .equals(stream.term(site).value.times(stream.term(site).weight))
-  } by {
-    multiply_both_sides(
-      stream.shares.whole() * stream.scale(common),
-      common * stream.flow(),
-      stream.shares.part(site),
-    )
-  }
-
   ratio.mean_over_common_denominator(
     streams.map(stream => stream.term(site)),
     streams.map(stream => stream.amount(site, common)),

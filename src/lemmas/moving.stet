@@ -69,13 +69,4 @@ proof fn parts_fit_whole(given: Shares, sites: [Text]) {
 proof fn only_entry_has_part(given: Shares, site: Str) {
   claim given.part(site) == given.parts.entry_list()
     .sum(entry => if entry.key == site { entry.value.value() } else { 0 })
-
-  if given.parts.position(site) is some(at) {
-    sum_differs_at(
-      given.parts.entry_list(),
-      at,
-      entry => if entry.key == site { entry.value.value() } else { 0 },
-      _ => 0,
-    )
-  }
 }

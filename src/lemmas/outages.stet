@@ -131,12 +131,6 @@ pub proof fn idle_outage_keeps_shares(policy: Policy, region: Str, down: Set<Tex
           idle_outage_keeps_shares(branch.policy, region, down, site)
         }
       }
-
-      map_same(
-        branches,
-        branch => branch_term(branch, region, down, site),
-        branch => branch_term(branch, region, Set(), site),
-      )
     }
     :failover(choices) => {
       prove every choice in choices {

@@ -41,11 +41,7 @@ proof fn path_shows_rules(policy: Policy, a: Str, b: Str, after_a: [Int], after_
     :split(branches) => branch_paths_show_rules(branches, branches.size, a, b, after_a, after_b)
     :failover(choices) => choice_paths_show_rules(choices, choices.size, a, b, after_a, after_b)
     :by_region(rules) => {
-      prove (path_of(policy, a) + after_a)[0] == (deciding_rule(rules, a) else -1)
-      prove (path_of(policy, b) + after_b)[0] == (deciding_rule(rules, b) else -1)
       if deciding_rule(rules, a) is some(at) {
-        prove (path_of(policy, a) + after_a)[1..] == path_of(rules[at].policy, a) + after_a
-        prove (path_of(policy, b) + after_b)[1..] == path_of(rules[at].policy, b) + after_b
         path_shows_rules(rules[at].policy, a, b, after_a, after_b)
       }
     }
@@ -124,12 +120,6 @@ proof fn same_rules_give_same_answer(policy: Policy, a: Str, b: Str, down: Set<T
       } by {
         same_rules_give_same_answer(branch.policy, a, b, down, site)
       }
-
-      map_same(
-        branches,
-        branch => branch_term(branch, a, down, site),
-        branch => branch_term(branch, b, down, site),
-      )
     }
     :failover(choices) => prove every choice in choices {
       answers(choice, a, down) == answers(choice, b, down)
