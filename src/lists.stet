@@ -64,6 +64,7 @@ pub fn flatten(old_policy: Policy, region: Str, limit: Weight) -> Lists {
     policy.serves_only_reachable_sites(old_policy, region, no_sites, site)
   }
 
+  // The weights follow the order of the parts, which is that of the policy's shares.
   proof parts_have_policy_order(lists.primary, normal, old_policy, region, no_sites)
   proof parts_have_policy_order(lists.backup, fallback, old_policy, region, primary_sites)
 

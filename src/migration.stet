@@ -13,7 +13,7 @@ pub fn prepare(network: Network, limit: Weight, details: Bool) -> Migration {
   claim fails == any region in network.regions { not answers(network.policy, region, Set()) }
   claim if succeeds { is_faithful_file(result.records_json, network, limit) }
 
-  // The report is about the records in that file, and every site in the network.
+  // The report is about the network, and the records in that file.
   claim if succeeds {
     any report.report(reported, converted, _) returned text {
       identical(reported, network)

@@ -88,16 +88,18 @@ fn verdict(groups: [Group], worst: Row?) -> Text {
 
 fn outage_table(sites: Set<Text>, groups: [Group], rows: [Row]) -> Text {
   var cells: List<List<Text>> = [["down", "regions", "moves", "largest changes (old -> new)"]]
-  by_site = rows.group_by(row => row.lost_site)
-  for site in sites {
-    own_rows = by_site.get(site) else {
-      cells.push([site, "-", "-", not_used])
-      continue
-    }
+  var by_site = Map<Text, List<List<Text>>>()
+  for row in rows {
+    by_site.get_or_insert(row.lost_site, []).push([
+      row.lost_site,
+      short_name(groups[row.group]),
+      percent(row.moved),
+      shift_text(row.shift),
+    ])
+  }
 
-    for row in own_rows {
-      cells.push([site, short_name(groups[row.group]), percent(row.moved), shift_text(row.shift)])
-    }
+  for site in sites {
+    cells.append(by_site.swap_remove(site) else [[site, "-", "-", not_used]])
   }
 
   unicode.format_table(cells, [:left, :left, :right])
@@ -132,7 +134,7 @@ fn shift_text(shift: Shift) -> Text {
 
 // Only nothing is shown as 0%, and only everything as 100%.
 fn percent(portion: Fraction) -> Text {
-  claim (result == "0%") == portion.is_zero()
+  claim (result == "0%") == (portion.value().top == 0)
 
   if portion.is_zero() { return "0%" }
   if not portion.is_less_than(Fraction.all()) { return "100%" }

@@ -31,7 +31,7 @@ pub fn Shares.all_to(site: Str) -> Shares {
   all
 }
 
-pub fn Shares.add(edit self, site: Str, part: Nat) {
+pub fn Shares.add(edit self, site: Str, take part: Nat) {
   proved require part.value() > 0
   claim every name: Text { @has(name) == ((old self).has(name) or name == site) }
   claim every name: Text {
@@ -40,8 +40,7 @@ pub fn Shares.add(edit self, site: Str, part: Nat) {
 
   claim @whole() == (old self).whole() + part.value()
 
-  edit sum = @parts.get_or_insert(site, Nat.zero())
-  sum = sum.add(part)
+  if edit @parts.get(site) is some(sum) { sum = sum.add(part) } else { @parts[site] = part }
 }
 
 pub fn Shares.has(self, site: Str) -> Bool { @parts.has(site) }

@@ -2,7 +2,6 @@
 import ./comparison { Change, Group, Outcome, outage_of }
 import ./fraction { Fraction }
 import ./policy { Policy }
-import ./ratio
 
 // How the models differ for one group, with one site down. `group` is its position in the list.
 pub data Row { lost_site: Text, group: Size, moved: Fraction, shift: Shift }
@@ -41,7 +40,8 @@ pub fn summarize(old_policy: Policy, groups: [Group], sites: [Text]) -> Summary 
   }
 
   rows = outage_rows(old_policy, groups, sites)
-  candidates = rows + idle_rows(old_policy, groups, sites)
+  idle = idle_rows(old_policy, groups, sites)
+  spec candidates = rows + idle
 
   // So every outage of every group has a candidate that measures it.
   prove every site in sites {
@@ -50,7 +50,7 @@ pub fn summarize(old_policy: Policy, groups: [Group], sites: [Text]) -> Summary 
     }
   }
 
-  worst = most_moved(candidates)
+  worst = most_moved_in_either(rows, idle)
   proof if worst is some(found) {
     prove every site in sites {
       every group in groups {
@@ -70,14 +70,25 @@ pub fn summarize(old_policy: Policy, groups: [Group], sites: [Text]) -> Summary 
   Summary { rows, worst }
 }
 
+// Joining the two lists would copy every row.
+fn most_moved_in_either(first: [Row], second: [Row]) -> Row? {
+  claim is_most_moved(result, first + second)
+
+  a = most_moved(first) else return most_moved(second)
+  b = most_moved(second) else return a
+  if a.moved.is_less_than(b.moved) { b } else { a }
+}
+
+spec fn is_most_moved(found: Row?, rows: [Row]) -> Bool {
+  worst = found else return every row in rows { row.moved.value().top == 0 }
+  (any row in rows { identical(row, worst) })
+    and worst.moved.value().top > 0
+    and every row in rows { row.moved.value().is_at_most(worst.moved.value()) }
+}
+
 // A tie goes to the first. Returns none if nothing moves.
 fn most_moved(rows: [Row]) -> Row? {
-  claim (result is none) == every row in rows { row.moved.is_zero() }
-  claim if result is some(worst) {
-    rows.has(worst)
-      and not worst.moved.is_zero()
-      and every row in rows { row.moved.value().is_at_most(worst.moved.value()) }
-  }
+  claim is_most_moved(result, rows)
 
   if rows.is_empty() { return none }
   var worst = 0
@@ -183,7 +194,8 @@ fn row_for(lost_site: Str, group: Size, old_policy: Policy, groups: [Group]) -> 
 }
 
 fn shift_in(outcome: Outcome) -> Shift {
-  claim if result is :unchanged { outcome.moved.is_zero() }
+  claim (result is :unanswered) == outcome.changes.is_empty()
+  claim if result is :unchanged { outcome.moved.value().top == 0 }
   claim if result is :largest(loss, gain) {
     outcome.changes.has(loss) and outcome.changes.has(gain)
   }
