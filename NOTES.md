@@ -14,6 +14,7 @@
 4. When one site goes down, a region that the old policy would still have answered still gets an answer, and not from that site.
 5. Every region is in exactly one record, and regions share a record just when their lists are identical.
 6. The comparison never hides a difference between the two models, however small.
+7. A region's backup sites are just those that its old policy uses once every primary site is down, so no site that a single outage would bring into use is left out.
 
 ## Other rules
 - A region that has no answer even with every site healthy is a mistake in the policy, and nothing is written.
