@@ -179,3 +179,10 @@ test "a reader that goes away ends the tool with 141" with scenarios {
     expect process.wait_for_exit(1m) == 141
   })
 }
+
+test "a failing disk doesn't let --out overwrite the policy" with scenarios {
+  with_tool(() => {
+    simulate(() => { _ = run_command("cdn.json -o cdn.json") })
+    expect read_file("cdn.json") == example
+  })
+}
