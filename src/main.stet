@@ -49,6 +49,9 @@ fn run(options: Options) {
     }
   }
 
+  // The records never replace the policy, even if the disk can't say whether they would.
+  claim before save_records(out, _) { io.is_same_file(options.policy.path(), out) returned false }
+
   claim if succeeds and options.out is not none { save_records returned _ }
 
   source = read_policy(options)
