@@ -21,17 +21,18 @@ Options is cli.Cli {
 // Each holds the message for the user.
 type Failure = bad_policy(Text) | cannot_start(Text) | write_failed(Text)
 
-fn read_policy(options: Options) -> List<u8> {
-  path = options.policy.path()
-  if options.out is some(out) {
-    // If the output can't be looked at, saving it will say why.
-    is_input = io.is_same_file(path, out.path()) catch _ { false }
-    if is_input {
-      fail Failure.cannot_start("--out would overwrite the policy")
-    }
+fn read_policy(path: Path) -> List<u8> {
+  io.reader(path).read_all() catch e { fail Failure.cannot_start("{e}") }
+}
+
+fn check_output(out: Path, policy: Path) {
+  is_policy = io.is_same_file(policy, out) catch e {
+    fail Failure.write_failed("couldn't write the records: {e}")
   }
 
-  io.reader(path).read_all() catch e { fail Failure.cannot_start("{e}") }
+  if is_policy {
+    fail Failure.cannot_start("--out would overwrite the policy")
+  }
 }
 
 fn save_records(path: Path, text: Str) {
@@ -42,7 +43,7 @@ fn save_records(path: Path, text: Str) {
 
 fn run(options: Options) {
   // All that's ever saved is a file that keeps the rules for the policy that was read.
-  claim never uses files except [read_policy, save_records]
+  claim never uses files except [read_policy, check_output, save_records]
   claim before save_records(_, text) {
     any input.parse(_) returned network {
       migration.is_faithful_file(text, network, options.max_weight)
@@ -54,7 +55,8 @@ fn run(options: Options) {
 
   claim if succeeds and options.out is not none { save_records returned _ }
 
-  source = read_policy(options)
+  source = read_policy(options.policy.path())
+  if options.out is some(out) { check_output(out.path(), options.policy.path()) }
   network = input.parse(source) catch e { fail Failure.bad_policy(e.message) }
   prepared = migration.prepare(network, options.max_weight, options.details) catch e {
     fail Failure.bad_policy("the policy has no answer for {e.region}, even with every site healthy")
