@@ -81,6 +81,21 @@ test "wrong names are refused" {
     == "sites[0]: {not_a_name}"
 }
 
+// The JSON reader turns each half into U+FFFD, which would make different names equal.
+test "half of a character is refused, wherever it is" {
+  file = `{"sites": ["\ufffd"], "regions": ["\ufffd"], "policy": `
+    + `{"by_region": [{"regions": ["\ufffd"], "to": "\ufffd"}]}}`
+  expect complaint(file) == "accepted"
+
+  pieces = file.split_text("fffd").map(piece => copy piece)
+  at = each(0..4)
+  damaged = pieces[..=at].join("fffd") + each("d800", "dc01") + pieces[at + 1..].join("fffd")
+  expect complaint(damaged) == `the input has a \u escape that's only half of a character`
+}
+
+expect complaint(`{"sites": ["\ud83c\udf0d"], "regions": ["\\ud800"], "policy": "🌍"}`)
+  == "accepted"
+
 test "a file that isn't plain JSON is refused" {
   expect complaint("") == "the input must be JSON, but is empty"
   expect complaint("\{\n  oops")
