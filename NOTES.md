@@ -18,7 +18,7 @@
 
 ## Other rules
 - A region that has no answer even with every site healthy is a mistake in the policy, and nothing is written.
-- Names are compared exactly, so `ams` and `AMS` differ. A name can't be empty or listed twice, or have spaces, commas or control characters.
+- Names are compared exactly, so `ams` and `AMS` differ. A name can't be empty or listed twice, or have spaces, commas, control characters or half of a character, such as a lone `\ud800`.
 - An unknown key, an unlisted name, an empty list and a region that's twice in one `by_region` are refused.
 - The JSON may be nested 1,000 levels deep, which is 333 splits or 499 failovers.
 - If two lists of weights are equally close, the smaller weights win.

@@ -37,6 +37,10 @@ data Known { sites: Set<Text>, regions: Set<Text> }
 
 fn read_network(source: [u8]) -> Network {
   document = json.parse_with(source, json.Options { max_depth: max_json_depth })
+  if json.has_lone_surrogate(source) {
+    fail document.root().error(`has a \u escape that's only half of a character`)
+  }
+
   document.deny_unknown_names(["sites", "regions", "policy"])
   known = Known {
     sites: read_names(document.at("sites")),
