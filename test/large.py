@@ -1,6 +1,6 @@
 #!/usr/bin/env python3
-"""Runs the built program on a large network and on the deepest policy that it accepts, and checks
-the written records and the printed outage table against a model in exact fractions."""
+"""Runs the built program on a large network, on a great many regions and on the deepest policy that
+it accepts, and checks the written records and the printed outage table against an exact model."""
 import json
 import math
 import os
@@ -14,6 +14,7 @@ sys.setrecursionlimit(10_000)
 rng = random.Random(1)
 SITES = [f"s{n}" for n in range(400)]
 MAX_WEIGHT = 20
+MAX_SECONDS = 30
 
 
 def split(policies):
@@ -79,7 +80,8 @@ def convert(regions, policy):
     with open("policy.json", "w") as file:
         json.dump({"sites": SITES, "regions": regions, "policy": policy}, file)
     command = [os.environ["PROGRAM"], "policy.json", "--out", "records.json"]
-    report = subprocess.run(command, check=True, stdout=subprocess.PIPE, text=True).stdout
+    report = subprocess.run(command, check=True, stdout=subprocess.PIPE, text=True,
+                            timeout=MAX_SECONDS).stdout
     with open("records.json") as file:
         return json.load(file)["records"], report
 
@@ -111,5 +113,21 @@ def check_deepest_policy():
     check_list(record["primary"], old_shares(policy, set()))
 
 
+def check_many_regions():
+    regions = [f"r{n}" for n in range(60_000)]
+    pairs = [rng.sample(SITES, 2) for _ in regions]
+    rules = [{"regions": [region], "to": {"failover": pair}} for region, pair in zip(regions, pairs)]
+    records, _ = convert(regions, {"by_region": rules})
+
+    expected = {}
+    for region, pair in zip(regions, pairs):
+        expected.setdefault(tuple(pair), []).append(region)
+    assert records == [{"regions": sharing,
+                        "primary": [{"site": first, "weight": 1}],
+                        "backup": [{"site": second, "weight": 1}]}
+                       for (first, second), sharing in expected.items()]
+
+
 check_large_network()
+check_many_regions()
 check_deepest_policy()
