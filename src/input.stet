@@ -1,7 +1,7 @@
 // Reads a policy file, and refuses one that could be a slip of the operator's. README.md describes
 // the format.
 import json { Node }
-import ./policy { Branch, Millionths, Policy, Rule, can_reach }
+import ./policy { Branch, Millionths, Policy, Rule, Rules, can_reach }
 
 // Sites and regions are in the file's order.
 pub data Network { sites: Set<Text>, regions: Set<Text>, policy: Policy }
@@ -93,7 +93,7 @@ fn Known.read_policy(self, node: Node) -> Policy {
       rules.push(Rule { regions: none, policy: @read_policy(other) })
     }
 
-    :by_region(rules)
+    :by_region(Rules.of(rules))
   } else {
     fail node.error("must be a site's name, or an object with split, failover or by_region")
   }

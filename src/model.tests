@@ -21,7 +21,7 @@ pub fn chance(policy: Policy, region: Str, down: Set<Text>, site: Str) -> F64 {
       first = choices.first_where(choice => is_up(choice, region, down)) else return 0.0
       chance(first, region, down, site)
     }
-    :by_region(rules) => chance(chosen(rules, region) else return 0.0, region, down, site)
+    :by_region(rules) => chance(chosen(rules.list, region) else return 0.0, region, down, site)
   }
 }
 
@@ -30,7 +30,7 @@ pub fn is_up(policy: Policy, region: Str, down: Set<Text>) -> Bool {
     :site(name) => not down.has(name)
     :split(branches) => branches.any(it => it.millionths > 0 and is_up(it.policy, region, down))
     :failover(choices) => choices.any(choice => is_up(choice, region, down))
-    :by_region(rules) => is_up(chosen(rules, region) else return false, region, down)
+    :by_region(rules) => is_up(chosen(rules.list, region) else return false, region, down)
   }
 }
 

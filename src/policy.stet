@@ -8,7 +8,7 @@ pub type Policy =
   | site(Text)
   | split(List<Branch>)     // Branches that have an answer divide the traffic by their percentages.
   | failover(List<Policy>)  // The first that has an answer takes all of the traffic.
-  | by_region(List<Rule>)   // The first rule that covers the region decides, even if it's down.
+  | by_region(Rules)        // The first rule that covers the region decides, even if it's down.
 
 // A percentage with four decimal places.
 pub type Millionths = Int where 0 <= it <= 1_000_000
@@ -18,9 +18,30 @@ pub data Branch { millionths: Millionths, policy: Policy }
 // A rule with no set of regions covers them all.
 pub data Rule { regions: Set<Text>?, policy: Policy }
 
-fn Rule.covers(self, region: Str) -> Bool {
-  if @regions is some(regions) { regions.has(region) } else { true }
+// The rules of one choice by region, with an index, since there may be a rule for every region.
+pub type Rules { pub readonly list: List<Rule>, by_name: Map<Text, Size>, for_others: Size? }
+  claim every region: Text {
+    (@by_name.get(region) else @for_others) == deciding_rule(@list, region)
+  }
+
+pub fn Rules.of(take list: List<Rule>) -> Rules {
+  claim identical(result.list, list)
+
+  var by_name = Map<Text, Size>(), for_others: Size? = none
+  for at, rule in list {
+    if for_others is not none { break }
+    if rule.regions is some(regions) {
+      for region in regions { _ = by_name.get_or_insert(region, at) }
+    } else {
+      for_others = at
+    }
+  }
+
+  Rules { list, by_name, for_others }
 }
+
+// Returns the position of the first rule that covers the region.
+fn Rules.find(self, region: Str) -> Size? { @by_name.get(region) else @for_others }
 
 // The site is at the end of a path that the region's traffic could take, in some outage or in none.
 pub spec fn can_reach(policy: Policy, region: Str, site: Str) -> Bool {
@@ -30,8 +51,8 @@ pub spec fn can_reach(policy: Policy, region: Str, site: Str) -> Bool {
       branch.millionths > 0 and can_reach(branch.policy, region, site)
     }
     :failover(choices) => any choice in choices { can_reach(choice, region, site) }
-    :by_region(rules) => any at, rule in rules {
-      decides(rules, at, region) and can_reach(rule.policy, region, site)
+    :by_region(rules) => any at, rule in rules.list {
+      decides(rules.list, at, region) and can_reach(rule.policy, region, site)
     }
   }
 }
@@ -44,8 +65,8 @@ pub spec fn answers(policy: Policy, region: Str, down: Set<Text>) -> Bool {
       branch.millionths > 0 and answers(branch.policy, region, down)
     }
     :failover(choices) => any choice in choices { answers(choice, region, down) }
-    :by_region(rules) => any at, rule in rules {
-      decides(rules, at, region) and answers(rule.policy, region, down)
+    :by_region(rules) => any at, rule in rules.list {
+      decides(rules.list, at, region) and answers(rule.policy, region, down)
     }
   }
 }
@@ -61,8 +82,8 @@ pub spec fn serves(policy: Policy, region: Str, down: Set<Text>, site: Str) -> B
       serves(choice, region, down, site)
         and every earlier in 0..at { not answers(choices[earlier], region, down) }
     }
-    :by_region(rules) => any at, rule in rules {
-      decides(rules, at, region) and serves(rule.policy, region, down, site)
+    :by_region(rules) => any at, rule in rules.list {
+      decides(rules.list, at, region) and serves(rule.policy, region, down, site)
     }
   }
 }
@@ -77,8 +98,8 @@ pub spec fn share(policy: Policy, region: Str, down: Set<Text>, site: Str) -> Ra
       share(choices[at], region, down, site)
     }
     :by_region(rules) => {
-      at = deciding_rule(rules, region) else return Ratio.zero()
-      share(rules[at].policy, region, down, site)
+      at = deciding_rule(rules.list, region) else return Ratio.zero()
+      share(rules.list[at].policy, region, down, site)
     }
   }
 }
@@ -101,7 +122,6 @@ spec fn deciding_rule(rules: [Rule], region: Str) -> Int? {
   rules.find_where(rule => applies_to(rule, region))
 }
 
-// Kept apart from `Rule.covers`, so that a slip there can't change the claims too.
 spec fn applies_to(rule: Rule, region: Str) -> Bool {
   rule.regions is none or (rule.regions is some(listed) and listed.has(region))
 }
@@ -203,29 +223,29 @@ fn failover_shares(choices: [Policy], region: Str, down: Set<Text>) -> Shares {
   Shares.no_answer()
 }
 
-fn regional_shares(rules: [Rule], region: Str, down: Set<Text>) -> Shares {
-  claim result.is_empty() == not any at, rule in rules {
-    decides(rules, at, region) and answers(rule.policy, region, down)
+fn regional_shares(rules: Rules, region: Str, down: Set<Text>) -> Shares {
+  claim result.is_empty() == not any at, rule in rules.list {
+    decides(rules.list, at, region) and answers(rule.policy, region, down)
   }
 
   claim every site: Text {
-    result.has(site) == any at, rule in rules {
-      decides(rules, at, region) and serves(rule.policy, region, down, site)
+    result.has(site) == any at, rule in rules.list {
+      decides(rules.list, at, region) and serves(rule.policy, region, down, site)
     }
   }
 
   claim every site: Text {
     result.share(site).equals(
-      if deciding_rule(rules, region) is some(at) {
-        share(rules[at].policy, region, down, site)
+      if deciding_rule(rules.list, region) is some(at) {
+        share(rules.list[at].policy, region, down, site)
       } else {
         Ratio.zero()
       }
     )
   }
 
-  rule = rules.first_where(rule => rule.covers(region)) else return Shares.no_answer()
-  rule.policy.shares(region, down)
+  at = rules.find(region) else return Shares.no_answer()
+  rules.list[at].policy.shares(region, down)
 }
 
 // Adds each site that the region's traffic could reach, however many others have to be down first.
@@ -241,8 +261,8 @@ pub fn Policy.add_reachable_sites(self, region: Str, edit found: Set<Text>) {
     }
     :failover(choices) => for choice in choices { choice.add_reachable_sites(region, edit found) }
     :by_region(rules) => {
-      rule = rules.first_where(rule => rule.covers(region)) else return
-      rule.policy.add_reachable_sites(region, edit found)
+      at = rules.find(region) else return
+      rules.list[at].policy.add_reachable_sites(region, edit found)
     }
   }
 }
@@ -257,8 +277,8 @@ pub fn Policy.path(self, region: Str) -> List<Int> {
     :split(branches) => branches.flat_map(branch => branch.policy.path(region))
     :failover(choices) => choices.flat_map(choice => choice.path(region))
     :by_region(rules) => {
-      at = rules.find_where(rule => rule.covers(region)) else return [-1]
-      [at] + rules[at].policy.path(region)
+      at = rules.find(region) else return [-1]
+      [at] + rules.list[at].policy.path(region)
     }
   }
 }
@@ -269,8 +289,8 @@ pub spec fn path_of(policy: Policy, region: Str) -> List<Int> {
     :split(branches) => branches.flat_map(branch => path_of(branch.policy, region))
     :failover(choices) => choices.flat_map(choice => path_of(choice, region))
     :by_region(rules) => {
-      at = deciding_rule(rules, region) else return [-1]
-      [at] + path_of(rules[at].policy, region)
+      at = deciding_rule(rules.list, region) else return [-1]
+      [at] + path_of(rules.list[at].policy, region)
     }
   }
 }

@@ -2,7 +2,7 @@
 import json
 import random
 import ./fraction { nat }
-import ./policy { Branch, Policy, Rule }
+import ./policy { Branch, Policy, Rule, Rules }
 import ./shares { Shares }
 
 // With so few names, a random policy often uses the same one in several places.
@@ -20,7 +20,7 @@ pub fn failover(choices: [Policy]) -> Policy { :failover(copy choices) }
 pub fn by_region(region: Str, policy: Policy, otherwise: Policy? = none) -> Policy {
   var rules: List<Rule> = [Rule { regions: set_of([region]), policy }]
   if otherwise is some(other) { rules.push(Rule { regions: none, policy: other }) }
-  :by_region(rules)
+  :by_region(Rules.of(rules))
 }
 
 pub fn set_of(names: [Str]) -> Set<Text> {
@@ -83,7 +83,7 @@ fn grow(edit rng: random.Rng, depth: Int) -> Policy {
         rules.push(Rule { regions: none, policy: grow(edit rng, depth - 1) })
       }
 
-      :by_region(rules)
+      :by_region(Rules.of(rules))
     }
   }
 }
@@ -114,7 +114,7 @@ fn policy_json(policy: Policy) -> Text {
       `{"failover": [` + choices.map(choice => policy_json(choice)).join(", ") + "]}"
     :by_region(rules) => {
       var written = List<Text>(), otherwise = ""
-      for rule in rules {
+      for rule in rules.list {
         to = policy_json(rule.policy)
         if rule.regions is some(covered) {
           written.push(`{"regions": ` + json.encode(covered.keys()) + `, "to": ` + to + "}")

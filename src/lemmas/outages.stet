@@ -52,7 +52,7 @@ pub proof fn outage_keeps_serving_site(
         recovery_keeps_answer(choice, region, more, down)
       }
     }
-    :by_region(rules) => prove every rule in rules {
+    :by_region(rules) => prove every rule in rules.list {
       if serves(rule.policy, region, down, site) { serves(rule.policy, region, more, site) }
     } by {
       outage_keeps_serving_site(rule.policy, region, down, more, site)
@@ -104,8 +104,8 @@ pub proof fn idle_outage_keeps_sites(policy: Policy, region: Str, down: Set<Text
         prove answers(choices[first], region, down)
       }
     }
-    :by_region(rules) => prove every at, rule in rules {
-      if decides(rules, at, region) {
+    :by_region(rules) => prove every at, rule in rules.list {
+      if decides(rules.list, at, region) {
         serves(rule.policy, region, down, site) == serves(rule.policy, region, Set(), site)
           and answers(rule.policy, region, down) == answers(rule.policy, region, Set())
       }
@@ -144,8 +144,8 @@ pub proof fn idle_outage_keeps_shares(policy: Policy, region: Str, down: Set<Tex
         idle_outage_keeps_shares(choices[first], region, down, site)
       }
     }
-    :by_region(rules) => if deciding_rule(rules, region) is some(at) {
-      idle_outage_keeps_shares(rules[at].policy, region, down, site)
+    :by_region(rules) => if deciding_rule(rules.list, region) is some(at) {
+      idle_outage_keeps_shares(rules.list[at].policy, region, down, site)
     }
   }
 }

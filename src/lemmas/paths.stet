@@ -24,9 +24,9 @@ spec fn meet_same_rules(policy: Policy, a: Str, b: Str) -> Bool {
     :split(branches) => every branch in branches { meet_same_rules(branch.policy, a, b) }
     :failover(choices) => every choice in choices { meet_same_rules(choice, a, b) }
     :by_region(rules) => {
-      if deciding_rule(rules, a) != deciding_rule(rules, b) { return false }
-      at = deciding_rule(rules, a) else return true
-      meet_same_rules(rules[at].policy, a, b)
+      if deciding_rule(rules.list, a) != deciding_rule(rules.list, b) { return false }
+      at = deciding_rule(rules.list, a) else return true
+      meet_same_rules(rules.list[at].policy, a, b)
     }
   }
 }
@@ -41,8 +41,8 @@ proof fn path_shows_rules(policy: Policy, a: Str, b: Str, after_a: [Int], after_
     :split(branches) => branch_paths_show_rules(branches, branches.size, a, b, after_a, after_b)
     :failover(choices) => choice_paths_show_rules(choices, choices.size, a, b, after_a, after_b)
     :by_region(rules) => {
-      if deciding_rule(rules, a) is some(at) {
-        path_shows_rules(rules[at].policy, a, b, after_a, after_b)
+      if deciding_rule(rules.list, a) is some(at) {
+        path_shows_rules(rules.list[at].policy, a, b, after_a, after_b)
       }
     }
   }
@@ -128,8 +128,8 @@ proof fn same_rules_give_same_answer(policy: Policy, a: Str, b: Str, down: Set<T
     } by {
       same_rules_give_same_answer(choice, a, b, down, site)
     }
-    :by_region(rules) => if deciding_rule(rules, a) is some(at) {
-      same_rules_give_same_answer(rules[at].policy, a, b, down, site)
+    :by_region(rules) => if deciding_rule(rules.list, a) is some(at) {
+      same_rules_give_same_answer(rules.list[at].policy, a, b, down, site)
     }
   }
 }
