@@ -2,11 +2,25 @@
 import ./policy { Policy, answers, can_reach, serves, share }
 import ./ratio { Ratio }
 import ./shares { Shares }
-import ./weights { Weight, WeightedList }
+import ./weights { Entry, Weight, WeightedList }
 
 pub data Lists { primary: WeightedList, backup: WeightedList }
 
 pub fn Lists.has(self, site: Str) -> Bool { @primary.has(site) or @backup.has(site) }
+
+// Stands for the lists in a Map, whose keys can't hold Maps themselves.
+pub data ListsKey { primary: List<Entry>, backup: List<Entry> }
+
+pub fn Lists.key(self) -> ListsKey {
+  ListsKey { primary: @primary.entries(), backup: @backup.entries() }
+}
+
+pub proof fn keys_tell_lists_apart(a: Lists, b: Lists) {
+  claim (a.key() == b.key()) == (a == b)
+
+  weights.entries_tell_lists_apart(a.primary, b.primary)
+  weights.entries_tell_lists_apart(a.backup, b.backup)
+}
 
 // The portion of the region's traffic that the site gets while the sites in `down` are down.
 pub spec fn Lists.share(self, down: Set<Text>, site: Str) -> Ratio {
@@ -135,6 +149,18 @@ pub spec fn is_faithful(lists: Lists, old_policy: Policy, region: Str, limit: In
     })
     and survives_one_outage(lists, old_policy, region)
     and covers_one_outage(lists, old_policy, region)
+}
+
+// The order of a list's Map doesn't matter.
+pub proof fn equal_lists_are_faithful(
+  a: Lists,
+  b: Lists,
+  old_policy: Policy,
+  region: Str,
+  limit: Int,
+) {
+  require a == b, is_faithful(a, old_policy, region, limit)
+  claim is_faithful(b, old_policy, region, limit)
 }
 
 pub spec fn lists_only_reachable_sites(lists: Lists, old_policy: Policy, region: Str) -> Bool {

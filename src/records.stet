@@ -1,5 +1,5 @@
 // The new service's records. Regions with identical lists share one.
-import ./lists { Lists, flatten, is_faithful, keeps_normal_sites }
+import ./lists { Lists, ListsKey, flatten, is_faithful, keeps_normal_sites }
 import ./policy { Policy, answers }
 import ./weights { Weight }
 
@@ -26,9 +26,11 @@ pub fn convert(old_policy: Policy, regions: [Text], limit: Weight) -> List<Recor
     every region: Text { times_listed(result, region) == regions.count_of(region) }
   }
 
-  var records = List<Record>()
+  var records = List<Record>(), keys = Set<ListsKey>()
   for at, region in regions {
     invariant every record in records { suits_its_regions(record, old_policy, limit) }
+    invariant keys.size == records.size
+    invariant every position, record in records { keys.keys()[position] == record.lists.key() }
 
     // Each region so far has gone into one record.
     invariant every name: Text { times_listed(records, name) == regions[..at].count_of(name) }
@@ -36,9 +38,23 @@ pub fn convert(old_policy: Policy, regions: [Text], limit: Weight) -> List<Recor
     own_lists = flatten(old_policy, region, limit)
     if own_lists.primary.weights.is_empty() { fail Unanswered { region } }
 
-    if records.find_where(record => record.lists == own_lists) is some(same) {
+    key = own_lists.key()
+    if keys.position(key) is some(same) {
+      prove records[same].lists == own_lists by {
+        lists.keys_tell_lists_apart(records[same].lists, own_lists)
+      }
+
+      prove is_faithful(records[same].lists, old_policy, region, limit) by {
+        lists.equal_lists_are_faithful(own_lists, records[same].lists, old_policy, region, limit)
+      }
+
       records[same].regions.push(region)
     } else {
+      prove every record in records { record.lists != own_lists } by {
+        lists.keys_tell_lists_apart(record.lists, own_lists)
+      }
+
+      keys.add(key)
       records.push(Record { regions: [region], lists: own_lists })
     }
   }
