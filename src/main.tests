@@ -135,6 +135,13 @@ test "the weights can be smaller" with scenarios {
   })
 }
 
+test "the weights can be as large as the largest limit" with scenarios {
+  with_tool(() => {
+    write_file("fine.json", example.replace("70", "99.9").replace("30", "0.1"))
+    expect run_command("fine.json --max-weight 1000").stdout.contains("ams=999 fra=1\n")
+  })
+}
+
 test "a policy that's refused leaves the old records alone" with scenarios {
   with_tool(() => {
     write_file("short.json", example.replace("70", "60"))

@@ -1,9 +1,8 @@
 // All that the command works out from a policy: the file for the name service, and the report.
 import ./input { Network }
-import ./lists { is_faithful }
 import ./output
 import ./policy { answers }
-import ./records { Record, lists_differ, times_listed }
+import ./records { Record, lists_differ, suits_its_regions, times_listed }
 import ./report
 import ./weights { Weight }
 
@@ -28,20 +27,18 @@ pub fn prepare(network: Network, limit: Weight, details: Bool) -> Migration {
   Migration { records_json, report: report.report(network, converted, details) }
 }
 
-pub spec fn is_faithful_file(text: [u8], network: Network, limit: Int) -> Bool {
+pub spec fn is_faithful_file(text: [u8], network: Network, limit: Weight) -> Bool {
   any written: List<Record> {
     output.has_records(text, written) and keep_rules(written, network, limit)
   }
 }
 
-spec fn keep_rules(written: [Record], network: Network, limit: Int) -> Bool {
+spec fn keep_rules(written: [Record], network: Network, limit: Weight) -> Bool {
   lists_differ(written)
     and (every region: Text {
       times_listed(written, region) == if network.regions.has(region) { 1 } else { 0 }
     })
     and every record in written {
-      record.regions.size > 0 and every region in record.regions {
-        is_faithful(record.lists, network.policy, region, limit)
-      }
+      record.regions.size > 0 and suits_its_regions(record, network.policy, limit)
     }
 }

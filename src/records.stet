@@ -64,7 +64,7 @@ pub fn convert(old_policy: Policy, regions: [Text], limit: Weight) -> List<Recor
 
 // Each of the record's regions would have got these very lists by itself, and they keep the rules
 // for it.
-spec fn suits_its_regions(record: Record, old_policy: Policy, limit: Weight) -> Bool {
+pub spec fn suits_its_regions(record: Record, old_policy: Policy, limit: Weight) -> Bool {
   every region in record.regions {
     record.lists == flatten(old_policy, region, limit)
       and is_faithful(record.lists, old_policy, region, limit)
