@@ -21,6 +21,10 @@ Options is cli.Cli {
 // Each holds the message for the user.
 type Failure = bad_policy(Text) | cannot_start(Text) | write_failed(Text)
 
+// Only `save_records` changes a file, and only within `run`, whose claims say what it saves.
+claim never uses files except [files.read, save_records]
+claim never uses save_records except [run]
+
 fn read_policy(path: Path) -> List<u8> {
   io.reader(path).read_all() catch e { fail Failure.cannot_start("{e}") }
 }
@@ -43,7 +47,6 @@ fn save_records(path: Path, text: Str) {
 
 fn run(options: Options) {
   // All that's ever saved is a file that keeps the rules for the policy that was read.
-  claim never uses files except [read_policy, check_output, save_records]
   claim before save_records(_, text) {
     any input.parse(_) returned network {
       migration.is_faithful_file(text, network, options.max_weight)
