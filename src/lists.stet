@@ -18,6 +18,7 @@ pub fn Lists.key(self) -> ListsKey {
 pub proof fn keys_tell_lists_apart(a: Lists, b: Lists) {
   claim (a.key() == b.key()) == (a == b)
 
+  // Each list's entries are sorted, so they don't depend on its Map's order.
   weights.entries_tell_lists_apart(a.primary, b.primary)
   weights.entries_tell_lists_apart(a.backup, b.backup)
 }

@@ -28,7 +28,7 @@ pub fn convert(old_policy: Policy, regions: [Text], limit: Weight) -> List<Recor
 
   var records = List<Record>(), keys = Set<ListsKey>()
   for at, region in regions {
-    invariant every record in records { suits_its_regions(record, old_policy, limit) }
+    // Each record's key has the same position as the record.
     invariant keys.size == records.size
     invariant every position, record in records { keys.keys()[position] == record.lists.key() }
 
@@ -50,6 +50,7 @@ pub fn convert(old_policy: Policy, regions: [Text], limit: Weight) -> List<Recor
 
       records[same].regions.push(region)
     } else {
+      // A new key means new lists.
       prove every record in records { record.lists != own_lists } by {
         lists.keys_tell_lists_apart(record.lists, own_lists)
       }

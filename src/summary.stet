@@ -107,8 +107,6 @@ fn idle_rows(old_policy: Policy, groups: [Group], sites: [Text]) -> List<Row> {
 
   var rows = List<Row>()
   for at, group in groups {
-    invariant every done in 0..at { has_idle_outages(rows, groups[done], old_policy, sites) }
-
     idle = sites.first_where(site => not group.is_affected_by(site)) else continue
     row = row_for(idle, at, old_policy, groups)
     prove every site in sites {

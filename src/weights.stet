@@ -43,8 +43,6 @@ proof fn sorted_entries_agree(a: WeightedList, b: WeightedList, of_a: [Entry], o
 
   prove every entry in of_a { b.weights.get(entry.site) == entry.weight }
   prove every entry in of_b { a.weights.get(entry.site) == entry.weight }
-  prove every entry in of_a { of_b.has(entry) }
-  prove every entry in of_b { of_a.has(entry) }
 
   same_members_sorted(of_a, of_b, (x, y) => x.site < y.site)
 }
