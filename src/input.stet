@@ -1,10 +1,16 @@
-// Reads a policy file, and refuses one that could be a slip of the operator's. README.md describes
-// the format.
+// Reads a policy file or a loads file, and refuses one that could be a slip of the operator's.
+// README.md describes the formats.
+import error
 import json { Node }
 import ./policy { Branch, Millionths, Policy, Rule, Rules, can_reach }
 
 // Sites and regions are in the file's order.
 pub data Network { sites: Set<Text>, regions: Set<Text>, policy: Policy }
+
+pub type Amount = Int where 0 <= it <= max_amount
+
+// Each region's traffic and each site's capacity, in one unit and in the policy's order.
+pub data Loads { traffic: Map<Text, Amount>, capacity: Map<Text, Amount> }
 
 pub data InvalidInput { message: Text }
 
@@ -12,15 +18,25 @@ pub data InvalidInput { message: Text }
 const max_json_depth = 1000
 const percent_places = 4
 const whole: Millionths = 1_000_000
+const max_amount = 1_000_000_000_000
 
 pub fn parse(source: [u8]) -> Network {
   // The report tries the outage of each listed site, so no other may get traffic.
   claim if succeeds { reaches_only(result.policy, result.sites) }
 
-  read_network(source) catch json.Error(e) {
-    // The error's own text hides a misspelled key, which is just what the operator needs to see.
-    place = if e.path.is_empty() { "the input" } else { "{e.path}:" }
-    fail InvalidInput { message: "{place} {e.reason}" }
+  read_network(source) catch json.Error(e) { fail invalid_input(e) }
+}
+
+// The error's own text hides a misspelled key, which is just what the operator needs to see.
+fn invalid_input(e: json.Error) -> InvalidInput {
+  place = if e.path.is_empty() { "the input" } else { "{e.path}:" }
+  InvalidInput { message: "{place} {e.reason}" }
+}
+
+// The JSON reader turns each half into U+FFFD, which would make different names equal.
+fn deny_half_characters(source: [u8], root: Node) {
+  if json.has_lone_surrogate(source) {
+    fail root.error(`has a \u escape that's only half of a character`)
   }
 }
 
@@ -37,10 +53,7 @@ data Known { sites: Set<Text>, regions: Set<Text> }
 
 fn read_network(source: [u8]) -> Network {
   document = json.parse_with(source, json.Options { max_depth: max_json_depth })
-  if json.has_lone_surrogate(source) {
-    fail document.root().error(`has a \u escape that's only half of a character`)
-  }
-
+  deny_half_characters(source, document.root())
   document.deny_unknown_names(["sites", "regions", "policy"])
   known = Known {
     sites: read_names(document.at("sites")),
@@ -144,4 +157,54 @@ fn some_items(node: Node) -> List<Node> {
   items = node.items().list()
   if items.is_empty() { fail node.error("can't be empty") }
   items
+}
+
+pub fn parse_loads(source: [u8], network: Network) -> Loads {
+  read_loads(source, network) catch json.Error(e) { fail invalid_input(e) }
+}
+
+fn read_loads(source: [u8], network: Network) -> Loads {
+  // The parser would refuse a repeated name or a deep value without saying which entry it's in.
+  document = json.parse_with(source, json.Options { allow_duplicates: true, keep_deeper_raw: true })
+  document.deny_unknown_names(["traffic", "capacity"])
+  deny_repeated_names(document.root())
+  loads = Loads {
+    traffic: read_amounts(document.at("traffic"), network.regions, "isn't one of the regions"),
+    capacity: read_amounts(document.at("capacity"), network.sites, "isn't one of the sites"),
+  }
+
+  deny_half_characters(source, document.root())
+  loads
+}
+
+fn deny_repeated_names(node: Node) {
+  var seen = Set<Text>()
+  for member in node.entries() {
+    if seen.has(member.name) { fail member.value.error("is listed twice") }
+    seen.add(member.name)
+  }
+}
+
+fn read_amounts(node: Node, names: Set<Text>, if_unknown: error.Sentence) -> Map<Text, Amount> {
+  deny_repeated_names(node)
+  var given = Map<Text, Amount>()
+  for member in node.entries() {
+    if not names.has(member.name) { fail member.value.error(if_unknown) }
+    given[member.name] = read_amount(member.value)
+  }
+
+  var amounts = Map<Text, Amount>()
+  for name in names {
+    amounts[name] = given.get(name) else fail node.at(name).error("is missing")
+  }
+
+  amounts
+}
+
+fn read_amount(node: Node) -> Amount {
+  problem: error.Sentence = "must be a whole number from 0 to 1,000,000,000,000"
+
+  // `decimal` alone would accept a long number in quotes.
+  if node.value() is not :number(_) { fail node.error(problem) }
+  node.decimal(0, max_amount, 0) catch _ { fail node.error(problem) }
 }

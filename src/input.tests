@@ -112,3 +112,73 @@ expect policy_complaint(nested_failovers(499)) == "accepted"
 
 expect policy_complaint(nested_failovers(500))
   == "the input is nested too deeply: the limit is 1000 levels"
+
+const good_traffic = `{"east": 1, "west": 2}`
+const good_capacity = `{"a": 3, "b": 4}`
+
+fn loads_file(traffic: Str = good_traffic, capacity: Str = good_capacity) -> Text {
+  `{"traffic": ` + traffic + `, "capacity": ` + capacity + "}"
+}
+
+fn loads_in(file: Str) -> Loads { parse_loads(file, parse(file_with(`"a"`))) }
+
+fn loads_complaint(file: Str) -> Text {
+  _ = loads_in(file) catch e { return e.message }
+  "accepted"
+}
+
+test "loads are read exactly, and put in the policy's order" {
+  loads =
+    loads_in(`{"capacity": {"b": 9e2, "a": 7.0}, "traffic": {"west": 1000000000000, "east": 0}}`)
+  expect loads.traffic.map((name, amount) => "{name}={amount}") == ["east=0", "west=1000000000000"]
+  expect loads.capacity.map((name, amount) => "{name}={amount}") == ["a=7", "b=900"]
+}
+
+test "a bad amount is refused by its name" {
+  deep = "[".repeat(200) + "]".repeat(200)
+  amount = each(
+    "-1",
+    "0.5",
+    "1000000000001",
+    "1e99",
+    "null",
+    `"9"`,
+    `"9.000000000000000001e18"`,
+    `"100000000000.000000"`,
+    deep[..],
+  )
+  expect loads_complaint(loads_file(capacity: `{"a": 1, "b": ` + amount + "}"))
+    == "capacity.b: must be a whole number from 0 to 1,000,000,000,000"
+}
+
+test "the loads name each region and each site once" {
+  expect loads_complaint(loads_file(`{"east": 1}`)) == "traffic.west: is missing"
+  expect loads_complaint(loads_file(capacity: "\{}")) == "capacity.a: is missing"
+  expect loads_complaint(loads_file(`{"east": 1, "west": 2, "a": 3}`))
+    == "traffic.a: isn't one of the regions"
+  expect loads_complaint(loads_file(capacity: `{"A": 1}`)) == "capacity.A: isn't one of the sites"
+  expect loads_complaint(loads_file(`{"east": 1, "west": 2, "e\u0061st": 1}`))
+    == "traffic.east: is listed twice"
+}
+
+test "the loads have each of their two keys once" {
+  expect loads_complaint(`{"traffic": ` + good_traffic + "}") == "capacity: is needed"
+  expect loads_complaint(loads_file("[]")) == "traffic: must be an object"
+  expect loads_complaint(loads_file(good_traffic + `, "unit": 1`)) == "unit: isn't allowed here"
+  expect loads_complaint(loads_file(good_traffic + `, "traffic": ` + good_traffic))
+    == "traffic: is listed twice"
+  expect loads_complaint("[]") == "the input must be an object"
+}
+
+test "half of a character in the loads isn't taken for another name" {
+  network = parse(`{"sites": ["a"], "regions": ["\ufffd"], "policy": "a"}`)
+  expect parse_loads(loads_file(`{"\ufffd": 1}`, `{"a": 1}`), network).traffic.size == 1
+  expect parse_loads(loads_file(`{"\ud800": 1}`, `{"a": 1}`), network) fails InvalidInput {
+    message: `the input has a \u escape that's only half of a character`,
+  }
+}
+
+test "an odd name in the loads is shown, though a very long one is cut short" {
+  name = each("us-east.1", "東京", "n".repeat(300)[..])
+  expect loads_complaint(loads_file("\{\"{name}\": 1}")).contains(name.first_bytes(100))
+}
