@@ -1,4 +1,4 @@
-// An exact portion of a region's traffic.
+// An exact portion of a region's traffic, or an exact amount of traffic.
 import big { Nat }
 import ./ratio { Ratio }
 
@@ -24,6 +24,10 @@ pub fn Fraction.excess_over(self, other: Fraction) -> Fraction {
   numerator = @numerator.mul(other.denominator).checked_sub(other.numerator.mul(@denominator))
     else return Fraction.zero()
   Fraction { numerator, denominator: @denominator.mul(other.denominator) }
+}
+
+pub fn Fraction.times(self, factor: Nat) -> Fraction {
+  Fraction { numerator: @numerator.mul(factor), denominator: @denominator }
 }
 
 pub fn Fraction.of(self, scale: Size) -> Int { rescale(@numerator, @denominator, scale) }

@@ -9,6 +9,13 @@ import ./shares { Shares }
 pub const sites: List<Text> = ["a", "b", "c", "d", "e"]
 pub const regions: List<Text> = ["east", "west", "north"]
 
+// Normal conditions, and then each site's outage.
+pub fn situations() -> List<Text?> {
+  var lost_sites: List<Text?> = [none]
+  for name in sites { lost_sites.push(name) }
+  lost_sites
+}
+
 pub fn site(name: Str) -> Policy { :site(name) }
 
 pub fn split(percentages: [(Int, Policy)]) -> Policy {

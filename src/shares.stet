@@ -75,14 +75,14 @@ pub fn Shares.largest_part(self) -> Nat {
   largest
 }
 
-// Some of a region's traffic, and where it goes. `size` is relative to the other streams.
-pub data Stream { size: Size, shares: Shares }
+// Some traffic, and where it goes. `size` is relative to the other streams.
+pub data Stream { size: Nat, shares: Shares }
 
-fn Stream.flows(self) -> Bool { @size > 0 and not @shares.is_empty() }
+fn Stream.flows(self) -> Bool { not @size.is_zero() and not @shares.is_empty() }
 
 // A stream that has no answer counts for nothing.
 spec fn Stream.flow(self) -> Int {
-  if @shares.is_empty() { 0 } else { @size }
+  if @shares.is_empty() { 0 } else { @size.value() }
 }
 
 pub spec fn Stream.term(self, site: Str) -> Term {
@@ -94,7 +94,8 @@ pub spec fn Stream.term(self, site: Str) -> Term {
 pub fn blend(streams: [Stream]) -> Shares {
   claim result.is_empty() == not any stream in streams { stream.flows() }
   claim every site: Text {
-    result.has(site) == any stream in streams { stream.size > 0 and stream.shares.has(site) }
+    result.has(site)
+      == any stream in streams { stream.size.value() > 0 and stream.shares.has(site) }
   }
 
   claim every site: Text {
@@ -122,7 +123,7 @@ pub fn blend(streams: [Stream]) -> Shares {
     }
 
     if not stream.flows() { continue }
-    scale = divide_exactly(common_total, stream.shares.total()).mul(nat(stream.size))
+    scale = divide_exactly(common_total, stream.shares.total()).mul(stream.size)
     prove scale.value() == stream.scale(common)
     prove stream.fills(common)
     blended.add_scaled(stream.shares, scale)

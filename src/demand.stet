@@ -1,0 +1,81 @@
+// How much traffic each site gets in the two models, normally or with one site down.
+import big { Nat }
+import ./comparison { Change, Group, outage_of }
+import ./fraction { Fraction, nat }
+import ./input { Amount }
+import ./policy { Policy }
+import ./records { Record }
+import ./shares { Stream }
+
+// One region's traffic. `group` is its group's position in the list.
+data Source { region: Text, traffic: Amount, group: Size }
+
+// The regions of a group get the same shares, so each situation is worked out once for the group,
+// with their total traffic.
+pub type Demand { groups: List<Group>, totals: List<Nat>, sources: List<Source> }
+
+pub fn Demand.of(old_policy: Policy, converted: [Record], traffic: Map<Text, Amount>) -> Demand {
+  groups = comparison.groups(old_policy, converted)
+  positions = group_positions(groups)
+  sources = traffic.map((region, amount) => Source {
+    region,
+    traffic: amount,
+    group: positions.get(region) else panic("every region is in a group"),
+  })
+
+  var totals = List.filled(groups.size, Nat.zero())
+  for source in sources {
+    totals[source.group] = totals[source.group].add(nat(source.traffic))
+  }
+
+  Demand { groups, totals, sources }
+}
+
+fn group_positions(groups: [Group]) -> Map<Text, Size> {
+  var positions = Map<Text, Size>()
+  for at, group in groups {
+    for region in group.regions { positions[region] = at }
+  }
+
+  positions
+}
+
+// One site's load in the old model and in the new.
+pub data Load { before: Fraction, after: Fraction }
+
+// `loads` is in the order of the sites. `unanswered` is the traffic that neither model answers.
+pub data Situation { lost_site: Text?, loads: List<Load>, unanswered: Nat }
+
+pub fn Demand.situation(self, old_policy: Policy, sites: [Text], lost_site: Text?) -> Situation {
+  down = sites_down(lost_site)
+  var before = List<Stream>(), after = List<Stream>(), unanswered = Nat.zero()
+  for at, group in @groups {
+    size = @totals[at]
+    before.push(Stream { size, shares: old_policy.shares(group.regions[0], down) })
+    after.push(Stream { size, shares: group.lists.shares(down) })
+    if before[at].shares.is_empty() and after[at].shares.is_empty() {
+      unanswered = unanswered.add(size)
+    }
+  }
+
+  old_loads = site_loads(before, sites)
+  new_loads = site_loads(after, sites)
+  loads = List.filled_by(sites.size, at => Load { before: old_loads[at], after: new_loads[at] })
+  Situation { lost_site, loads, unanswered }
+}
+
+fn sites_down(lost_site: Text?) -> Set<Text> {
+  if lost_site is some(site) { outage_of(site) } else { Set() }
+}
+
+// A site's load is its share of all the traffic that gets an answer.
+fn site_loads(streams: [Stream], sites: [Text]) -> List<Fraction> {
+  var answered = Nat.zero()
+  for stream in streams {
+    if not stream.shares.is_empty() { answered = answered.add(stream.size) }
+  }
+
+  blended = shares.blend(streams)
+  total = blended.total()
+  sites.map(site => blended.fraction(site, total).times(answered))
+}
