@@ -28,7 +28,7 @@ test "a load is the sum of traffic times share, and no traffic is lost" (
   amounts: [Amount; 3],
 ) {
   sample = failover([samples.random_policy(seed), site("a")])
-  traffic = Map.of_pairs(List.filled_by(3, at => (samples.regions[at], amounts[at])))
+  traffic = samples.loads_of(amounts, []).traffic
   demand = demand_for(sample, traffic)
   for lost_site in samples.situations() {
     down = Set.of(samples.sites.filter(name => lost_site == name))

@@ -30,6 +30,11 @@ pub fn Fraction.times(self, factor: Nat) -> Fraction {
   Fraction { numerator: @numerator.mul(factor), denominator: @denominator }
 }
 
+pub fn Fraction.rounded_up(self) -> Nat {
+  division = @numerator.div_rem(@denominator) else panic("a denominator is positive")
+  if division.remainder.is_zero() { division.quotient } else { division.quotient.add(nat(1)) }
+}
+
 pub fn Fraction.of(self, scale: Size) -> Int { rescale(@numerator, @denominator, scale) }
 
 // Returns `scale` times `part` divided by `whole`, to the nearest whole number. A half rounds up.

@@ -2,7 +2,7 @@
 import cli
 import io
 import system
-import ./input
+import ./input { Loads, Network }
 import ./migration
 import ./weights { Weight }
 
@@ -12,31 +12,39 @@ data Options {
   out: cli.File?,           // write the new records here, as JSON
   max_weight: Weight = 20,  // the largest weight that the new service allows
   details: Bool,            // show every site's shares in each outage
+  loads: cli.File?,         // each region's traffic and each site's capacity, as JSON
 }
 
 Options is cli.Cli {
-  policy as "POLICY", out as "-o --out FILE", max_weight as "--max-weight N"
+  policy as "POLICY",
+  out as "-o --out FILE",
+  max_weight as "--max-weight N",
+  loads as "--loads FILE"
 }
 
 // Each holds the message for the user.
-type Failure = bad_policy(Text) | cannot_start(Text) | write_failed(Text)
+type Failure = bad_input(Text) | cannot_start(Text) | write_failed(Text)
 
 // Only `save_records` changes a file, and only within `run`, whose claims say what it saves.
 claim never uses files except [files.read, save_records]
 claim never uses save_records except [run]
 
-fn read_policy(path: Path) -> List<u8> {
+fn read_input(path: Path) -> List<u8> {
   io.reader(path).read_all() catch e { fail Failure.cannot_start("{e}") }
 }
 
-fn check_output(out: Path, policy: Path) {
-  is_policy = io.is_same_file(policy, out) catch e {
+fn check_output(out: Path, input_file: Path, description: Str) {
+  is_input = io.is_same_file(input_file, out) catch e {
     fail Failure.write_failed("couldn't write the records: {e}")
   }
 
-  if is_policy {
-    fail Failure.cannot_start("--out would overwrite the policy")
+  if is_input {
+    fail Failure.cannot_start("--out would overwrite {description}")
   }
+}
+
+fn parse_loads(source: [u8], network: Network) -> Loads {
+  input.parse_loads(source, network) catch e { fail Failure.bad_input("--loads: {e.message}") }
 }
 
 fn save_records(path: Path, text: Str) {
@@ -58,15 +66,24 @@ fn run(options: Options) {
 
   claim if succeeds and options.out is not none { save_records returned _ }
 
-  source = read_policy(options.policy.path())
-  if options.out is some(out) { check_output(out.path(), options.policy.path()) }
-  network = input.parse(source) catch e { fail Failure.bad_policy(e.message) }
-  prepared = migration.prepare(network, options.max_weight, options.details) catch e {
-    fail Failure.bad_policy("the policy has no answer for {e.region}, even with every site healthy")
+  source = read_input(options.policy.path())
+  loads_source = if options.loads is some(file) { read_input(file.path()) } else { none }
+  if options.out is some(out) {
+    check_output(out.path(), options.policy.path(), "the policy")
+    if options.loads is some(file) { check_output(out.path(), file.path(), "the loads") }
+  }
+
+  network = input.parse(source) catch e { fail Failure.bad_input(e.message) }
+  loads = loads_source.map(text => parse_loads(text, network))
+  prepared = migration.prepare(network, options.max_weight, options.details, loads) catch e {
+    fail Failure.bad_input("the policy has no answer for {e.region}, even with every site healthy")
   }
 
   if options.out is some(out) { save_records(out.path(), prepared.records_json) }
-  io.with_stdout(add => add(prepared.report)) catch e {
+  io.with_stdout(add => {
+    add(prepared.report)
+    add(prepared.load_report)
+  }) catch e {
     fail Failure.write_failed("the report is incomplete: {e}")
   }
 }
@@ -80,7 +97,7 @@ fn main() -> u8 {
   options = cli.read<Options>("flatten-policy") catch e { return cli.report(e) }
   run(options) catch failure {
     return match failure {
-      :bad_policy(message) => report_error(1, message)
+      :bad_input(message) => report_error(1, message)
       :cannot_start(message) => report_error(2, message)
       :write_failed(message) => report_error(3, message)
     }

@@ -12,9 +12,15 @@ type SmallLimit = Int where 1 <= it <= 30
 
 const example: Str = embed "../examples/cdn.json"
 const example_report: Str = embed "../examples/cdn.txt"
+const example_loads: Str = embed "../examples/loads.json"
 
 fn with_tool(scene: fn()) {
-  scenarios.run(main, autostart: false, files: [("cdn.json", example), ("out.json", "old")], scene)
+  scenarios.run(
+    main,
+    autostart: false,
+    files: [("cdn.json", example), ("loads.json", example_loads), ("out.json", "old")],
+    scene,
+  )
 }
 
 fn refusal(exit_code: u8, message: Str) -> CommandResult {
@@ -191,5 +197,35 @@ test "a failing disk doesn't let --out overwrite the policy" with scenarios {
   with_tool(() => {
     simulate(() => { _ = run_command("cdn.json -o cdn.json") })
     expect read_file("cdn.json") == example
+  })
+}
+
+test "the loads follow the usual report, and don't change the records" with scenarios {
+  with_tool(() => {
+    options = each("", "--details", "--max-weight 50")
+    plain = run_command("cdn.json -o plain.json {options}")
+    checked = run_command("cdn.json -o out.json --loads loads.json {options}")
+    expect checked.exit_code == 0 and checked.stdout.starts_with("{plain.stdout}\nSite loads\n")
+    expect read_file("out.json") == read_file("plain.json")
+  })
+}
+
+test "loads that can't be used leave the old records alone" with scenarios {
+  with_tool(() => {
+    write_file("typo.json", example_loads.replace("sfo", "sfx"))
+    expect run_command("cdn.json -o out.json --loads typo.json")
+      == refusal(1, "--loads: capacity.sfx: isn't one of the sites")
+    expect run_command("cdn.json -o out.json --loads x")
+      == refusal(2, `"x": no such file or folder`)
+    expect read_file("out.json") == "old"
+  })
+}
+
+test "--out can't overwrite the loads, even with a failing disk" with scenarios {
+  with_tool(() => {
+    command = "cdn.json --loads loads.json -o ./loads.json"
+    expect run_command(command) == refusal(2, "--out would overwrite the loads")
+    simulate(() => { _ = run_command(command) })
+    expect read_file("loads.json") == example_loads
   })
 }

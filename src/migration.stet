@@ -1,14 +1,17 @@
 // All that the command works out from a policy: the file for the name service, and the report.
-import ./input { Network }
+import ./capacity
+import ./input { Loads, Network }
+import ./load_report
 import ./output
 import ./policy { answers }
 import ./records { Record, lists_differ, suits_its_regions, times_listed }
 import ./report
 import ./weights { Weight }
 
-pub data Migration { records_json: Text, report: Text }
+// `load_report` is the text that follows the report, and is empty without loads.
+pub data Migration { records_json: Text, report: Text, load_report: Text = "" }
 
-pub fn prepare(network: Network, limit: Weight, details: Bool) -> Migration {
+pub fn prepare(network: Network, limit: Weight, details: Bool, loads: Loads? = none) -> Migration {
   claim fails == any region in network.regions { not answers(network.policy, region, Set()) }
   claim if succeeds { is_faithful_file(result.records_json, network, limit) }
 
@@ -24,7 +27,14 @@ pub fn prepare(network: Network, limit: Weight, details: Bool) -> Migration {
   converted = records.convert(network.policy, network.regions.keys(), limit)
   records_json = output.records_json(converted)
   prove output.has_records(records_json, converted) and keep_rules(converted, network, limit)
-  Migration { records_json, report: report.report(network, converted, details) }
+  comparison = report.report(network, converted, details)
+  given = loads else return Migration { records_json, report: comparison }
+  found = capacity.assess(network.policy, converted, given)
+  Migration {
+    records_json,
+    report: comparison,
+    load_report: "\n" + load_report.sections(found, given.capacity),
+  }
 }
 
 pub spec fn is_faithful_file(text: [u8], network: Network, limit: Weight) -> Bool {

@@ -145,6 +145,6 @@ fn percent(portion: Fraction) -> Text {
   }
 }
 
-fn indented(indent: Str, text: Str) -> Text {
+pub fn indented(indent: Str, text: Str) -> Text {
   text.lines().map(line => "{indent}{line}\n").join("")
 }

@@ -2,6 +2,7 @@
 import json
 import random
 import ./fraction { nat }
+import ./input { Amount, Loads }
 import ./policy { Branch, Policy, Rule, Rules }
 import ./shares { Shares }
 
@@ -44,6 +45,14 @@ pub fn shares_of(parts: [Int]) -> Shares {
   }
 
   result
+}
+
+// Gives the amounts to the regions and the sites in their order.
+pub fn loads_of(traffic: [Amount], capacities: [Amount]) -> Loads {
+  Loads {
+    traffic: Map.of_pairs(List.filled_by(traffic.size, at => (regions[at], traffic[at]))),
+    capacity: Map.of_pairs(List.filled_by(capacities.size, at => (sites[at], capacities[at]))),
+  }
 }
 
 // Writes the shares in lowest terms, such as "a=2 b=1".

@@ -18,7 +18,7 @@ expect_text() {
   grep -qF -- "$2" "$1" || { echo "expected '$2' in $1, but got: $(cat "$1")"; exit 1; }
 }
 
-cp "$(dirname "$0")/../examples/cdn.json" .
+cp "$(dirname "$0")/../examples/cdn.json" "$(dirname "$0")/../examples/loads.json" .
 expect_exit 0 "$PROGRAM" cdn.json --out records.json
 expect_text out 'ams=7 fra=3'
 expect_text records.json '"weight": 7'
@@ -32,6 +32,13 @@ expect_text err 'would overwrite the policy'
 
 cat cdn.json | expect_exit 0 "$PROGRAM" /dev/stdin
 expect_text out 'ams=7 fra=3'
+
+cat loads.json | expect_exit 0 "$PROGRAM" cdn.json --loads /dev/stdin --out records.json
+expect_text out 'Site loads'
+
+ln -s loads.json loads-link.json
+expect_exit 2 "$PROGRAM" cdn.json --loads loads.json --out loads-link.json
+expect_text err 'would overwrite the loads'
 
 expect_exit 2 "$PROGRAM" missing
 expect_text err 'no such file or folder'
