@@ -1,8 +1,8 @@
 // The figures in the report's sections on loads, over normal conditions and every single outage.
 import big { Nat }
-import ./demand { Demand, Load }
+import ./demand { Demand, Load, Situation }
 import ./fraction { Fraction }
-import ./input { Loads }
+import ./input { Amount, Loads }
 import ./policy { Policy }
 import ./records { Record }
 
@@ -18,9 +18,73 @@ fn SiteLoads.raise_peaks(edit self, load: Load, lost_site: Str) {
   }
 }
 
+// What the new records do to a site that one model or both overload.
+pub table Effect | label: Str | is_harmful: Bool {
+  new            | "new"      | true
+  worse          | "worse"    | true
+  no_worse       | "no worse" | false
+  cured          | "cured"    | false
+}
+
+// Returns none if neither model overloads the site.
+fn effect_on(load: Load, capacity: Amount) -> Effect? {
+  limit = Fraction.whole(capacity)
+  match (limit.is_less_than(load.before), limit.is_less_than(load.after)) {
+    (false, false) => none
+    (false, true) => :new
+    (true, false) => :cured
+    (true, true) => if load.before.is_less_than(load.after) { :worse } else { :no_worse }
+  }
+}
+
+// Only a harmful overload has `most_added_by`.
+pub data Overload {
+  lost_site: Text?,
+  site: Text,
+  load: Load,
+  effect: Effect,
+  most_added_by: Text? = none,
+}
+
+// An outage's row is left out if it would only repeat the normal one.
+fn overloads_in(
+  situation: Situation,
+  normal: Situation,
+  capacities: Map<Text, Amount>,
+) -> List<Overload> {
+  var rows = List<Overload>()
+  for at, site in capacities.keys() {
+    load = situation.loads[at]
+    effect = effect_on(load, capacities[site]) else continue
+    if situation.lost_site is not none and load.equals(normal.loads[at]) { continue }
+    rows.push(Overload { lost_site: situation.lost_site, site, load, effect })
+  }
+
+  rows
+}
+
+// The rows are all from one situation.
+fn with_causes(take rows: List<Overload>, traffic: Demand, old_policy: Policy) -> List<Overload> {
+  first = rows.find_where(row => row.effect.is_harmful) else return rows
+  growths = traffic.largest_growths(old_policy, rows[first].lost_site)
+  for edit row in rows {
+    if not row.effect.is_harmful { continue }
+    growth = growths.get(row.site) else panic("a load only grows if some region's traffic does")
+    row.most_added_by = growth.region
+  }
+
+  rows
+}
+
 // `sites` is in the policy's order. `unanswered` is by the site that's down, since a policy that
 // leaves a region with no answer normally is refused.
-pub data Assessment { sites: List<SiteLoads>, unanswered: Map<Text, Nat> }
+pub data Assessment {
+  sites: List<SiteLoads>,
+  unanswered: Map<Text, Nat>,
+  overloads: List<Overload>,
+}
+
+pub fn Assessment.harmful_count(self) -> Size { @overloads.count(row => row.effect.is_harmful) }
 
 // Only one outage's loads are held at a time, since all of them would take far more memory.
 pub fn assess(old_policy: Policy, converted: [Record], loads: Loads) -> Assessment {
@@ -30,12 +94,15 @@ pub fn assess(old_policy: Policy, converted: [Record], loads: Loads) -> Assessme
   var found = Assessment {
     sites: normal.loads.map(load => SiteLoads { normal: load, peak: load, lost_site: none }),
     unanswered: Map(),
+    overloads: with_causes(overloads_in(normal, normal, loads.capacity), traffic, old_policy),
   }
 
   for lost_site in sites {
     outage = traffic.situation(old_policy, sites, lost_site)
     for at, load in outage.loads { found.sites[at].raise_peaks(load, lost_site) }
     if not outage.unanswered.is_zero() { found.unanswered[lost_site] = outage.unanswered }
+    rows = overloads_in(outage, normal, loads.capacity)
+    found.overloads.append(with_causes(rows, traffic, old_policy))
   }
 
   found

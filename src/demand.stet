@@ -43,6 +43,10 @@ fn group_positions(groups: [Group]) -> Map<Text, Size> {
 // One site's load in the old model and in the new.
 pub data Load { before: Fraction, after: Fraction }
 
+pub fn Load.equals(self, other: Load) -> Bool {
+  @before.equals(other.before) and @after.equals(other.after)
+}
+
 // `loads` is in the order of the sites. `unanswered` is the traffic that neither model answers.
 pub data Situation { lost_site: Text?, loads: List<Load>, unanswered: Nat }
 
@@ -62,6 +66,29 @@ pub fn Demand.situation(self, old_policy: Policy, sites: [Text], lost_site: Text
   new_loads = site_loads(after, sites)
   loads = List.filled_by(sites.size, at => Load { before: old_loads[at], after: new_loads[at] })
   Situation { lost_site, loads, unanswered }
+}
+
+// The region whose traffic to a site grows most from the old model to the new, and by how much.
+pub data Growth { region: Text, amount: Fraction }
+
+// Has each site that some region would send more traffic to. A tie goes to the first region.
+pub fn Demand.largest_growths(self, old_policy: Policy, lost_site: Text?) -> Map<Text, Growth> {
+  down = sites_down(lost_site)
+  outcomes = @groups.map(group => group.compare(old_policy, down))
+  var largest = Map<Text, Growth>()
+  for source in @sources {
+    for change in outcomes[source.group].changes {
+      amount = change.gain().times(nat(source.traffic))
+      if amount.is_zero() { continue }
+      if largest.get(change.site) is some(best) and not best.amount.is_less_than(amount) {
+        continue
+      }
+
+      largest[change.site] = Growth { region: source.region, amount }
+    }
+  }
+
+  largest
 }
 
 fn sites_down(lost_site: Text?) -> Set<Text> {

@@ -11,12 +11,20 @@ pub fn Fraction.zero() -> Fraction { Fraction { numerator: Nat.zero(), denominat
 
 pub fn Fraction.all() -> Fraction { Fraction { numerator: nat(1), denominator: nat(1) } }
 
+pub fn Fraction.whole(number: Size) -> Fraction {
+  Fraction { numerator: nat(number), denominator: nat(1) }
+}
+
 pub fn Fraction.is_zero(self) -> Bool { @numerator.is_zero() }
 
 pub fn Fraction.is_less_than(self, other: Fraction) -> Bool {
   claim result == not other.value().is_at_most(@value())
 
   @numerator.mul(other.denominator).compare(other.numerator.mul(@denominator)) < 0
+}
+
+pub fn Fraction.equals(self, other: Fraction) -> Bool {
+  @numerator.mul(other.denominator).compare(other.numerator.mul(@denominator)) == 0
 }
 
 // Returns 0 if `other` is at least as large.

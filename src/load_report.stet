@@ -7,6 +7,7 @@ import ./report { indented }
 pub fn sections(found: Assessment, capacities: Map<Text, Amount>) -> Text {
   var sections: List<Text> = [loads_section(found, capacities)]
   if not found.unanswered.is_empty() { sections.push(unanswered_section(found)) }
+  sections.push(overloads_section(found, capacities))
   sections.join("\n")
 }
 
@@ -36,6 +37,38 @@ fn unanswered_section(found: Assessment) -> Text {
     found.unanswered.map((site, amount) => [situation_name(site), "{amount}"])
   "Traffic with no answer in either model\n"
     + indented("  ", unicode.format_table(cells, [:left, :right]))
+}
+
+fn overloads_section(found: Assessment, capacities: Map<Text, Amount>) -> Text {
+  last_line = "  {verdict(found.harmful_count())}\n"
+  if found.overloads.is_empty() { return "Overloads\n{last_line}" }
+
+  var cells: List<List<Text>> = [
+    ["when", "site", "capacity", "old", "new", "change", "most added by"],
+  ]
+  for row in found.overloads {
+    cells.push([
+      situation_name(row.lost_site),
+      row.site,
+      "{capacities[row.site]}",
+      "{row.load.before.rounded_up()}",
+      "{row.load.after.rounded_up()}",
+      row.effect.label,
+      row.most_added_by else "-",
+    ])
+  }
+
+  "Overloads\n"
+    + indented("  ", unicode.format_table(cells, [:left, :left, :right, :right, :right]))
+    + last_line
+}
+
+fn verdict(harmful_count: Size) -> Text {
+  match harmful_count {
+    0 => "The new records add no overload."
+    1 => "The new records add or worsen 1 overload."
+    else => "The new records add or worsen {harmful_count} overloads."
+  }
 }
 
 fn situation_name(lost_site: Text?) -> Text {
