@@ -13,7 +13,8 @@ data Options {
   max_weight: Weight = 20,  // the largest weight that the new service allows
   details: Bool,            // show every site's shares in each outage
   loads: cli.File?,         // each region's traffic and each site's capacity, as JSON
-}
+  allow_overload: Bool,     // save the records even if they add or worsen an overload
+} where loads is not none or not allow_overload, "--allow-overload needs --loads"
 
 Options is cli.Cli {
   policy as "POLICY",
@@ -23,7 +24,7 @@ Options is cli.Cli {
 }
 
 // Each holds the message for the user.
-type Failure = bad_input(Text) | cannot_start(Text) | write_failed(Text)
+type Failure = bad_input(Text) | cannot_start(Text) | write_failed(Text) | overloaded(Text)
 
 // Only `save_records` changes a file, and only within `run`, whose claims say what it saves.
 claim never uses files except [files.read, save_records]
@@ -79,12 +80,19 @@ fn run(options: Options) {
     fail Failure.bad_input("the policy has no answer for {e.region}, even with every site healthy")
   }
 
-  if options.out is some(out) { save_records(out.path(), prepared.records_json) }
+  is_refused = prepared.adds_overload and not options.allow_overload
+  if not is_refused and options.out is some(out) { save_records(out.path(), prepared.records_json) }
   io.with_stdout(add => {
     add(prepared.report)
     add(prepared.load_report)
   }) catch e {
     fail Failure.write_failed("the report is incomplete: {e}")
+  }
+
+  if is_refused {
+    fail Failure.overloaded(
+      "the new records add or worsen an overload, so nothing was saved (--allow-overload accepts it)"
+    )
   }
 }
 
@@ -100,6 +108,7 @@ fn main() -> u8 {
       :bad_input(message) => report_error(1, message)
       :cannot_start(message) => report_error(2, message)
       :write_failed(message) => report_error(3, message)
+      :overloaded(message) => report_error(4, message)
     }
   }
 

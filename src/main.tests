@@ -229,3 +229,26 @@ test "--out can't overwrite the loads, even with a failing disk" with scenarios 
     expect read_file("loads.json") == example_loads
   })
 }
+
+test "an added overload is refused after the whole report, unless it's allowed" with scenarios {
+  with_tool(() => {
+    write_file("tight.json", example_loads.replace(`"canary": 200`, `"canary": 100`))
+    refused = run_command("cdn.json --loads tight.json {each("", "-o out.json", "-o new.json")}")
+    expect refused.exit_code == 4 and refused.stderr.contains("add or worsen an overload")
+    expect refused.stdout.ends_with("  The new records add or worsen 2 overloads.\n")
+    expect read_file("out.json") == "old" and read_file("new.json") is none
+
+    expect run_command("cdn.json --loads tight.json -o out.json --allow-overload")
+      == CommandResult { stdout: refused.stdout }
+    expect run_command("cdn.json -o plain.json").exit_code == 0
+    expect read_file("out.json") == read_file("plain.json")
+  })
+}
+
+test "--allow-overload needs --loads" with scenarios {
+  with_tool(() => {
+    refused = run_command("cdn.json -o out.json --allow-overload")
+    expect refused.exit_code == 2 and refused.stderr.contains("--allow-overload needs --loads")
+    expect refused.stdout == "" and read_file("out.json") == "old"
+  })
+}

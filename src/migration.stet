@@ -9,7 +9,12 @@ import ./report
 import ./weights { Weight }
 
 // `load_report` is the text that follows the report, and is empty without loads.
-pub data Migration { records_json: Text, report: Text, load_report: Text = "" }
+pub data Migration {
+  records_json: Text,
+  report: Text,
+  load_report: Text = "",
+  adds_overload: Bool = false,
+}
 
 pub fn prepare(network: Network, limit: Weight, details: Bool, loads: Loads? = none) -> Migration {
   claim fails == any region in network.regions { not answers(network.policy, region, Set()) }
@@ -34,6 +39,7 @@ pub fn prepare(network: Network, limit: Weight, details: Bool, loads: Loads? = n
     records_json,
     report: comparison,
     load_report: "\n" + load_report.sections(found, given.capacity),
+    adds_overload: found.harmful_count() > 0,
   }
 }
 
