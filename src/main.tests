@@ -4,6 +4,7 @@ import server/scenarios {
   CommandResult, check_all_or_nothing, read_file, run_command, start_command, write_file,
 }
 
+import ./cases { Case }
 import ./model
 import ./policy { Policy }
 import ./samples
@@ -250,5 +251,59 @@ test "--allow-overload needs --loads" with scenarios {
     refused = run_command("cdn.json -o out.json --allow-overload")
     expect refused.exit_code == 2 and refused.stderr.contains("--allow-overload needs --loads")
     expect refused.stdout == "" and read_file("out.json") == "old"
+  })
+}
+
+fn run_case(given: Case, options: Str = "") -> CommandResult {
+  write_file("policy.json", given.policy)
+  write_file("loads.json", given.loads)
+  run_command("policy.json --loads loads.json {options}")
+}
+
+fn expect_refused(result: CommandResult, report: Str) {
+  expect result.stdout == report
+  expect result.exit_code == 4 and result.stderr.contains("overload")
+}
+
+fn expect_saved_as_without_loads() {
+  expect run_command("policy.json --out plain.json").exit_code == 0
+  expect read_file("records.json") == read_file("plain.json")
+}
+
+test "records that would swamp a canary are only saved if that's allowed" with scenarios {
+  with_tool(() => {
+    given = cases.swamped_canary
+    expect_refused(run_case(given, "--out records.json"), given.report)
+    expect read_file("records.json") is none
+    expect run_case(given, "--out records.json --allow-overload")
+      == CommandResult { stdout: given.report }
+    expect_saved_as_without_loads()
+  })
+}
+
+test "records that fill a site exactly, or worsen no overload, are saved" with scenarios {
+  with_tool(() => {
+    given = each(cases.exactly_full, cases.already_overloaded)
+    expect run_case(given) == CommandResult { stdout: given.report }
+    expect run_case(given, "--out records.json") == CommandResult { stdout: given.report }
+    expect_saved_as_without_loads()
+  })
+}
+
+test "an excess too small for the figures is still refused" with scenarios {
+  with_tool(() => {
+    expect_refused(run_case(cases.tiny_excess, "--max-weight 5"), cases.tiny_excess.report)
+    expect_refused(run_case(cases.largest_amounts), cases.largest_amounts.report)
+  })
+}
+
+test "a site with no capacity is named, and allowing overloads doesn't unprotect the loads"
+    with scenarios {
+  with_tool(() => {
+    given = cases.swamped_canary
+    expect run_case(Case { ..given, loads: given.loads.replace(`"iad": 2400, `, "") })
+      == refusal(1, "--loads: capacity.iad: is missing")
+    expect run_case(given, "--out ./loads.json --allow-overload")
+      == refusal(2, "--out would overwrite the loads")
   })
 }
