@@ -63,10 +63,9 @@ fn overloads_in(
   rows
 }
 
-// The rows are all from one situation.
-fn with_causes(take rows: List<Overload>, traffic: Demand, old_policy: Policy) -> List<Overload> {
-  first = rows.find_where(row => row.effect.is_harmful) else return rows
-  growths = traffic.largest_growths(old_policy, rows[first].lost_site)
+fn with_causes(take rows: List<Overload>, traffic: Demand, situation: Situation) -> List<Overload> {
+  if not rows.any(row => row.effect.is_harmful) { return rows }
+  growths = traffic.largest_growths(situation)
   for edit row in rows {
     if not row.effect.is_harmful { continue }
     growth = growths.get(row.site) else panic("a load only grows if some region's traffic does")
@@ -94,7 +93,7 @@ pub fn assess(old_policy: Policy, converted: [Record], loads: Loads) -> Assessme
   var found = Assessment {
     sites: normal.loads.map(load => SiteLoads { normal: load, peak: load, lost_site: none }),
     unanswered: Map(),
-    overloads: with_causes(overloads_in(normal, normal, loads.capacity), traffic, old_policy),
+    overloads: with_causes(overloads_in(normal, normal, loads.capacity), traffic, normal),
   }
 
   for lost_site in sites {
@@ -102,7 +101,7 @@ pub fn assess(old_policy: Policy, converted: [Record], loads: Loads) -> Assessme
     for at, load in outage.loads { found.sites[at].raise_peaks(load, lost_site) }
     if not outage.unanswered.is_zero() { found.unanswered[lost_site] = outage.unanswered }
     rows = overloads_in(outage, normal, loads.capacity)
-    found.overloads.append(with_causes(rows, traffic, old_policy))
+    found.overloads.append(with_causes(rows, traffic, outage))
   }
 
   found

@@ -11,8 +11,8 @@ import ./shares { Stream }
 data Source { region: Text, traffic: Amount, group: Size }
 
 // The regions of a group get the same shares, so each situation is worked out once for the group,
-// with their total traffic.
-pub type Demand { groups: List<Group>, totals: List<Nat>, sources: List<Source> }
+// with their total traffic. `busiest` has one region from each group, in the policy's order.
+pub type Demand { groups: List<Group>, totals: List<Nat>, busiest: List<Source> }
 
 pub fn Demand.of(old_policy: Policy, converted: [Record], traffic: Map<Text, Amount>) -> Demand {
   groups = comparison.groups(old_policy, converted)
@@ -28,7 +28,18 @@ pub fn Demand.of(old_policy: Policy, converted: [Record], traffic: Map<Text, Amo
     totals[source.group] = totals[source.group].add(nat(source.traffic))
   }
 
-  Demand { groups, totals, sources }
+  Demand { groups, totals, busiest: busiest_in_each_group(sources) }
+}
+
+// A tie goes to the first.
+fn busiest_in_each_group(sources: [Source]) -> List<Source> {
+  var by_group = Map<Size, Size>()
+  for at, source in sources {
+    edit best = by_group.get_or_insert(source.group, at)
+    if source.traffic > sources[best].traffic { best = at }
+  }
+
+  by_group.values().sorted().map(at => sources[at])
 }
 
 fn group_positions(groups: [Group]) -> Map<Text, Size> {
@@ -48,7 +59,14 @@ pub fn Load.equals(self, other: Load) -> Bool {
 }
 
 // `loads` is in the order of the sites. `unanswered` is the traffic that neither model answers.
-pub data Situation { lost_site: Text?, loads: List<Load>, unanswered: Nat }
+// `before` and `after` say where each group's traffic goes.
+pub data Situation {
+  lost_site: Text?,
+  loads: List<Load>,
+  unanswered: Nat,
+  before: List<Stream>,
+  after: List<Stream>,
+}
 
 pub fn Demand.situation(self, old_policy: Policy, sites: [Text], lost_site: Text?) -> Situation {
   down = sites_down(lost_site)
@@ -65,26 +83,26 @@ pub fn Demand.situation(self, old_policy: Policy, sites: [Text], lost_site: Text
   old_loads = site_loads(before, sites)
   new_loads = site_loads(after, sites)
   loads = List.filled_by(sites.size, at => Load { before: old_loads[at], after: new_loads[at] })
-  Situation { lost_site, loads, unanswered }
+  Situation { lost_site, loads, unanswered, before, after }
 }
 
 // The region whose traffic to a site grows most from the old model to the new, and by how much.
 pub data Growth { region: Text, amount: Fraction }
 
 // Has each site that some region would send more traffic to. A tie goes to the first region.
-pub fn Demand.largest_growths(self, old_policy: Policy, lost_site: Text?) -> Map<Text, Growth> {
-  down = sites_down(lost_site)
-  outcomes = @groups.map(group => group.compare(old_policy, down))
+pub fn Demand.largest_growths(self, situation: Situation) -> Map<Text, Growth> {
   var largest = Map<Text, Growth>()
-  for source in @sources {
-    for change in outcomes[source.group].changes {
-      amount = change.gain().times(nat(source.traffic))
+  for source in @busiest {
+    before = situation.before[source.group].shares
+    after = situation.after[source.group].shares
+    total_before = before.total()
+    total_after = after.total()
+    for site, _ in after.parts {
+      gain = after.fraction(site, total_after).excess_over(before.fraction(site, total_before))
+      amount = gain.times(nat(source.traffic))
       if amount.is_zero() { continue }
-      if largest.get(change.site) is some(best) and not best.amount.is_less_than(amount) {
-        continue
-      }
-
-      largest[change.site] = Growth { region: source.region, amount }
+      if largest.get(site) is some(best) and not best.amount.is_less_than(amount) { continue }
+      largest[site] = Growth { region: source.region, amount }
     }
   }
 
