@@ -75,11 +75,13 @@ fn with_causes(take rows: List<Overload>, traffic: Demand, situation: Situation)
   rows
 }
 
-// `sites` is in the policy's order. `unanswered` is by the site that's down, since a policy that
-// leaves a region with no answer normally is refused.
+// It takes an outage, since a policy that leaves a region with no answer normally is refused.
+pub data Unanswered { lost_site: Text, traffic: Nat }
+
+// Each list is in the policy's order of the sites.
 pub data Assessment {
   sites: List<SiteLoads>,
-  unanswered: Map<Text, Nat>,
+  unanswered: List<Unanswered>,
   overloads: List<Overload>,
 }
 
@@ -92,14 +94,17 @@ pub fn assess(old_policy: Policy, converted: [Record], loads: Loads) -> Assessme
   normal = traffic.situation(old_policy, sites, none)
   var found = Assessment {
     sites: normal.loads.map(load => SiteLoads { normal: load, peak: load, lost_site: none }),
-    unanswered: Map(),
+    unanswered: [],
     overloads: with_causes(overloads_in(normal, normal, loads.capacity), traffic, normal),
   }
 
   for lost_site in sites {
     outage = traffic.situation(old_policy, sites, lost_site)
     for at, load in outage.loads { found.sites[at].raise_peaks(load, lost_site) }
-    if not outage.unanswered.is_zero() { found.unanswered[lost_site] = outage.unanswered }
+    if not outage.unanswered.is_zero() {
+      found.unanswered.push(Unanswered { lost_site, traffic: outage.unanswered })
+    }
+
     rows = overloads_in(outage, normal, loads.capacity)
     found.overloads.append(with_causes(rows, traffic, outage))
   }

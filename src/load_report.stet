@@ -34,7 +34,7 @@ fn loads_section(found: Assessment, capacities: Map<Text, Amount>) -> Text {
 
 fn unanswered_section(found: Assessment) -> Text {
   cells: List<List<Text>> =
-    found.unanswered.map((site, amount) => [situation_name(site), "{amount}"])
+    found.unanswered.map(row => [situation_name(row.lost_site), "{row.traffic}"])
   "Traffic with no answer in either model\n"
     + indented("  ", unicode.format_table(cells, [:left, :right]))
 }
