@@ -1,7 +1,6 @@
 // The figures in the report's sections on loads, over normal conditions and every single outage.
-import big { Nat }
 import ./demand { Demand, Load, Situation }
-import ./fraction { Fraction }
+import ./fraction { Count, Fraction }
 import ./input { Amount, Loads }
 import ./policy { Policy }
 import ./records { Record }
@@ -76,7 +75,7 @@ fn with_causes(take rows: List<Overload>, traffic: Demand, situation: Situation)
 }
 
 // It takes an outage, since a policy that leaves a region with no answer normally is refused.
-pub data Unanswered { lost_site: Text, traffic: Nat }
+pub data Unanswered { lost_site: Text, traffic: Count }
 
 // Each list is in the policy's order of the sites.
 pub data Assessment {
@@ -101,7 +100,7 @@ pub fn assess(old_policy: Policy, converted: [Record], loads: Loads) -> Assessme
   for lost_site in sites {
     outage = traffic.situation(old_policy, sites, lost_site)
     for at, load in outage.loads { found.sites[at].raise_peaks(load, lost_site) }
-    if not outage.unanswered.is_zero() {
+    if outage.unanswered > 0 {
       found.unanswered.push(Unanswered { lost_site, traffic: outage.unanswered })
     }
 

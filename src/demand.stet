@@ -1,7 +1,6 @@
 // How much traffic each site gets in the two models, normally or with one site down.
-import big { Nat }
 import ./comparison { Change, Group, outage_of }
-import ./fraction { Fraction, nat }
+import ./fraction { Count, Fraction, nat }
 import ./input { Amount }
 import ./policy { Policy }
 import ./records { Record }
@@ -12,7 +11,7 @@ data Source { region: Text, traffic: Amount, group: Size }
 
 // The regions of a group get the same shares, so each situation is worked out once for the group,
 // with their total traffic. `busiest` has one region from each group, in the policy's order.
-pub type Demand { groups: List<Group>, totals: List<Nat>, busiest: List<Source> }
+pub type Demand { groups: List<Group>, totals: List<Count>, busiest: List<Source> }
 
 pub fn Demand.of(old_policy: Policy, converted: [Record], traffic: Map<Text, Amount>) -> Demand {
   groups = comparison.groups(old_policy, converted)
@@ -23,10 +22,8 @@ pub fn Demand.of(old_policy: Policy, converted: [Record], traffic: Map<Text, Amo
     group: positions.get(region) else panic("every region is in a group"),
   })
 
-  var totals = List.filled(groups.size, Nat.zero())
-  for source in sources {
-    totals[source.group] = totals[source.group].add(nat(source.traffic))
-  }
+  var totals = List<Count>.filled(groups.size, 0)
+  for source in sources { totals[source.group] += source.traffic }
 
   Demand { groups, totals, busiest: busiest_in_each_group(sources) }
 }
@@ -63,21 +60,19 @@ pub fn Load.equals(self, other: Load) -> Bool {
 pub data Situation {
   lost_site: Text?,
   loads: List<Load>,
-  unanswered: Nat,
+  unanswered: Count,
   before: List<Stream>,
   after: List<Stream>,
 }
 
 pub fn Demand.situation(self, old_policy: Policy, sites: [Text], lost_site: Text?) -> Situation {
   down = sites_down(lost_site)
-  var before = List<Stream>(), after = List<Stream>(), unanswered = Nat.zero()
+  var before = List<Stream>(), after = List<Stream>(), unanswered: Count = 0
   for at, group in @groups {
     size = @totals[at]
     before.push(Stream { size, shares: old_policy.shares(group.regions[0], down) })
     after.push(Stream { size, shares: group.lists.shares(down) })
-    if before[at].shares.is_empty() and after[at].shares.is_empty() {
-      unanswered = unanswered.add(size)
-    }
+    if before[at].shares.is_empty() and after[at].shares.is_empty() { unanswered += size }
   }
 
   old_loads = site_loads(before, sites)
@@ -115,12 +110,12 @@ fn sites_down(lost_site: Text?) -> Set<Text> {
 
 // A site's load is its share of all the traffic that gets an answer.
 fn site_loads(streams: [Stream], sites: [Text]) -> List<Fraction> {
-  var answered = Nat.zero()
+  var answered: Count = 0
   for stream in streams {
-    if not stream.shares.is_empty() { answered = answered.add(stream.size) }
+    if not stream.shares.is_empty() { answered += stream.size }
   }
 
   blended = shares.blend(streams)
   total = blended.total()
-  sites.map(site => blended.fraction(site, total).times(answered))
+  sites.map(site => blended.fraction(site, total).times(nat(answered)))
 }

@@ -13,14 +13,14 @@ fn is_near(found: Fraction, expected: F64) -> Bool {
 }
 
 // Adds the fractions in the plainest way, and compares the sum exactly.
-fn add_up_to(loads: [Fraction], unanswered: Nat, total: Nat) -> Bool {
-  var top = copy unanswered, bottom = nat(1)
+fn add_up_to(loads: [Fraction], unanswered: Count, total: Count) -> Bool {
+  var top = nat(unanswered), bottom = nat(1)
   for load in loads {
     top = top.mul(load.denominator).add(load.numerator.mul(bottom))
     bottom = bottom.mul(load.denominator)
   }
 
-  top == total.mul(bottom)
+  top == nat(total).mul(bottom)
 }
 
 test "a load is the sum of traffic times share, and no traffic is lost" (
@@ -43,7 +43,7 @@ test "a load is the sum of traffic times share, and no traffic is lost" (
       expect is_near(found.loads[at].before, before) and is_near(found.loads[at].after, after)
     }
 
-    total = nat(amounts.sum(amount => Int(amount)))
+    total = amounts.sum(amount => Int(amount))
     expect add_up_to(found.loads.map(load => load.before), found.unanswered, total)
     expect add_up_to(found.loads.map(load => load.after), found.unanswered, total)
   }
@@ -53,7 +53,7 @@ test "a region with no answer adds nothing to the other regions' sites" {
   regional = by_region("east", site("a"), split([(50, site("a")), (50, site("b"))]))
   demand = demand_for(regional, Map.of_pairs([("east", 70), ("west", 5)]))
   found = demand.situation(regional, ["a", "b"], "a")
-  expect found.unanswered == nat(70)
+  expect found.unanswered == 70
   expect found.loads[0].after.is_zero() and is_near(found.loads[1].after, 5.0)
 }
 

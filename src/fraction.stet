@@ -1,5 +1,5 @@
 // An exact portion of a region's traffic, or an exact amount of traffic.
-import big { Nat }
+import big { Integer, Nat }
 import ./ratio { Ratio }
 
 // It isn't kept in lowest terms, so compare with `is_less_than` and not with `==`.
@@ -64,7 +64,15 @@ pub proof fn rounding_keeps_order(smaller: Int, larger: Int, scale: Int, divisor
   claim rounded(smaller * scale, divisor) <= rounded(larger * scale, divisor)
 }
 
-pub fn nat(number: Size) -> Nat { Nat.from_u64(u64(number)) }
+// The traffic of many regions can add up to more than an Int holds.
+pub type Count = i128 where it >= 0
+
+pub fn nat(number: Count) -> Nat {
+  claim result.value() == number
+
+  if u64.of(number) is some(small) { return Nat.from_u64(small) }
+  Integer.from_i128(number).magnitude
+}
 
 // Rounds down.
 fn divide(dividend: Nat, divisor: Nat) -> Nat {

@@ -1,7 +1,6 @@
 // The old model: nested policies that choose by region, divide by percentage and fail over.
 part lemmas/outages, lemmas/paths
 
-import ./fraction { nat }
 import ./ratio { Ratio, Term, mean }
 import ./shares { Shares, Stream }
 
@@ -163,7 +162,7 @@ fn split_shares(branches: [Branch], region: Str, down: Set<Text>) -> Shares {
   for at, branch in branches {
     invariant streams.size == at
     invariant every done in 0..at {
-      streams[done].size.value() == branches[done].millionths
+      streams[done].size == branches[done].millionths
         and streams[done].shares.is_empty() == not answers(branches[done].policy, region, down)
     }
 
@@ -179,10 +178,7 @@ fn split_shares(branches: [Branch], region: Str, down: Set<Text>) -> Shares {
       }
     }
 
-    streams.push(Stream {
-      size: nat(branch.millionths),
-      shares: branch.policy.shares(region, down),
-    })
+    streams.push(Stream { size: branch.millionths, shares: branch.policy.shares(region, down) })
   }
 
   blended = shares.blend(streams)

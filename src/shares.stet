@@ -3,7 +3,7 @@
 part lemmas/blending, lemmas/moving
 
 import big { Nat }
-import ./fraction { Fraction, divide_exactly, least_common_multiple, nat }
+import ./fraction { Count, Fraction, divide_exactly, least_common_multiple, nat }
 import ./ratio { Ratio, Term, mean }
 
 // Each site's share is its part divided by the sum of all the parts. A site that gets no traffic
@@ -76,13 +76,13 @@ pub fn Shares.largest_part(self) -> Nat {
 }
 
 // Some traffic, and where it goes. `size` is relative to the other streams.
-pub data Stream { size: Nat, shares: Shares }
+pub data Stream { size: Count, shares: Shares }
 
-fn Stream.flows(self) -> Bool { not @size.is_zero() and not @shares.is_empty() }
+fn Stream.flows(self) -> Bool { @size > 0 and not @shares.is_empty() }
 
 // A stream that has no answer counts for nothing.
 spec fn Stream.flow(self) -> Int {
-  if @shares.is_empty() { 0 } else { @size.value() }
+  if @shares.is_empty() { 0 } else { @size }
 }
 
 pub spec fn Stream.term(self, site: Str) -> Term {
@@ -94,8 +94,7 @@ pub spec fn Stream.term(self, site: Str) -> Term {
 pub fn blend(streams: [Stream]) -> Shares {
   claim result.is_empty() == not any stream in streams { stream.flows() }
   claim every site: Text {
-    result.has(site)
-      == any stream in streams { stream.size.value() > 0 and stream.shares.has(site) }
+    result.has(site) == any stream in streams { stream.size > 0 and stream.shares.has(site) }
   }
 
   claim every site: Text {
@@ -123,7 +122,7 @@ pub fn blend(streams: [Stream]) -> Shares {
     }
 
     if not stream.flows() { continue }
-    scale = divide_exactly(common_total, stream.shares.total()).mul(stream.size)
+    scale = divide_exactly(common_total, stream.shares.total()).mul(nat(stream.size))
     prove scale.value() == stream.scale(common)
     prove stream.fills(common)
     blended.add_scaled(stream.shares, scale)

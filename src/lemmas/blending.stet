@@ -3,7 +3,7 @@ part of shares
 
 // What `blend` multiplies the stream's parts by.
 spec fn Stream.scale(self, common: Int) -> Int {
-  if @flow() > 0 { common / @shares.whole() * @size.value() } else { 0 }
+  if @flow() > 0 { common / @shares.whole() * @size } else { 0 }
 }
 
 spec fn Stream.amount(self, site: Str, common: Int) -> Int { @shares.part(site) * @scale(common) }
