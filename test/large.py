@@ -10,6 +10,9 @@ import subprocess
 import sys
 from fractions import Fraction
 
+sys.dont_write_bytecode = True
+from exact import new_shares, normalized, old_shares
+
 sys.setrecursionlimit(10_000)
 rng = random.Random(1)
 SITES = [f"s{n}" for n in range(400)]
@@ -27,30 +30,6 @@ def pools():
     near = [{"failover": [split(rng.sample(SITES, rng.randint(1, 6))), rng.choice(SITES)]}
             for _ in range(5)]
     return {"failover": [split(near), split(rng.sample(SITES, 4))]}
-
-
-def normalized(amounts):
-    total = sum(amounts.values())
-    return {site: Fraction(amount) / total for site, amount in amounts.items()}
-
-
-def old_shares(policy, down):
-    if isinstance(policy, str):
-        return {} if policy in down else {policy: 1}
-    if "failover" in policy:
-        return next(filter(None, (old_shares(it, down) for it in policy["failover"])), {})
-    amounts = {}
-    for branch in policy["split"]:
-        percent = Fraction(str(branch["percent"]))
-        for site, share in old_shares(branch["to"], down).items():
-            amounts[site] = amounts.get(site, 0) + percent * share
-    return normalized(amounts)
-
-
-def new_shares(record, down):
-    def healthy(entries):
-        return {it["site"]: it["weight"] for it in entries if it["site"] not in down}
-    return normalized(healthy(record["primary"]) or healthy(record["backup"]))
 
 
 def moved(old, new):
