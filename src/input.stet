@@ -12,6 +12,10 @@ pub type Amount = Int where 0 <= it <= max_amount
 // Each region's traffic and each site's capacity, in one unit and in the policy's order.
 pub data Loads { traffic: Map<Text, Amount>, capacity: Map<Text, Amount> }
 
+pub spec fn Loads.are_for(self, network: Network) -> Bool {
+  @traffic.keys() == network.regions.keys() and @capacity.keys() == network.sites.keys()
+}
+
 pub data InvalidInput { message: Text }
 
 // The policy is read and evaluated by recursion, so its depth needs a limit.
@@ -160,6 +164,8 @@ fn some_items(node: Node) -> List<Node> {
 }
 
 pub fn parse_loads(source: [u8], network: Network) -> Loads {
+  claim if succeeds { result.are_for(network) }
+
   read_loads(source, network) catch json.Error(e) { fail invalid_input(e) }
 }
 
@@ -186,6 +192,8 @@ fn deny_repeated_names(node: Node) {
 }
 
 fn read_amounts(node: Node, names: Set<Text>, if_unknown: error.Sentence) -> Map<Text, Amount> {
+  claim if succeeds { result.keys() == names.keys() }
+
   deny_repeated_names(node)
   var given = Map<Text, Amount>()
   for member in node.entries() {

@@ -65,6 +65,11 @@ fn run(options: Options) {
   // The records never replace the policy, even if the disk can't say whether they would.
   claim before save_records(out, _) { io.is_same_file(options.policy.path(), out) returned false }
 
+  // Nor do they replace the loads.
+  claim before save_records(out, _) {
+    if options.loads is some(file) { io.is_same_file(file.path(), out) returned false }
+  }
+
   claim if succeeds and options.out is not none { save_records returned _ }
 
   source = read_input(options.policy.path())
