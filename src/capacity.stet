@@ -3,7 +3,7 @@ import ./demand { Demand, Load, Situation }
 import ./fraction { Count, Fraction }
 import ./input { Amount, Loads }
 import ./policy { Policy }
-import ./records { Record }
+import ./records { Record, times_listed }
 
 // `peak` has each model's own highest load. `lost_site` is from the first situation that gives the
 // new model's.
@@ -88,6 +88,8 @@ pub fn Assessment.harmful_count(self) -> Size { @overloads.count(row => row.effe
 
 // Only one outage's loads are held at a time, since all of them would take far more memory.
 pub fn assess(old_policy: Policy, converted: [Record], loads: Loads) -> Assessment {
+  proved require every region, _ in loads.traffic { times_listed(converted, region) == 1 }
+
   sites = loads.capacity.keys()
   traffic = Demand.of(old_policy, converted, loads.traffic)
   normal = traffic.situation(old_policy, sites, none)

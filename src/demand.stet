@@ -1,10 +1,55 @@
 // How much traffic each site gets in the two models, normally or with one site down.
-import ./comparison { Change, Group, outage_of }
+part lemmas/grouping
+
+import ./comparison { Group, outage_of }
 import ./fraction { Count, Fraction, nat }
 import ./input { Amount }
 import ./policy { Policy }
-import ./records { Record }
+import ./ratio { Member, Ratio, Term, weighted_sum }
+import ./records { Record, times_listed }
 import ./shares { Stream }
+
+// The old policy, or the new records.
+pub spec type Model = before | after
+
+// The sum over all regions of traffic times share, while the sites in `down` are down.
+pub spec fn exact_load(
+  model: Model,
+  old_policy: Policy,
+  converted: [Record],
+  traffic: Map<Text, Amount>,
+  down: Set<Text>,
+  site: Str,
+) -> Ratio {
+  weighted_sum(region_terms(model, old_policy, converted, traffic, down, site))
+}
+
+spec fn region_terms(
+  model: Model,
+  old_policy: Policy,
+  converted: [Record],
+  traffic: Map<Text, Amount>,
+  down: Set<Text>,
+  site: Str,
+) -> [Term] {
+  traffic.entry_list().map(entry => Term {
+    weight: entry.value,
+    value: region_share(model, old_policy, converted, entry.key, down, site),
+  })
+}
+
+spec fn region_share(
+  model: Model,
+  old_policy: Policy,
+  converted: [Record],
+  region: Text,
+  down: Set<Text>,
+  site: Str,
+) -> Ratio {
+  if model is :before { return policy.share(old_policy, region, down, site) }
+  at = converted.find_where(record => record.regions.has(region)) else return Ratio.zero()
+  converted[at].lists.share(down, site)
+}
 
 // One region's traffic. `group` is its group's position in the list.
 data Source { region: Text, traffic: Amount, group: Size }
@@ -12,8 +57,45 @@ data Source { region: Text, traffic: Amount, group: Size }
 // The regions of a group get the same shares, so each situation is worked out once for the group,
 // with their total traffic. `busiest` has one region from each group, in the policy's order.
 pub type Demand { groups: List<Group>, totals: List<Count>, busiest: List<Source> }
+  claim @totals.size == @groups.size
+
+pub spec fn Demand.load(
+  self,
+  model: Model,
+  old_policy: Policy,
+  down: Set<Text>,
+  site: Str,
+) -> Ratio {
+  weighted_sum(@terms(model, old_policy, down, site))
+}
+
+spec fn Demand.terms(self, model: Model, old_policy: Policy, down: Set<Text>, site: Str) -> [Term] {
+  range_list(0, @groups.size).map(at => Term {
+    weight: @totals[at],
+    value: group_share(@groups[at], model, old_policy, down, site),
+  })
+}
+
+pub spec fn Demand.stands_for(
+  self,
+  old_policy: Policy,
+  converted: [Record],
+  traffic: Map<Text, Amount>,
+) -> Bool {
+  every model: Model {
+    every down: Set<Text> {
+      every site: Text {
+        @load(model, old_policy, down, site)
+          .equals(exact_load(model, old_policy, converted, traffic, down, site))
+      }
+    }
+  }
+}
 
 pub fn Demand.of(old_policy: Policy, converted: [Record], traffic: Map<Text, Amount>) -> Demand {
+  proved require every region, _ in traffic { times_listed(converted, region) == 1 }
+  claim result.stands_for(old_policy, converted, traffic)
+
   groups = comparison.groups(old_policy, converted)
   positions = group_positions(groups)
   sources = traffic.map((region, amount) => Source {
@@ -22,10 +104,49 @@ pub fn Demand.of(old_policy: Policy, converted: [Record], traffic: Map<Text, Amo
     group: positions.get(region) else panic("every region is in a group"),
   })
 
-  var totals = List<Count>.filled(groups.size, 0)
-  for source in sources { totals[source.group] += source.traffic }
+  totals = group_totals(sources, groups.size)
+  demand = Demand { groups, totals, busiest: busiest_in_each_group(sources) }
+  prove every model: Model {
+    every down: Set<Text> {
+      every site: Text {
+        demand.load(model, old_policy, down, site)
+          .equals(exact_load(model, old_policy, converted, traffic, down, site))
+      }
+    }
+  } by {
+    prove every source in sources {
+      group_share(demand.groups[source.group], model, old_policy, down, site)
+        == region_share(model, old_policy, converted, source.region, down, site)
+    } by {
+      group_stands_for_region(
+        demand.groups[source.group],
+        source.region,
+        model,
+        old_policy,
+        converted,
+        down,
+        site,
+      )
+    }
 
-  Demand { groups, totals, busiest: busiest_in_each_group(sources) }
+    groups_give_same_load(demand, sources, model, old_policy, converted, traffic, down, site)
+  }
+
+  demand
+}
+
+fn group_totals(sources: [Source], group_count: Size) -> List<Count> {
+  claim result.size == group_count
+  claim every group, total in result { total == group_total(sources, group) }
+
+  var totals = List<Count>.filled(group_count, 0)
+  for at, source in sources {
+    invariant every group, total in totals { total == group_total(sources[..at], group) }
+
+    totals[source.group] += source.traffic
+  }
+
+  totals
 }
 
 // A tie goes to the first.
@@ -40,6 +161,8 @@ fn busiest_in_each_group(sources: [Source]) -> List<Source> {
 }
 
 fn group_positions(groups: [Group]) -> Map<Text, Size> {
+  claim every region, at in result { at < groups.size and groups[at].regions.has(region) }
+
   var positions = Map<Text, Size>()
   for at, group in groups {
     for region in group.regions { positions[region] = at }
@@ -66,9 +189,23 @@ pub data Situation {
 }
 
 pub fn Demand.situation(self, old_policy: Policy, sites: [Text], lost_site: Text?) -> Situation {
+  claim result.lost_site == lost_site and result.loads.size == sites.size
+  claim every at, site in sites {
+    result.loads[at].before.value().equals(@load(:before, old_policy, sites_down(lost_site), site))
+      and result.loads[at].after.value()
+        .equals(@load(:after, old_policy, sites_down(lost_site), site))
+  }
+
   down = sites_down(lost_site)
   var before = List<Stream>(), after = List<Stream>(), unanswered: Count = 0
   for at, group in @groups {
+    invariant before.size == at and after.size == at
+    invariant every done in 0..at {
+      @is_carried_by(before[done], done, :before, old_policy, down)
+    }
+
+    invariant every done in 0..at { @is_carried_by(after[done], done, :after, old_policy, down) }
+
     size = @totals[at]
     before.push(Stream { size, shares: old_policy.shares(group.regions[0], down) })
     after.push(Stream { size, shares: group.lists.shares(down) })
@@ -77,6 +214,8 @@ pub fn Demand.situation(self, old_policy: Policy, sites: [Text], lost_site: Text
 
   old_loads = site_loads(before, sites)
   new_loads = site_loads(after, sites)
+  proof streams_give_loads(self, before, old_loads, sites, :before, old_policy, down)
+  proof streams_give_loads(self, after, new_loads, sites, :after, old_policy, down)
   loads = List.filled_by(sites.size, at => Load { before: old_loads[at], after: new_loads[at] })
   Situation { lost_site, loads, unanswered, before, after }
 }
@@ -104,18 +243,28 @@ pub fn Demand.largest_growths(self, situation: Situation) -> Map<Text, Growth> {
   largest
 }
 
-fn sites_down(lost_site: Text?) -> Set<Text> {
+pub fn sites_down(lost_site: Text?) -> Set<Text> {
   if lost_site is some(site) { outage_of(site) } else { Set() }
 }
 
 // A site's load is its share of all the traffic that gets an answer.
 fn site_loads(streams: [Stream], sites: [Text]) -> List<Fraction> {
+  claim result.size == sites.size
+  claim every at, site in sites { result[at].value().equals(carried(streams, site)) }
+
   var answered: Count = 0
-  for stream in streams {
+  for at, stream in streams {
+    invariant answered == streams[..at].sum(done => done.flow())
+
     if not stream.shares.is_empty() { answered += stream.size }
   }
 
   blended = shares.blend(streams)
   total = blended.total()
-  sites.map(site => blended.fraction(site, total).times(nat(answered)))
+  loads = sites.map(site => blended.fraction(site, total).times(nat(answered)))
+  prove every at, site in sites { loads[at].value().equals(carried(streams, site)) } by {
+    share_of_flow_is_carried(streams, site, blended.share(site), loads[at].value())
+  }
+
+  loads
 }

@@ -24,6 +24,8 @@ pub fn Fraction.is_less_than(self, other: Fraction) -> Bool {
 }
 
 pub fn Fraction.equals(self, other: Fraction) -> Bool {
+  claim result == @value().equals(other.value())
+
   @numerator.mul(other.denominator).compare(other.numerator.mul(@denominator)) == 0
 }
 
@@ -35,10 +37,14 @@ pub fn Fraction.excess_over(self, other: Fraction) -> Fraction {
 }
 
 pub fn Fraction.times(self, factor: Nat) -> Fraction {
+  claim result.value() == @value().times(factor.value())
+
   Fraction { numerator: @numerator.mul(factor), denominator: @denominator }
 }
 
 pub fn Fraction.rounded_up(self) -> Nat {
+  claim (result.value() - 1) * @value().bottom < @value().top <= result.value() * @value().bottom
+
   division = @numerator.div_rem(@denominator) else panic("a denominator is positive")
   if division.remainder.is_zero() { division.quotient } else { division.quotient.add(nat(1)) }
 }

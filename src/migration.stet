@@ -17,6 +17,7 @@ pub data Migration {
 }
 
 pub fn prepare(network: Network, limit: Weight, details: Bool, loads: Loads? = none) -> Migration {
+  proved require if loads is some(given) { given.are_for(network) }
   claim fails == any region in network.regions { not answers(network.policy, region, Set()) }
   claim if succeeds { is_faithful_file(result.records_json, network, limit) }
 

@@ -1,5 +1,6 @@
 // Exact rational numbers for claims. None of this is built, and it shares nothing with the code's
 // own arithmetic.
+part lemmas/sums
 
 // It isn't kept in lowest terms, so compare with `equals` and not with `==`.
 pub spec data Ratio { top: Int, bottom: Int } where bottom > 0
@@ -37,7 +38,7 @@ pub spec fn mean(terms: [Term]) -> Ratio {
   Ratio.of(weighted_sum(terms).top, weighted_sum(terms).bottom * terms.sum(term => term.weight))
 }
 
-spec fn weighted_sum(terms: [Term]) -> Ratio {
+pub spec fn weighted_sum(terms: [Term]) -> Ratio {
   last = terms.last() else return Ratio.zero()
   weighted_sum(terms[..terms.size - 1]).plus(last.value.times(last.weight))
 }

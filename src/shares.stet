@@ -81,7 +81,7 @@ pub data Stream { size: Count, shares: Shares }
 fn Stream.flows(self) -> Bool { @size > 0 and not @shares.is_empty() }
 
 // A stream that has no answer counts for nothing.
-spec fn Stream.flow(self) -> Int {
+pub spec fn Stream.flow(self) -> Int {
   if @shares.is_empty() { 0 } else { @size }
 }
 
