@@ -1,9 +1,40 @@
 // The figures in the report's sections on loads, over normal conditions and every single outage.
-import ./demand { Demand, Load, Situation }
+part lemmas/overloading
+
+import ./comparison { outage_of }
+import ./demand { Demand, Load, Situation, exact_load }
 import ./fraction { Count, Fraction }
 import ./input { Amount, Loads }
 import ./policy { Policy }
+import ./ratio { Ratio }
 import ./records { Record, times_listed }
+
+// Normally or in some single outage, the records put a site above both its capacity and its old
+// load.
+pub spec fn adds_overload(old_policy: Policy, converted: [Record], loads: Loads) -> Bool {
+  adds_overload_in(Set(), old_policy, converted, loads) or any lost_site in loads.capacity.keys() {
+    adds_overload_in(outage_of(lost_site), old_policy, converted, loads)
+  }
+}
+
+spec fn adds_overload_in(
+  down: Set<Text>,
+  old_policy: Policy,
+  converted: [Record],
+  loads: Loads,
+) -> Bool {
+  any entry in loads.capacity.entry_list() {
+    is_above_both(
+      exact_load(:after, old_policy, converted, loads.traffic, down, entry.key),
+      entry.value,
+      exact_load(:before, old_policy, converted, loads.traffic, down, entry.key),
+    )
+  }
+}
+
+spec fn is_above_both(new_load: Ratio, capacity: Int, old_load: Ratio) -> Bool {
+  not new_load.is_at_most(Ratio.of(capacity, 1)) and not new_load.is_at_most(old_load)
+}
 
 // `peak` has each model's own highest load. `lost_site` is from the first situation that gives the
 // new model's.
@@ -27,6 +58,8 @@ pub table Effect | label: Str | is_harmful: Bool {
 
 // Returns none if neither model overloads the site.
 fn effect_on(load: Load, capacity: Amount) -> Effect? {
+  claim (result is some(effect) and effect.is_harmful) == is_harmful(load, capacity)
+
   limit = Fraction.whole(capacity)
   match (limit.is_less_than(load.before), limit.is_less_than(load.after)) {
     (false, false) => none
@@ -51,11 +84,36 @@ fn overloads_in(
   normal: Situation,
   capacities: Map<Text, Amount>,
 ) -> List<Overload> {
+  proved require situation.loads.size == capacities.size
+  claim if has_harmful_row(result) { shows_harm(situation, capacities) }
+  claim if shows_harm(situation, capacities) {
+    has_harmful_row(result) or (situation.lost_site is not none and shows_harm(normal, capacities))
+  }
+
   var rows = List<Overload>()
   for at, site in capacities.keys() {
+    invariant if has_harmful_row(rows) { shows_harm(situation, capacities) }
+    invariant every done in 0..at {
+      if is_harmful(situation.loads[done], capacities.entry_list()[done].value) {
+        has_harmful_row(rows)
+          or (situation.lost_site is not none and shows_harm(normal, capacities))
+      }
+    }
+
     load = situation.loads[at]
     effect = effect_on(load, capacities[site]) else continue
-    if situation.lost_site is not none and load.equals(normal.loads[at]) { continue }
+    if situation.lost_site is not none and load.equals(normal.loads[at]) {
+      spec usual = normal.loads[at]
+      proof equal_loads_are_as_high(
+        load.after.value(),
+        usual.after.value(),
+        load.before.value(),
+        usual.before.value(),
+        capacities[site],
+      )
+      continue
+    }
+
     rows.push(Overload { lost_site: situation.lost_site, site, load, effect })
   }
 
@@ -63,6 +121,8 @@ fn overloads_in(
 }
 
 fn with_causes(take rows: List<Overload>, traffic: Demand, situation: Situation) -> List<Overload> {
+  claim has_harmful_row(result) == has_harmful_row(old rows)
+
   if not rows.any(row => row.effect.is_harmful) { return rows }
   growths = traffic.largest_growths(situation)
   for edit row in rows {
@@ -89,18 +149,33 @@ pub fn Assessment.harmful_count(self) -> Size { @overloads.count(row => row.effe
 // Only one outage's loads are held at a time, since all of them would take far more memory.
 pub fn assess(old_policy: Policy, converted: [Record], loads: Loads) -> Assessment {
   proved require every region, _ in loads.traffic { times_listed(converted, region) == 1 }
+  claim (result.harmful_count() > 0) == adds_overload(old_policy, converted, loads)
 
   sites = loads.capacity.keys()
   traffic = Demand.of(old_policy, converted, loads.traffic)
   normal = traffic.situation(old_policy, sites, none)
+  proof situation_shows_exact_harm(normal, traffic, old_policy, converted, loads, Set())
   var found = Assessment {
     sites: normal.loads.map(load => SiteLoads { normal: load, peak: load, lost_site: none }),
     unanswered: [],
     overloads: with_causes(overloads_in(normal, normal, loads.capacity), traffic, normal),
   }
 
-  for lost_site in sites {
+  for done, lost_site in sites {
+    invariant has_harmful_row(found.overloads)
+      == (shows_harm(normal, loads.capacity) or any earlier in 0..done {
+        adds_overload_in(outage_of(sites[earlier]), old_policy, converted, loads)
+      })
+
     outage = traffic.situation(old_policy, sites, lost_site)
+    proof situation_shows_exact_harm(
+      outage,
+      traffic,
+      old_policy,
+      converted,
+      loads,
+      outage_of(lost_site),
+    )
     for at, load in outage.loads { found.sites[at].raise_peaks(load, lost_site) }
     if outage.unanswered > 0 {
       found.unanswered.push(Unanswered { lost_site, traffic: outage.unanswered })

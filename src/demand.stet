@@ -188,13 +188,22 @@ pub data Situation {
   after: List<Stream>,
 }
 
-pub fn Demand.situation(self, old_policy: Policy, sites: [Text], lost_site: Text?) -> Situation {
-  claim result.lost_site == lost_site and result.loads.size == sites.size
-  claim every at, site in sites {
-    result.loads[at].before.value().equals(@load(:before, old_policy, sites_down(lost_site), site))
-      and result.loads[at].after.value()
-        .equals(@load(:after, old_policy, sites_down(lost_site), site))
+pub spec fn Situation.has_loads_of(
+  self,
+  demand: Demand,
+  old_policy: Policy,
+  sites: [Text],
+  down: Set<Text>,
+) -> Bool {
+  @loads.size == sites.size and every at, site in sites {
+    @loads[at].before.value().equals(demand.load(:before, old_policy, down, site))
+      and @loads[at].after.value().equals(demand.load(:after, old_policy, down, site))
   }
+}
+
+pub fn Demand.situation(self, old_policy: Policy, sites: [Text], lost_site: Text?) -> Situation {
+  claim result.lost_site == lost_site
+  claim result.has_loads_of(self, old_policy, sites, sites_down(lost_site))
 
   down = sites_down(lost_site)
   var before = List<Stream>(), after = List<Stream>(), unanswered: Count = 0

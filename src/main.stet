@@ -62,6 +62,16 @@ fn run(options: Options) {
     }
   }
 
+  // Unless it's allowed, they put no site above both its capacity and its old load.
+  claim before save_records(_, text) {
+    options.loads is none or options.allow_overload or any input.parse(_) returned network {
+      any input.parse_loads(_, _) returned loads {
+        loads.are_for(network)
+          and migration.is_judged_file(text, network, loads, adds_overload: false)
+      }
+    }
+  }
+
   // The records never replace the policy, even if the disk can't say whether they would.
   claim before save_records(out, _) { io.is_same_file(options.policy.path(), out) returned false }
 
@@ -71,6 +81,16 @@ fn run(options: Options) {
   }
 
   claim if succeeds and options.out is not none { save_records returned _ }
+
+  // Records are refused just when they add an overload that wasn't allowed.
+  claim if fails :overloaded(_) {
+    not options.allow_overload
+      and any migration.prepare returned prepared { prepared.adds_overload }
+  }
+
+  claim if succeeds and not options.allow_overload {
+    any migration.prepare returned prepared { not prepared.adds_overload }
+  }
 
   source = read_input(options.policy.path())
   loads_source = if options.loads is some(file) { read_input(file.path()) } else { none }

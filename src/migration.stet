@@ -21,6 +21,12 @@ pub fn prepare(network: Network, limit: Weight, details: Bool, loads: Loads? = n
   claim fails == any region in network.regions { not answers(network.policy, region, Set()) }
   claim if succeeds { is_faithful_file(result.records_json, network, limit) }
 
+  claim if succeeds and loads is some(given) {
+    is_judged_file(result.records_json, network, given, result.adds_overload)
+  }
+
+  claim if succeeds and loads is none { not result.adds_overload }
+
   // The report is about the network, and the records in that file.
   claim if succeeds {
     any report.report(reported, converted, _) returned text {
@@ -47,6 +53,19 @@ pub fn prepare(network: Network, limit: Weight, details: Bool, loads: Loads? = n
 pub spec fn is_faithful_file(text: [u8], network: Network, limit: Weight) -> Bool {
   any written: List<Record> {
     output.has_records(text, written) and keep_rules(written, network, limit)
+  }
+}
+
+// `adds_overload` says whether the records in the text add or worsen an overload.
+pub spec fn is_judged_file(
+  text: [u8],
+  network: Network,
+  loads: Loads,
+  adds_overload: Bool,
+) -> Bool {
+  any written: List<Record> {
+    output.has_records(text, written)
+      and capacity.adds_overload(network.policy, written, loads) == adds_overload
   }
 }
 
