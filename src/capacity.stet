@@ -149,7 +149,14 @@ pub fn Assessment.harmful_count(self) -> Size { @overloads.count(row => row.effe
 // Only one outage's loads are held at a time, since all of them would take far more memory.
 pub fn assess(old_policy: Policy, converted: [Record], loads: Loads) -> Assessment {
   proved require every region, _ in loads.traffic { times_listed(converted, region) == 1 }
+  proved require records.answer_alike(converted, old_policy)
+  proved require demand.are_all_sites(loads.capacity.keys(), old_policy)
   claim (result.harmful_count() > 0) == adds_overload(old_policy, converted, loads)
+
+  // No traffic is lost or counted twice, in any situation or either model.
+  claim every Demand.situation returned situation {
+    situation.accounts_for(loads.traffic.values().sum())
+  }
 
   sites = loads.capacity.keys()
   traffic = Demand.of(old_policy, converted, loads.traffic)

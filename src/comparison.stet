@@ -71,6 +71,7 @@ pub spec fn covers(found: [Group], record: Record) -> Bool {
 
 pub fn outage_of(site: Str) -> Set<Text> {
   claim every name: Text { result.has(name) == (name == site) }
+  claim result.size == 1
 
   var down = Set<Text>()
   down.add(site)

@@ -1,13 +1,14 @@
 // How much traffic each site gets in the two models, normally or with one site down.
-part lemmas/grouping
+part lemmas/conserving, lemmas/grouping
 
 import ./comparison { Group, outage_of }
 import ./fraction { Count, Fraction, nat }
 import ./input { Amount }
-import ./policy { Policy }
+import ./lists { answers_alike }
+import ./policy { Policy, can_reach }
 import ./ratio { Member, Ratio, Term, weighted_sum }
-import ./records { Record, times_listed }
-import ./shares { Stream }
+import ./records { Record, answer_alike, times_listed }
+import ./shares { Shares, Stream }
 
 // The old policy, or the new records.
 pub spec type Model = before | after
@@ -92,9 +93,32 @@ pub spec fn Demand.stands_for(
   }
 }
 
+pub spec fn Demand.total(self) -> Int { @totals.sum() }
+
+pub spec fn Demand.is_answered_alike(self, old_policy: Policy) -> Bool {
+  every group in @groups { answers_alike(group.lists, old_policy, group.regions[0]) }
+}
+
+// Each site that could get traffic is there, and none is there twice.
+pub spec fn are_all_sites(sites: [Text], old_policy: Policy) -> Bool {
+  are_distinct(sites) and every region: Text {
+    every site: Text {
+      if can_reach(old_policy, region, site) { sites.has(site) }
+    }
+  }
+}
+
+spec fn are_distinct(sites: [Text]) -> Bool {
+  every i in 0..sites.size {
+    every j in 0..i { sites[j] != sites[i] }
+  }
+}
+
 pub fn Demand.of(old_policy: Policy, converted: [Record], traffic: Map<Text, Amount>) -> Demand {
   proved require every region, _ in traffic { times_listed(converted, region) == 1 }
   claim result.stands_for(old_policy, converted, traffic)
+  claim result.total() == traffic.values().sum()
+  claim if answer_alike(converted, old_policy) { result.is_answered_alike(old_policy) }
 
   groups = comparison.groups(old_policy, converted)
   positions = group_positions(groups)
@@ -137,11 +161,13 @@ pub fn Demand.of(old_policy: Policy, converted: [Record], traffic: Map<Text, Amo
 
 fn group_totals(sources: [Source], group_count: Size) -> List<Count> {
   claim result.size == group_count
+  claim result.sum() == sources.sum(source => source.traffic)
   claim every group, total in result { total == group_total(sources, group) }
 
   var totals = List<Count>.filled(group_count, 0)
   for at, source in sources {
     invariant every group, total in totals { total == group_total(sources[..at], group) }
+    invariant totals.sum() == sources[..at].sum(done => done.traffic)
 
     totals[source.group] += source.traffic
   }
@@ -201,7 +227,20 @@ pub spec fn Situation.has_loads_of(
   }
 }
 
+// In each model, the sites' loads and the unanswered traffic add up to the total.
+pub spec fn Situation.accounts_for(self, total: Int) -> Bool {
+  add_up_to(@loads.map(load => load.before), total - @unanswered)
+    and add_up_to(@loads.map(load => load.after), total - @unanswered)
+}
+
+spec fn add_up_to(loads: [Fraction], amount: Int) -> Bool {
+  weighted_sum(loads.map(load => Term { weight: 1, value: load.value() }))
+    .equals(Ratio.of(amount, 1))
+}
+
 pub fn Demand.situation(self, old_policy: Policy, sites: [Text], lost_site: Text?) -> Situation {
+  proved require @is_answered_alike(old_policy), are_all_sites(sites, old_policy)
+  claim result.accounts_for(@total())
   claim result.lost_site == lost_site
   claim result.has_loads_of(self, old_policy, sites, sites_down(lost_site))
 
@@ -214,10 +253,20 @@ pub fn Demand.situation(self, old_policy: Policy, sites: [Text], lost_site: Text
     }
 
     invariant every done in 0..at { @is_carried_by(after[done], done, :after, old_policy, down) }
+    invariant go_only_to(before, sites) and go_only_to(after, sites)
+    invariant before.sum(stream => stream.flow()) + unanswered == @totals[..at].sum()
+    invariant after.sum(stream => stream.flow()) + unanswered == @totals[..at].sum()
 
     size = @totals[at]
     before.push(Stream { size, shares: old_policy.shares(group.regions[0], down) })
     after.push(Stream { size, shares: group.lists.shares(down) })
+    prove every site: Text {
+      if before[at].shares.has(site) { sites.has(site) }
+    } by {
+      policy.serves_only_reachable_sites(old_policy, group.regions[0], down, site)
+    }
+
+    prove before[at].shares.is_empty() == after[at].shares.is_empty()
     if before[at].shares.is_empty() and after[at].shares.is_empty() { unanswered += size }
   }
 
@@ -226,6 +275,7 @@ pub fn Demand.situation(self, old_policy: Policy, sites: [Text], lost_site: Text
   proof streams_give_loads(self, before, old_loads, sites, :before, old_policy, down)
   proof streams_give_loads(self, after, new_loads, sites, :after, old_policy, down)
   loads = List.filled_by(sites.size, at => Load { before: old_loads[at], after: new_loads[at] })
+  prove loads.map(load => load.before) == old_loads and loads.map(load => load.after) == new_loads
   Situation { lost_site, loads, unanswered, before, after }
 }
 
@@ -258,6 +308,8 @@ pub fn sites_down(lost_site: Text?) -> Set<Text> {
 
 // A site's load is its share of all the traffic that gets an answer.
 fn site_loads(streams: [Stream], sites: [Text]) -> List<Fraction> {
+  proved require are_distinct(sites), go_only_to(streams, sites)
+  claim add_up_to(result, streams.sum(stream => stream.flow()))
   claim result.size == sites.size
   claim every at, site in sites { result[at].value().equals(carried(streams, site)) }
 
@@ -275,5 +327,6 @@ fn site_loads(streams: [Stream], sites: [Text]) -> List<Fraction> {
     share_of_flow_is_carried(streams, site, blended.share(site), loads[at].value())
   }
 
+  proof shares_of_amount_add_up(blended, sites, loads, answered)
   loads
 }

@@ -263,6 +263,48 @@ pub spec fn covers_one_outage(lists: Lists, old_policy: Policy, region: Str) -> 
   }
 }
 
+// Normally and in any single outage, the lists have an answer just when the old policy has one, and
+// it's a site that the old policy could reach.
+pub spec fn answers_alike(lists: Lists, old_policy: Policy, region: Str) -> Bool {
+  lists_only_reachable_sites(lists, old_policy, region) and every down: Set<Text> {
+    if down.size <= 1 {
+      answers(old_policy, region, down) == has_healthy_site(lists, down)
+    }
+  }
+}
+
+pub proof fn faithful_lists_answer_alike(
+  lists: Lists,
+  old_policy: Policy,
+  region: Str,
+  limit: Int,
+) {
+  require is_faithful(lists, old_policy, region, limit), not lists.primary.weights.is_empty()
+  claim answers_alike(lists, old_policy, region)
+
+  // A healthy primary site still gets traffic. If there's none, the backup was made for this
+  // outage.
+  prove every down: Set<Text> {
+    if down.size <= 1 {
+      answers(old_policy, region, down) == has_healthy_site(lists, down)
+    }
+  } by {
+    if lists.primary.weights.keys().first_where(site => not down.has(site)) is some(site) {
+      policy.outage_keeps_serving_site(old_policy, region, Set(), down, site)
+      policy.served_region_has_answer(old_policy, region, down, site)
+      prove lists.has(site)
+    } else if down.size <= 1 {
+      prove down.has(lists.primary.weights.keys()[0])
+      prove is_outage_of_all(lists.primary, down)
+      prove every site: Text {
+        if lists.backup.has(site) { answers(old_policy, region, down) }
+      } by {
+        policy.served_region_has_answer(old_policy, region, down, site)
+      }
+    }
+  }
+}
+
 spec fn has_healthy_site(lists: Lists, down: Set<Text>) -> Bool {
   any site: Text { lists.has(site) and not down.has(site) }
 }

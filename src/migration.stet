@@ -1,6 +1,7 @@
 // All that the command works out from a policy: the file for the name service, and the report.
 import ./capacity
 import ./input { Loads, Network }
+import ./lists
 import ./load_report
 import ./output
 import ./policy { answers }
@@ -18,6 +19,7 @@ pub data Migration {
 
 pub fn prepare(network: Network, limit: Weight, details: Bool, loads: Loads? = none) -> Migration {
   proved require if loads is some(given) { given.are_for(network) }
+  proved require input.reaches_only(network.policy, network.sites)
   claim fails == any region in network.regions { not answers(network.policy, region, Set()) }
   claim if succeeds { is_faithful_file(result.records_json, network, limit) }
 
@@ -41,6 +43,12 @@ pub fn prepare(network: Network, limit: Weight, details: Bool, loads: Loads? = n
   prove output.has_records(records_json, converted) and keep_rules(converted, network, limit)
   comparison = report.report(network, converted, details)
   given = loads else return Migration { records_json, report: comparison }
+  prove every record in converted {
+    every region in record.regions { lists.answers_alike(record.lists, network.policy, region) }
+  } by {
+    lists.faithful_lists_answer_alike(record.lists, network.policy, region, limit)
+  }
+
   found = capacity.assess(network.policy, converted, given)
   Migration {
     records_json,

@@ -65,7 +65,7 @@ pub proof fn mean_over_common_denominator(terms: [Term], amounts: [Int], common:
   sum_over_common_denominator(terms, amounts, common)
 }
 
-proof fn sum_over_common_denominator(terms: [Term], amounts: [Int], common: Int) {
+pub proof fn sum_over_common_denominator(terms: [Term], amounts: [Int], common: Int) {
   require common > 0, amounts.size == terms.size
   require every at, term in terms {
     Ratio.of(amounts[at], common).equals(term.value.times(term.weight))

@@ -79,6 +79,12 @@ pub spec fn Record.is_converted_from(self, old_policy: Policy) -> Bool {
     and every region in @regions { keeps_normal_sites(@lists, old_policy, region) }
 }
 
+pub spec fn answer_alike(records: [Record], old_policy: Policy) -> Bool {
+  every record in records {
+    every region in record.regions { lists.answers_alike(record.lists, old_policy, region) }
+  }
+}
+
 pub spec fn lists_differ(records: [Record]) -> Bool {
   every i in 0..records.size {
     every j in 0..i { records[j].lists != records[i].lists }

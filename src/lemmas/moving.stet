@@ -49,7 +49,7 @@ proof fn losses_cover_each_change(before: Shares, after: Shares, site: Str) {
   }
 }
 
-proof fn parts_fit_whole(given: Shares, sites: [Text]) {
+pub proof fn parts_fit_whole(given: Shares, sites: [Text]) {
   require every i in 0..sites.size {
     every j in 0..i { sites[j] != sites[i] }
   }

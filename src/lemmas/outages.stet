@@ -8,6 +8,11 @@ pub proof fn serves_only_reachable_sites(policy: Policy, region: Str, down: Set<
   }
 }
 
+// A region that's sent to some site has an answer.
+pub proof fn served_region_has_answer(policy: Policy, region: Str, down: Set<Text>, site: Str) {
+  claim if serves(policy, region, down, site) { answers(policy, region, down) }
+}
+
 // A site's recovery never takes a region's answer away.
 pub proof fn recovery_keeps_answer(policy: Policy, region: Str, down: Set<Text>, fewer: Set<Text>) {
   require every site: Text {
