@@ -92,7 +92,6 @@ fn overloads_in(
 
   var rows = List<Overload>()
   for at, site in capacities.keys() {
-    invariant if has_harmful_row(rows) { shows_harm(situation, capacities) }
     invariant every done in 0..at {
       if is_harmful(situation.loads[done], capacities.entry_list()[done].value) {
         has_harmful_row(rows)

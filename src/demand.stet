@@ -165,12 +165,7 @@ fn group_totals(sources: [Source], group_count: Size) -> List<Count> {
   claim every group, total in result { total == group_total(sources, group) }
 
   var totals = List<Count>.filled(group_count, 0)
-  for at, source in sources {
-    invariant every group, total in totals { total == group_total(sources[..at], group) }
-    invariant totals.sum() == sources[..at].sum(done => done.traffic)
-
-    totals[source.group] += source.traffic
-  }
+  for source in sources { totals[source.group] += source.traffic }
 
   totals
 }
@@ -248,11 +243,14 @@ pub fn Demand.situation(self, old_policy: Policy, sites: [Text], lost_site: Text
   var before = List<Stream>(), after = List<Stream>(), unanswered: Count = 0
   for at, group in @groups {
     invariant before.size == at and after.size == at
+
+    // Each stream stands for its group.
     invariant every done in 0..at {
       @is_carried_by(before[done], done, :before, old_policy, down)
+        and @is_carried_by(after[done], done, :after, old_policy, down)
     }
 
-    invariant every done in 0..at { @is_carried_by(after[done], done, :after, old_policy, down) }
+    // Each group's traffic so far has either gone to listed sites or had no answer.
     invariant go_only_to(before, sites) and go_only_to(after, sites)
     invariant before.sum(stream => stream.flow()) + unanswered == @totals[..at].sum()
     invariant after.sum(stream => stream.flow()) + unanswered == @totals[..at].sum()

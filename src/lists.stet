@@ -292,15 +292,11 @@ pub proof fn faithful_lists_answer_alike(
     if lists.primary.weights.keys().first_where(site => not down.has(site)) is some(site) {
       policy.outage_keeps_serving_site(old_policy, region, Set(), down, site)
       policy.served_region_has_answer(old_policy, region, down, site)
-      prove lists.has(site)
     } else if down.size <= 1 {
       prove down.has(lists.primary.weights.keys()[0])
+
+      // The lost site was the only primary one.
       prove is_outage_of_all(lists.primary, down)
-      prove every site: Text {
-        if lists.backup.has(site) { answers(old_policy, region, down) }
-      } by {
-        policy.served_region_has_answer(old_policy, region, down, site)
-      }
     }
   }
 }

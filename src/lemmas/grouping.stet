@@ -36,7 +36,6 @@ proof fn group_stands_for_region(
   if converted.find_where(record => group.is_part_of(record)) is some(own) {
     sum_without(converted, own, record => record.regions.count_of(region))
     prove every record in converted.without(own) { not record.regions.has(region) }
-    prove every at in 0..own { not converted[at].regions.has(region) }
   }
 }
 

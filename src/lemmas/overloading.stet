@@ -49,6 +49,8 @@ proof fn situation_shows_exact_harm(
     load = situation.loads[at]
     before = exact_load(:before, old_policy, converted, loads.traffic, down, entry.key)
     after = exact_load(:after, old_policy, converted, loads.traffic, down, entry.key)
+
+    // In each model, the load equals the sum over groups, which equals the sum over regions.
     ratio.equality_is_transitive(
       load.before.value(),
       traffic.load(:before, old_policy, down, entry.key),

@@ -23,12 +23,6 @@ pub proof fn equal_products_have_equal_sums(a: [Term], b: [Term]) {
   if a.size > 0 {
     last = a.size - 1
     equal_products_have_equal_sums(a[..last], b[..last])
-    adding_equal_ratios(
-      weighted_sum(a[..last]),
-      weighted_sum(b[..last]),
-      a[last].value.times(a[last].weight),
-      b[last].value.times(b[last].weight),
-    )
   }
 }
 
@@ -43,9 +37,6 @@ proof fn weightless_terms_add_nothing(terms: [Term]) {
 pub proof fn sum_from_mean(terms: [Term], average: Ratio) {
   require average.equals(mean(terms)), every term in terms { term.weight >= 0 }
   claim average.times(terms.sum(term => term.weight)).equals(weighted_sum(terms))
-
-  unfold mean(terms)
-  if terms.sum(term => term.weight) == 0 { weightless_terms_add_nothing(terms) }
 }
 
 spec fn with_more_weight(terms: [Term], at: Int, extra: Int) -> [Term] {
@@ -63,15 +54,12 @@ proof fn more_weight_adds_its_value(terms: [Term], at: Int, extra: Int) {
   last = terms.size - 1
   if at < last {
     more_weight_adds_its_value(terms[..last], at, extra)
-    prove with_more_weight(terms, at, extra)[..last] == with_more_weight(terms[..last], at, extra)
     adding_in_another_order(
       weighted_sum(with_more_weight(terms[..last], at, extra)),
       weighted_sum(terms[..last]),
       terms[at].value.times(extra),
       terms[last].value.times(terms[last].weight),
     )
-  } else {
-    prove with_more_weight(terms, at, extra)[..last] == terms[..last]
   }
 }
 
@@ -106,8 +94,6 @@ pub proof fn merging_keeps_sum(members: [Member], merged: [Term]) {
     terms = members.map(member => member.term)
     merging_keeps_sum(others, fewer)
     more_weight_adds_its_value(fewer, last.group, last.term.weight)
-    prove with_more_weight(fewer, last.group, last.term.weight) == merged
-    prove terms[..others.size] == others.map(member => member.term)
     adding_equal_ratios(weighted_sum(fewer), weighted_sum(terms[..others.size]), added, added)
     equality_is_transitive(
       weighted_sum(merged),
