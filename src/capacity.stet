@@ -2,9 +2,10 @@
 part lemmas/overloading
 
 import ./comparison { outage_of }
-import ./demand { Demand, Load, Situation, exact_load }
+import ./demand { Demand, Load, Situation }
 import ./fraction { Count, Fraction }
 import ./input { Amount, Loads }
+import ./load_model { exact_load }
 import ./policy { Policy }
 import ./ratio { Ratio }
 import ./records { Record, times_listed }

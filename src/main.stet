@@ -62,7 +62,7 @@ fn run(options: Options) {
     }
   }
 
-  // Unless it's allowed, they put no site above both its capacity and its old load.
+  // Unless it's allowed, saved records put no site above both its capacity and its old load.
   claim before save_records(_, text) {
     options.loads is none or options.allow_overload or any input.parse(_) returned network {
       any input.parse_loads(_, _) returned loads {
@@ -116,7 +116,7 @@ fn run(options: Options) {
 
   if is_refused {
     fail Failure.overloaded(
-      "the new records add or worsen an overload, so nothing was saved (--allow-overload accepts it)"
+      "the new records add or worsen an overload, so nothing was saved (see --allow-overload)"
     )
   }
 }
