@@ -33,7 +33,7 @@ None.
 - Percentages are rounded to two places, but only nothing is `0%` and only everything is `100%`. What would round to those is `<0.01%` or `>99.99%`.
 - `--out` can't be the policy file or the loads file, and if the disk can't say whether it is, nothing is saved and the exit code is 3. The records are saved before the report is printed, and unless an overload is refused, the exit code is 0 however much the models differ.
 - If standard output is redirected to the file that `--out` names, that file ends up with just the records.
-- The loads file gives every region's traffic and every site's capacity exactly once, in any order, as whole numbers from 0 to 1,000,000,000,000. `900.0` and `9e2` are whole numbers, and `"900"` isn't.
+- The loads file gives every region's traffic and every site's capacity exactly once, in any order, as whole numbers from 0 to 1,000,000,000,000. `900.0` and `9e2` are whole numbers, and `"900"` isn't. A message about this file begins with `--loads:` and names the entry, though it cuts a name of over 100 bytes or so short.
 - Both files are read, and compared with `--out`, before either is parsed. A mistake in the policy's text is reported before one in the loads file.
 - The situations are `normally`, and then each site down in the policy's order. A site's load is the exact sum over all regions of traffic times share, and it's overloaded when that's above its capacity.
 - Loads are compared exactly and printed rounded up, so a row can be `worse` although its two figures look the same.
