@@ -1,24 +1,26 @@
 # Notes
 
 ## Open questions
-None.
+- Should `--merge-within` ever merge two records whose sites differ? The ticket only asks that they be close, and even says how far an empty list is from one that isn't. But such a merge would send a region to a site that it couldn't reach or to a standby, or take away one of its primary or backup sites, which rules 1 to 4 and 7 forbid. So those records stay apart, even at 100. Allowing it would mean giving up those rules.
 
 ## Rules that must always hold
 1. No region is ever sent to a site that its old policy couldn't reach.
 2. A site with a positive normal share keeps a weight of at least one, and no weight is above the limit.
 3. A standby site never receives traffic while all primary sites are healthy.
 4. When one site goes down, a region that the old policy would still have answered still gets an answer, and not from that site.
-5. Every region is in exactly one record, and regions share a record just when their lists are identical.
+5. Every region is in exactly one record. Regions whose own lists are identical share a record, and others only do if `--merge-within` merges their records.
 6. The comparison never hides a difference between the two models, however small.
 7. A region's backup sites are just those that its old policy uses once every primary site is down, so no site that a single outage would bring into use is left out.
 8. The records never replace the policy file or the loads file.
 9. With `--loads` and without `--allow-overload`, records are never saved if, normally or in any single outage, they put a site above both its capacity and its old load, however slightly.
 10. In each situation and model, the sites' loads and the unanswered traffic add up to exactly the total traffic.
 11. Loads never change a list, a weight or which regions share a record.
+12. Neither of a region's saved lists is ever more than `--merge-within` away from the one that it would get without the option.
+13. The report and the overload check describe the very records that are saved.
 
 ## Other rules
 - The new service uses a backup list only once every primary site is down.
-- Weights go up to 20 unless `--max-weight` says otherwise. They follow the shares, so equal shares get equal weights, even where other weights would move less traffic.
+- Weights go up to 20 unless `--max-weight` says otherwise. They follow the shares, so equal shares get equal weights, even where other weights would move less traffic. A region that's merged into another record takes that record's weights, which may not follow its own shares.
 - A list is never cut, and names each site once.
 - When a branch of a split has no healthy site, the other branches divide its traffic in proportion to their percentages. A branch of 0% gets nothing even then.
 - Only a failover falls back. A region whose own choice is down doesn't use the choice for all other regions.
@@ -40,3 +42,7 @@ None.
 - The overloads table has a row wherever either model overloads a site, except in an outage that leaves both of its loads exactly as they are normally.
 - "Most added by" is the single region whose traffic to the site grows most, and a tie goes to the first in the file's `regions`.
 - If any overload is `new` or `worse`, the whole report is printed, nothing is saved and the exit code is 4, with or without `--out`. If that report can't be written, the exit code is 3 or 141 as usual. `--allow-overload` saves anyway, and needs `--loads`.
+- `--merge-within` is from 0 to 100 with up to four decimal places. Like a percentage in the policy, it goes by its value, so `5.00000` and `5e0` are 5. `5%` and `5.00001` exit with 2.
+- Two records can be merged if they have the same primary sites and the same backup sites, and at most that percentage moves between their primary lists, and between their backup lists. It's worked out exactly from the weights with every site healthy, so a region may be further than that from its old policy, or in an outage.
+- Each record in turn joins the first earlier one that it can and that wasn't itself merged away. That one keeps its place and its weights.
+- With `--merge-within`, the report's `Records` section ends with the number of records before and after, even if none was merged.
