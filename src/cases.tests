@@ -1,5 +1,5 @@
 // Policies and loads from the owner, each with the report that it must give.
-pub data Case { policy: Str, loads: Str, report: Str }
+pub data Case { policy: Str, loads: Str = "", report: Str }
 
 pub const swamped_canary = Case {
   policy: `

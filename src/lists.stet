@@ -140,14 +140,19 @@ pub fn flatten(old_policy: Policy, region: Str, limit: Weight) -> Lists {
 
 // All that a region's lists promise about the policy that they replace.
 pub spec fn is_faithful(lists: Lists, old_policy: Policy, region: Str, limit: Int) -> Bool {
-  lists_only_reachable_sites(lists, old_policy, region)
-    and keeps_normal_sites(lists, old_policy, region)
-    and keeps_standbys(lists, old_policy, region)
-    and has_small_weights(lists, limit)
+  is_safe(lists, old_policy, region, limit)
     and keeps_order(lists.primary, old_policy, region, Set())
     and (any down: Set<Text> {
       is_outage_of_all(lists.primary, down) and keeps_order(lists.backup, old_policy, region, down)
     })
+}
+
+// The promises that still hold for a region that has taken another record's weights.
+pub spec fn is_safe(lists: Lists, old_policy: Policy, region: Str, limit: Int) -> Bool {
+  lists_only_reachable_sites(lists, old_policy, region)
+    and keeps_normal_sites(lists, old_policy, region)
+    and keeps_standbys(lists, old_policy, region)
+    and has_small_weights(lists, limit)
     and survives_one_outage(lists, old_policy, region)
     and covers_one_outage(lists, old_policy, region)
 }
@@ -273,13 +278,8 @@ pub spec fn answers_alike(lists: Lists, old_policy: Policy, region: Str) -> Bool
   }
 }
 
-pub proof fn faithful_lists_answer_alike(
-  lists: Lists,
-  old_policy: Policy,
-  region: Str,
-  limit: Int,
-) {
-  require is_faithful(lists, old_policy, region, limit), not lists.primary.weights.is_empty()
+pub proof fn safe_lists_answer_alike(lists: Lists, old_policy: Policy, region: Str, limit: Int) {
+  require is_safe(lists, old_policy, region, limit), not lists.primary.weights.is_empty()
   claim answers_alike(lists, old_policy, region)
 
   // A healthy primary site still gets traffic. If there's none, the backup was made for this

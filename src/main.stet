@@ -3,6 +3,7 @@ import cli
 import io
 import system
 import ./input { Loads, Network }
+import ./merging { Percent }
 import ./migration
 import ./weights { Weight }
 
@@ -11,6 +12,7 @@ data Options {
   policy: cli.File,         // the policy, as JSON
   out: cli.File?,           // write the new records here, as JSON
   max_weight: Weight = 20,  // the largest weight that the new service allows
+  merge_within: Percent?,   // merge records with the same sites if at most this much traffic moves
   details: Bool,            // show every site's shares in each outage
   loads: cli.File?,         // each region's traffic and each site's capacity, as JSON
   allow_overload: Bool,     // save the records even if they add or worsen an overload
@@ -20,6 +22,7 @@ Options is cli.Cli {
   policy as "POLICY",
   out as "-o --out FILE",
   max_weight as "--max-weight N",
+  merge_within as "--merge-within PERCENT",
   loads as "--loads FILE"
 }
 
@@ -58,7 +61,7 @@ fn run(options: Options) {
   // All that's ever saved is a file that keeps the rules for the policy that was read.
   claim before save_records(_, text) {
     any input.parse(_) returned network {
-      migration.is_faithful_file(text, network, options.max_weight)
+      migration.is_faithful_file(text, network, options.max_weight, options.merge_within)
     }
   }
 
@@ -101,7 +104,9 @@ fn run(options: Options) {
 
   network = input.parse(source) catch e { fail Failure.bad_input(e.message) }
   loads = loads_source.map(text => parse_loads(text, network))
-  prepared = migration.prepare(network, options.max_weight, options.details, loads) catch e {
+  prepared = migration.prepare(
+    network, options.max_weight, options.details, loads, options.merge_within,
+  ) catch e {
     fail Failure.bad_input("the policy has no answer for {e.region}, even with every site healthy")
   }
 

@@ -5,6 +5,7 @@ import server/scenarios {
 }
 
 import ./cases { Case }
+import ./merge_cases
 import ./model
 import ./policy { Policy }
 import ./samples
@@ -305,5 +306,63 @@ test "a site with no capacity is named, and allowing overloads doesn't unprotect
       == refusal(1, "--loads: capacity.iad: is missing")
     expect run_case(given, "--out ./loads.json --allow-overload")
       == refusal(2, "--out would overwrite the loads")
+  })
+}
+
+fn expect_report(given: Case, options: Str) {
+  write_file("policy.json", given.policy)
+  expect run_command("policy.json {options}") == CommandResult { stdout: given.report }
+}
+
+test "records that are just close enough are merged, and saved that way" with scenarios {
+  expected = `
+    {"records": [
+      {
+        "regions": ["de", "nl", "be"],
+        "primary": [{"site": "ams", "weight": 7}, {"site": "fra", "weight": 3}],
+        "backup": []
+      },
+      {"regions": ["us"], "primary": [{"site": "nyc", "weight": 1}], "backup": []}
+    ]}
+    `
+  with_tool(() => {
+    expect_report(merge_cases.just_within, "--merge-within 5 --out records.json")
+    expect json.equals(read_file("records.json") else "", expected)
+  })
+}
+
+test "the records are counted even if none is merged" with scenarios {
+  with_tool(() => expect_report(merge_cases.just_beyond, "--merge-within 4.9999"))
+}
+
+test "a record joins the first kept one whose lists are both close" with scenarios {
+  with_tool(() => {
+    expect_report(merge_cases.first_kept_record, "--merge-within 5 --max-weight 100")
+    expect_report(merge_cases.distant_backup, "--merge-within 10")
+  })
+}
+
+test "an overload that only merging adds is refused" with scenarios {
+  with_tool(() => {
+    given = merge_cases.added_overload
+    expect_refused(run_case(given, "--merge-within 5 --out records.json"), given.report)
+    expect read_file("records.json") is none
+    expect run_case(given).exit_code == 0
+  })
+}
+
+test "--merge-within takes a percentage with up to four decimal places" with scenarios {
+  with_tool(() => {
+    for percent in ["100.5", "100.0001", "-0.0001", "5.00001", "5%", "5,5", "nan", "many", ""] {
+      refused = run_command("cdn.json -o out.json --merge-within={percent}")
+      expect refused.exit_code == 2 and refused.stderr.contains("merge-within")
+      expect refused.stdout == "" and read_file("out.json") == "old"
+    }
+
+    for percent in ["0", "0.0001", "99.9999", "100", "100.0000"] {
+      accepted = run_command("cdn.json --merge-within {percent}")
+      expect accepted.exit_code == 0
+      expect accepted.stdout.contains("  Records before merging: 3. After: 3.\n\n")
+    }
   })
 }

@@ -1,9 +1,11 @@
 // Merges records whose lists are nearly identical, so that there are fewer to maintain.
 import ./fraction { Fraction, nat }
-import ./lists { Lists }
+import ./lists { Lists, flatten, is_safe }
+import ./policy { Policy }
+import ./ratio { Ratio }
 import ./records { Record }
 import ./shares
-import ./weights { WeightedList }
+import ./weights { Weight, WeightedList }
 
 pub type Percent = Decimal(4) where 0 <= it <= 100
 
@@ -39,4 +41,36 @@ fn can_replace(own: WeightedList, other: WeightedList, tolerance: Percent) -> Bo
   own.weights.size == other.weights.size
     and own.weights.all((site, _) => other.has(site))
     and not allowed.is_less_than(shares.moved(own.shares(Set()), other.shares(Set())))
+}
+
+// The record's lists are safe for each of its regions, and close to the ones that it would have got
+// by itself.
+pub spec fn nearly_suits_its_regions(
+  record: Record,
+  old_policy: Policy,
+  limit: Weight,
+  tolerance: Percent,
+) -> Bool {
+  every region in record.regions {
+    are_close(flatten(old_policy, region, limit), record.lists, tolerance)
+      and is_safe(record.lists, old_policy, region, limit)
+  }
+}
+
+spec fn are_close(own: Lists, other: Lists, tolerance: Percent) -> Bool {
+  allowed = Ratio.of(tolerance.units, 100 * 10_000)
+  moves(own.primary, other.primary).is_at_most(allowed)
+    and moves(own.backup, other.backup).is_at_most(allowed)
+}
+
+// The sum of the shares that the sites lose from one list to the other, with every site healthy.
+spec fn moves(own: WeightedList, other: WeightedList) -> Ratio {
+  if own.weights.is_empty() != other.weights.is_empty() { return Ratio.of(1, 1) }
+  own_total = own.healthy_weight(Set())
+  other_total = other.healthy_weight(Set())
+  lost = own.weights.entry_list().sum(entry => {
+    max(entry.value * other_total - (other.weights.get(entry.key) else 0) * own_total, 0)
+  })
+
+  Ratio.of(lost, own_total * other_total)
 }

@@ -3,6 +3,7 @@ import ./capacity
 import ./input { Loads, Network }
 import ./lists
 import ./load_report
+import ./merging { Percent, nearly_suits_its_regions }
 import ./output
 import ./policy { answers }
 import ./records { Record, lists_differ, suits_its_regions, times_listed }
@@ -17,11 +18,19 @@ pub data Migration {
   adds_overload: Bool = false,
 }
 
-pub fn prepare(network: Network, limit: Weight, details: Bool, loads: Loads? = none) -> Migration {
+pub fn prepare(
+  network: Network,
+  limit: Weight,
+  details: Bool,
+  loads: Loads? = none,
+  merge_within: Percent? = none,
+) -> Migration {
   proved require if loads is some(given) { given.are_for(network) }
   proved require input.reaches_only(network.policy, network.sites)
   claim fails == any region in network.regions { not answers(network.policy, region, Set()) }
-  claim if succeeds { is_faithful_file(result.records_json, network, limit) }
+  claim if succeeds {
+    is_faithful_file(result.records_json, network, limit, merge_within)
+  }
 
   claim if succeeds and loads is some(given) {
     is_judged_file(result.records_json, network, given, result.adds_overload)
@@ -31,22 +40,29 @@ pub fn prepare(network: Network, limit: Weight, details: Bool, loads: Loads? = n
 
   // The report is about the network, and the records in that file.
   claim if succeeds {
-    any report.report(reported, converted, _) returned text {
+    any report.report(reported, converted, _, _) returned text {
       identical(reported, network)
         and output.has_records(result.records_json, converted)
         and result.report == text
     }
   }
 
-  converted = records.convert(network.policy, network.regions.keys(), limit)
+  var converted = records.convert(network.policy, network.regions.keys(), limit)
+  var count_before_merging: Size? = none
+  if merge_within is some(tolerance) {
+    count_before_merging = converted.size
+    converted = merging.merge(converted, network.regions, tolerance)
+  }
+
   records_json = output.records_json(converted)
-  prove output.has_records(records_json, converted) and keep_rules(converted, network, limit)
-  comparison = report.report(network, converted, details)
+  prove output.has_records(records_json, converted)
+    and keep_rules(converted, network, limit, merge_within)
+  comparison = report.report(network, converted, details, count_before_merging)
   given = loads else return Migration { records_json, report: comparison }
   prove every record in converted {
     every region in record.regions { lists.answers_alike(record.lists, network.policy, region) }
   } by {
-    lists.faithful_lists_answer_alike(record.lists, network.policy, region, limit)
+    lists.safe_lists_answer_alike(record.lists, network.policy, region, limit)
   }
 
   found = capacity.assess(network.policy, converted, given)
@@ -58,9 +74,14 @@ pub fn prepare(network: Network, limit: Weight, details: Bool, loads: Loads? = n
   }
 }
 
-pub spec fn is_faithful_file(text: [u8], network: Network, limit: Weight) -> Bool {
+pub spec fn is_faithful_file(
+  text: [u8],
+  network: Network,
+  limit: Weight,
+  merge_within: Percent?,
+) -> Bool {
   any written: List<Record> {
-    output.has_records(text, written) and keep_rules(written, network, limit)
+    output.has_records(text, written) and keep_rules(written, network, limit, merge_within)
   }
 }
 
@@ -77,12 +98,20 @@ pub spec fn is_judged_file(
   }
 }
 
-spec fn keep_rules(written: [Record], network: Network, limit: Weight) -> Bool {
+spec fn keep_rules(
+  written: [Record],
+  network: Network,
+  limit: Weight,
+  merge_within: Percent?,
+) -> Bool {
   lists_differ(written)
     and (every region: Text {
       times_listed(written, region) == if network.regions.has(region) { 1 } else { 0 }
     })
     and every record in written {
-      record.regions.size > 0 and suits_its_regions(record, network.policy, limit)
+      record.regions.size > 0 and match merge_within {
+        none => suits_its_regions(record, network.policy, limit)
+        some(tolerance) => nearly_suits_its_regions(record, network.policy, limit, tolerance)
+      }
     }
 }

@@ -8,11 +8,20 @@ import ./summary { Row, Shift }
 import ./weights { WeightedList }
 
 // `details` adds a section for each outage, with every site's shares.
-pub fn report(network: Network, converted: [Record], details: Bool) -> Text {
+pub fn report(
+  network: Network,
+  converted: [Record],
+  details: Bool,
+  count_before_merging: Size? = none,
+) -> Text {
   proved require every record in converted { record.is_converted_from(network.policy) }
 
   groups = comparison.groups(network.policy, converted)
-  var sections: List<Text> = [records_section(converted), shares_section(network, groups, none)]
+  var sections: List<Text> = [
+    records_section(converted, count_before_merging),
+    shares_section(network, groups, none),
+  ]
+
   if details {
     for site in network.sites { sections.push(shares_section(network, groups, site)) }
   }
@@ -22,12 +31,16 @@ pub fn report(network: Network, converted: [Record], details: Bool) -> Text {
   sections.join("\n")
 }
 
-fn records_section(converted: [Record]) -> Text {
+fn records_section(converted: [Record], count_before_merging: Size?) -> Text {
   var text = "Records\n"
   for record in converted {
     text.add("  {record.regions.join(", ")}\n")
     text.add("    primary  {list_text(record.lists.primary)}\n")
     text.add("    backup   {list_text(record.lists.backup)}\n")
+  }
+
+  if count_before_merging is some(count) {
+    text.add("  Records before merging: {count}. After: {converted.size}.\n")
   }
 
   text
