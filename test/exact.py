@@ -1,4 +1,5 @@
 """The two models in exact fractions, for the scripts beside this file."""
+import math
 from fractions import Fraction
 
 
@@ -24,3 +25,17 @@ def new_shares(record, down):
     def healthy(entries):
         return {it["site"]: it["weight"] for it in entries if it["site"] not in down}
     return normalized(healthy(record["primary"]) or healthy(record["backup"]))
+
+
+def moved(old, new):
+    if not old and not new:
+        return 0
+    return 1 - sum(min(share, new.get(site, 0)) for site, share in old.items())
+
+
+def percent_text(portion):
+    if portion in (0, 1):
+        return f"{100 * portion}%"
+    hundredths = math.floor(portion * 10_000 + Fraction(1, 2))
+    usual = f"{hundredths // 100}.{hundredths % 100:02}%"
+    return {0: "<0.01%", 10_000: ">99.99%"}.get(hundredths, usual)

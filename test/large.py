@@ -11,7 +11,7 @@ import sys
 from fractions import Fraction
 
 sys.dont_write_bytecode = True
-from exact import new_shares, normalized, old_shares
+from exact import moved, new_shares, normalized, old_shares, percent_text
 
 sys.setrecursionlimit(10_000)
 rng = random.Random(1)
@@ -32,10 +32,6 @@ def pools():
     return {"failover": [split(near), split(rng.sample(SITES, 4))]}
 
 
-def moved(old, new):
-    return 1 - sum(min(share, new.get(site, 0)) for site, share in old.items())
-
-
 def check_list(entries, shares):
     """The list is the closest of those that are in proportion to the shares."""
     def scaled(top):
@@ -45,14 +41,6 @@ def check_list(entries, shares):
     candidates = [scaled(top) for top in range(1, MAX_WEIGHT + 1)] if shares else [{}]
     best = min(candidates, key=lambda weights: moved(shares, normalized(weights)))
     assert [(it["site"], it["weight"]) for it in entries] == sorted(best.items()), entries
-
-
-def percent_text(portion):
-    if portion in (0, 1):
-        return f"{100 * portion}%"
-    hundredths = math.floor(portion * 10_000 + Fraction(1, 2))
-    usual = f"{hundredths // 100}.{hundredths % 100:02}%"
-    return {0: "<0.01%", 10_000: ">99.99%"}.get(hundredths, usual)
 
 
 def convert(regions, policy):

@@ -182,7 +182,19 @@ def check_huge_total():
     assert checked.returncode == 0 and f"\n  a down  {100_000 * MAX_AMOUNT}\n" in checked.stdout
 
 
+def check_merged_records():
+    """The model's loads come from the saved file, so they're those of the merged records."""
+    sites, codes = ["a", "b", "c", "d"], Counter()
+    for _ in range(100):
+        policies = {region: {"failover": [split(sites[:rng.choice([1, 3])]), split(sites[2:])]}
+                    for region in rng.sample(["p", "q", "r", "s", "t", "u"], 6)}
+        codes[check(policies, {region: rng.randrange(1000) for region in policies},
+                    sites, "--merge-within", rng.choice(["10", "30", "100"]))] += 1
+    assert min(codes[0], codes[4]) > 10, codes
+
+
 check_small_networks()
 check_large_network()
 check_every_region_using_every_site()
 check_huge_total()
+check_merged_records()
