@@ -1,10 +1,9 @@
 // Merges records whose lists are nearly identical, so that there are fewer to maintain.
-import ./fraction { Fraction, nat }
+import ./fraction { Count }
 import ./lists { Lists, flatten, is_safe }
 import ./policy { Policy }
 import ./ratio { Ratio }
 import ./records { Record }
-import ./shares
 import ./weights { Weight, WeightedList }
 
 pub type Percent = Decimal(4) where 0 <= it <= 100
@@ -14,11 +13,14 @@ const hundred_percent: Percent = 100
 // Each record joins the first kept one that it can, or else it's kept. A kept record has its own
 // lists, and its regions are in the order of `regions`.
 pub fn merge(take separate: List<Record>, regions: Set<Text>, tolerance: Percent) -> List<Record> {
-  var kept = List<Record>()
+  // Only records with the same sites are tried, since there may be a record for every region.
+  var kept = List<Record>(), by_sites = Map<(List<Text>, List<Text>), List<Size>>()
   for record in take separate {
-    if kept.find_where(earlier => can_join(record.lists, earlier.lists, tolerance)) is some(at) {
+    edit candidates = by_sites.get_or_insert(sites_of(record.lists), [])
+    if candidates.first_where(at => can_join(record.lists, kept[at].lists, tolerance)) is some(at) {
       kept[at].regions.append(take record.regions)
     } else {
+      candidates.push(kept.size)
       kept.push(record)
     }
   }
@@ -30,17 +32,29 @@ pub fn merge(take separate: List<Record>, regions: Set<Text>, tolerance: Percent
   kept
 }
 
+fn sites_of(given: Lists) -> (List<Text>, List<Text>) {
+  (given.primary.weights.keys().sorted(), given.backup.weights.keys().sorted())
+}
+
 fn can_join(own: Lists, other: Lists, tolerance: Percent) -> Bool {
   can_replace(own.primary, other.primary, tolerance)
     and can_replace(own.backup, other.backup, tolerance)
 }
 
-// However little traffic it would move, a region mustn't gain a site or lose one.
+// However little traffic it would move, a region mustn't gain a site or lose one. What moves is
+// what `shares.moved` would give, but its big numbers are too slow for every pair of records.
 fn can_replace(own: WeightedList, other: WeightedList, tolerance: Percent) -> Bool {
-  allowed = Fraction { numerator: nat(tolerance.units), denominator: nat(hundred_percent.units) }
-  own.weights.size == other.weights.size
-    and own.weights.all((site, _) => other.has(site))
-    and not allowed.is_less_than(shares.moved(own.shares(Set()), other.shares(Set())))
+  if own.weights.size != other.weights.size { return false }
+
+  own_total = own.total()
+  other_total = other.total()
+  var lost: Count = 0
+  for site, weight in own.weights {
+    other_weight = other.weights.get(site) else return false
+    lost += max(weight * other_total - other_weight * own_total, 0)
+  }
+
+  lost * hundred_percent.units <= own_total * other_total * tolerance.units
 }
 
 // The record's lists are safe for each of its regions, and close to the ones that it would have got

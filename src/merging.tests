@@ -1,3 +1,5 @@
+import ./fraction { Fraction, nat }
+import ./shares
 import ./weights { Weight }
 
 // Reads a list as the report prints it, such as "a=7 b=3".
@@ -75,4 +77,26 @@ test "the earlier record keeps its weights, and its regions are in the policy's 
   later = Record { regions: ["nl", "de"], lists: lists_of("a=12 b=13 / c=1") }
   regions: List<Text> = ["us", "nl", "be", "de"]
   expect merge([earlier, later], Set.of(regions), 4) == [Record { regions, lists: earlier.lists }]
+}
+
+test "what moves is the report's figure" (pairs: List<(Weight, Weight)>, tolerance: Percent) {
+  var own = list_of(""), other = list_of("")
+  for at, (weight, other_weight) in pairs {
+    own.weights["{at}"] = weight
+    other.weights["{at}"] = other_weight
+  }
+
+  moved = shares.moved(own.shares(Set()), other.shares(Set()))
+  allowed = Fraction { numerator: nat(tolerance.units), denominator: nat(1_000_000) }
+  expect can_replace(own, other, tolerance) == not allowed.is_less_than(moved)
+}
+
+test "very long lists are compared exactly, and don't overflow" {
+  var own = list_of(""), other = list_of("")
+  for at in 0..10_000 {
+    own.weights["{at}"] = 1000
+    other.weights["{at}"] = if at % 2 == 0 { 1000 } else { 600 }
+  }
+
+  expect can_replace(own, other, 12.5) and not can_replace(own, other, 12.4999)
 }

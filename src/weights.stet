@@ -1,5 +1,5 @@
 // The new service's lists, and how exact shares become their small whole-number weights.
-import ./fraction { nat, rescale, rounded }
+import ./fraction { Count, nat, rescale, rounded }
 import ./ratio { Ratio }
 import ./shares { Shares }
 
@@ -49,6 +49,14 @@ proof fn sorted_entries_agree(a: WeightedList, b: WeightedList, of_a: [Entry], o
 
 pub spec fn WeightedList.healthy_weight(self, down: Set<Text>) -> Int {
   @weights.entry_list().sum(entry => if down.has(entry.key) { 0 } else { entry.value })
+}
+
+pub fn WeightedList.total(self) -> Count {
+  claim result == @healthy_weight(Set())
+
+  var total: Count = 0
+  for _, weight in @weights { total += weight }
+  total
 }
 
 // The healthy sites divide the traffic by their weights.

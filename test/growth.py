@@ -41,13 +41,13 @@ def few_rules_many_records(count):
     return {"failover": [choice(0), {"split": standbys}]}
 
 
-def seconds(shape, count):
+def seconds(shape, count, *options):
     """The processor time of one run."""
     with open("policy.json", "w") as file:
         regions = [f"r{n}" for n in range(count)]
         json.dump({"sites": SITES, "regions": regions, "policy": shape(count)}, file)
     before = resource.getrusage(resource.RUSAGE_CHILDREN)
-    command = [os.environ["PROGRAM"], "policy.json", "--out", "records.json"]
+    command = [os.environ["PROGRAM"], "policy.json", "--out", "records.json", *options]
     subprocess.run(command, check=True, stdout=subprocess.DEVNULL)
     after = resource.getrusage(resource.RUSAGE_CHILDREN)
     return after.ru_utime + after.ru_stime - before.ru_utime - before.ru_stime
@@ -57,5 +57,8 @@ ratios = {}
 for shape in (one_rule_for_all, many_rules_one_record, many_rules_before_otherwise,
               few_rules_many_records):
     ratios[shape.__name__] = round(seconds(shape, MANY) / seconds(shape, FEW))
+# These records' sites differ, so they needn't be compared with each other.
+ratios["merging"] = round(seconds(few_rules_many_records, MANY, "--merge-within", "5")
+                          / seconds(few_rules_many_records, FEW, "--merge-within", "5"))
 print(ratios)
 assert max(ratios.values()) <= MAX_RATIO, ratios
