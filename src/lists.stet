@@ -8,6 +8,10 @@ pub data Lists { primary: WeightedList, backup: WeightedList }
 
 pub fn Lists.has(self, site: Str) -> Bool { @primary.has(site) or @backup.has(site) }
 
+pub spec fn Lists.has_same_sites(self, other: Lists) -> Bool {
+  @primary.has_same_sites(other.primary) and @backup.has_same_sites(other.backup)
+}
+
 // Stands for the lists in a Map, whose keys can't hold Maps themselves.
 pub data ListsKey { primary: List<Entry>, backup: List<Entry> }
 
@@ -167,6 +171,17 @@ pub proof fn equal_lists_are_faithful(
 ) {
   require a == b, is_faithful(a, old_policy, region, limit)
   claim is_faithful(b, old_policy, region, limit)
+}
+
+pub proof fn same_sites_are_as_safe(
+  a: Lists,
+  b: Lists,
+  old_policy: Policy,
+  region: Str,
+  limit: Int,
+) {
+  require a.has_same_sites(b), has_small_weights(b, limit), is_safe(a, old_policy, region, limit)
+  claim is_safe(b, old_policy, region, limit)
 }
 
 pub spec fn lists_only_reachable_sites(lists: Lists, old_policy: Policy, region: Str) -> Bool {

@@ -51,7 +51,14 @@ pub fn prepare(
   var count_before_merging: Size? = none
   if merge_within is some(tolerance) {
     count_before_merging = converted.size
+    spec separate = converted
     converted = merging.merge(converted, network.regions, tolerance)
+    prove every record in converted {
+      nearly_suits_its_regions(record, network.policy, limit, tolerance)
+        and record.is_converted_from(network.policy)
+    } by {
+      merging.merged_record_nearly_suits(record, separate, network.policy, limit, tolerance)
+    }
   }
 
   records_json = output.records_json(converted)
@@ -105,6 +112,7 @@ spec fn keep_rules(
   merge_within: Percent?,
 ) -> Bool {
   lists_differ(written)
+    and (if merge_within is some(tolerance) { merging.is_fully_merged(written, tolerance) })
     and (every region: Text {
       times_listed(written, region) == if network.regions.has(region) { 1 } else { 0 }
     })

@@ -10,6 +10,10 @@ pub data WeightedList { weights: Map<Text, Weight> }
 
 pub fn WeightedList.has(self, site: Str) -> Bool { @weights.has(site) }
 
+pub spec fn WeightedList.has_same_sites(self, other: WeightedList) -> Bool {
+  every site: Text { @has(site) == other.has(site) }
+}
+
 pub data Entry { site: Text, weight: Weight }
 
 // The entries have each of the list's sites once, with its own weight, and nothing else.
