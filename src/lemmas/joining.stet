@@ -53,7 +53,6 @@ pub proof fn merged_record_nearly_suits(
   claim nearly_suits_its_regions(record, old_policy, limit, tolerance)
   claim record.is_converted_from(old_policy)
 
-  prove lists.has_small_weights(record.lists, limit)
   prove every own in separate {
     every region in own.regions {
       if own.lists.has_same_sites(record.lists) and are_close(own.lists, record.lists, tolerance) {
@@ -65,6 +64,7 @@ pub proof fn merged_record_nearly_suits(
     }
   } by {
     if flatten(old_policy, region, limit) returns alone {
+      // The lists that the region would get alone equal those of the record that it was in.
       equal_lists_move_alike(own.lists.primary, alone.primary, record.lists.primary)
       equal_lists_move_alike(own.lists.backup, alone.backup, record.lists.backup)
     }
