@@ -38,3 +38,32 @@ README.md or NOTES.md allows each of these, but each could hurt. All of the exam
 6. **Some slow cases that README.md warns of are slower than its figures suggest.**
    - 40,000 regions with their own percentages for the same five sites take 10 s with `--max-weight 100`, and 177 s if `--merge-within 0` is added.
    - 250 regions, each with 99 nested splits over 100 sites, take 39 s, or 83 s with loads. The other eight shapes took at most 6 s, or 13 s with loads.
+
+## 2027-01-08, second review, at 17cce10
+The code is as it was for the review above, so its bug and its gaps stand. I looked elsewhere, and found no wrong answer, lost data or panic, and one more bug in time.
+
+### What I tried
+- About 2,900 random policies against a separate model in exact fractions, for the printed text: `--details`, "largest changes", the group and site that the verdict names, and the standbys left out. A hundred of them had 20 to 160 nested splits with extreme percentages, to strain the unproved greatest common divisor. All agreed.
+- 6,000 damaged copies of the example policy and loads. None caused a panic, and none that was refused changed the saved file.
+- 400 runs sent a kill signal at random times, 40 runs saving to one file at once, and the policy replaced during a run. The saved file was always whole.
+- `--out` as a dangling or looping link, a private file, a stream appended to a log, and other spellings of the policy's path. Repeated and mistyped options, a byte-order mark, UTF-16, and wide or invisible characters in names.
+- Large networks with loads or a high `--max-weight`, a failover of 2,000 sites, and 400,000 regions.
+
+### Bug: many regions that share one policy take minutes
+**Input.** 40,000 regions all use one split over 100 sites. The file is 0.4 MB.
+
+    python3 -c 'import json; S = [f"s{i}" for i in range(100)]
+    split = [{"percent": (505 + 10 * i) / 1000, "to": s} for i, s in enumerate(S)]
+    print(json.dumps({"sites": S, "regions": [f"r{i}" for i in range(40000)], "policy": {"split": split}}))' > policy.json
+    tmp/main policy.json --max-weight 255 > report.txt
+
+**The right answer** is one record in about a second. The regions are one group, with no `by_region` to tell them apart. One region gets the same weights in 0.01 s, and 40,000 that all go to one site take under 0.1 s.
+
+**What it did.** It gave the right record after 112 s. It takes 45 s with `--max-weight 100`, and 10 s by default. 250 regions take under a second, so only large networks are affected.
+
+README.md does say that time grows with the regions. But it also says that the deepest policy, of 333 nested splits, takes "about 5 seconds for each group of regions". With no options, one group took 4 s with one region in it, and 127 s with 10,000.
+
+### More gaps, for the owner to decide
+1. **A second `--loads` silently replaces the first.** Take a split of 99% to the failover nyc-then-iad and 1% to sea, where sea's capacity is 200 and the others' are ample. With traffic of 2,200 in peak.json, `--loads peak.json` exits with 4. With traffic of 100 in night.json, `--loads peak.json --loads night.json` says that no overload is added, saves and exits with 0. Nothing says that peak.json wasn't read. It isn't protected from `--out` either, which overwrote the first of two loads files. Should a repeated option be refused?
+2. **The verdict can say that the models agree when they differ normally.** README.md names this gap. A split of 99.9/0.1 with `--max-weight 1` becomes 50/50, and the report's last line is "The models agree in every outage listed." That's true, and the section on normal conditions shows that 49.90% moves, but someone who reads only the end would miss it. Should the verdict cover normal conditions too?
+3. **A name may have invisible characters.** `a` and `a\u200b` are accepted as two sites that look alike in the report, as are the two ways of writing `é`. A name of just `\u200b` is printed as nothing. A name pasted with such a character throughout the policy would reach the records unnoticed. Should they be refused?
