@@ -366,3 +366,24 @@ test "--merge-within takes a percentage with up to four decimal places" with sce
     }
   })
 }
+
+fn expect_repeat_refused(arguments: Str, option: Str) {
+  expect run_command(arguments) == refusal(2, "{option} was given twice (see --help)")
+}
+
+test "a second --loads or --out doesn't replace the first" with scenarios {
+  with_tool(() => {
+    peak = `{"traffic": {"us": 2200}, "capacity": {"nyc": 2600, "iad": 2400, "sea": 200}}`
+    write_file("policy.json", cases.swamped_canary.policy.replace(`"br", `, ""))
+    write_file("peak.json", peak)
+    write_file("night.json", peak.replace("2200", "100"))
+    expect run_command("policy.json --loads peak.json").exit_code == 4
+
+    out = each("records.json", "peak.json")
+    expect_repeat_refused("policy.json --loads peak.json --loads night.json --out {out}", "--loads")
+    expect read_file("records.json") is none and read_file("peak.json") == peak
+
+    expect_repeat_refused("policy.json -o a.json --out=b.json", "--out")
+    expect read_file("a.json") is none and read_file("b.json") is none
+  })
+}
