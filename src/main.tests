@@ -387,3 +387,31 @@ test "a second --loads or --out doesn't replace the first" with scenarios {
     expect read_file("a.json") is none and read_file("b.json") is none
   })
 }
+
+// Returns the ways to write the option on one line of the help, with the long name first.
+fn spellings(help_line: Str) -> List<Text> {
+  words = help_line.trim().cut_text("  ").0.replace(",", "").words().map(word => copy word)
+  long = words.first_where(word => word.starts_with("--")) else panic("an option has a long name")
+  if words.last() == long { return words.reversed() }
+  var found: List<Text> = ["{long} 5", "{long}=5", "{long}=6"]
+  if words[0] != long { found.append(["{words[0]} 5", "{words[0]}5"]) }
+  found
+}
+
+test "every option in the help is refused if it's repeated, however it's spelled" with scenarios {
+  with_tool(() => {
+    help = run_command("--help").stdout
+    lines = help.lines().filter(line => line.starts_with("  -") and not line.contains("--help"))
+    expect lines.size >= 6
+    for line in lines {
+      ways = spellings(line)
+      option = ways[0].cut(' ').0
+      others = if option == "--loads" { "cdn.json" } else { "cdn.json --loads loads.json" }
+      for first in ways {
+        for second in ways { expect_repeat_refused("{first} {others} {second}", option) }
+      }
+    }
+
+    expect read_file("5") is none and read_file("6") is none
+  })
+}
