@@ -1,7 +1,7 @@
 # Notes
 
 ## Open questions
-- Should `--merge-within` ever merge two records whose sites differ? The ticket only asks that they be close, and even says how far an empty list is from one that isn't. But such a merge would send a region to a site that it couldn't reach or to a standby, or take away one of its primary or backup sites, which rules 1 to 4 and 7 forbid. So those records stay apart, even at 100. Allowing it would mean giving up those rules.
+None.
 
 ## Rules that must always hold
 1. No region is ever sent to a site that its old policy couldn't reach.
@@ -17,6 +17,7 @@
 11. Loads never change a list, a weight or which regions share a record.
 12. Neither of a region's saved lists is ever more than `--merge-within` away from the one that it would get without the option.
 13. The report and the overload check describe the very records that are saved.
+14. No option is silently ignored in favor of another.
 
 ## Other rules
 - The new service uses a backup list only once every primary site is down.
@@ -33,6 +34,7 @@
 - The report groups regions that take the same path through the old policy, so it may show one record's regions in several groups.
 - The verdict below the outage table covers every region in every single-site outage, including a region that doesn't use the lost site and whose shares differ normally. A tie goes to the first row of the table.
 - Percentages are rounded to two places, but only nothing is `0%` and only everything is `100%`. What would round to those is `<0.01%` or `>99.99%`.
+- An option or a flag that's given more than once exits with 2 before any file is read, however it's spelled and even with the same value. The message has its long name. `--help` just prints the help, however often it's given.
 - `--out` can't be the policy file or the loads file, and if the disk can't say whether it is, nothing is saved and the exit code is 3. The records are saved before the report is printed, and unless an overload is refused, the exit code is 0 however much the models differ.
 - If standard output is redirected to the file that `--out` names, that file ends up with just the records.
 - The loads file gives every region's traffic and every site's capacity exactly once, in any order, as whole numbers from 0 to 1,000,000,000,000. `900.0` and `9e2` are whole numbers, and `"900"` isn't. A message about this file begins with `--loads:` and names the entry, though it cuts a name of over 100 bytes or so short.
@@ -44,5 +46,6 @@
 - If any overload is `new` or `worse`, the whole report is printed, nothing is saved and the exit code is 4, with or without `--out`. If that report can't be written, the exit code is 3 or 141 as usual. `--allow-overload` saves anyway, and needs `--loads`.
 - `--merge-within` is from 0 to 100 with up to four decimal places. Like a percentage in the policy, it goes by its value, so `5.00000` and `5e0` are 5. `5%` and `5.00001` exit with 2.
 - Two records can be merged if they have the same primary sites and the same backup sites, and at most that percentage moves between their primary lists, and between their backup lists. It's worked out exactly from the weights with every site healthy, so a region may be further than that from its old policy, or in an outage.
+- Records whose sites differ stay apart, even at 100, since merging them would break rules 1 to 4 and 7.
 - Each record in turn joins the first earlier one that it can and that wasn't itself merged away. That one keeps its place and its weights.
 - With `--merge-within`, the report's `Records` section ends with the number of records before and after, even if none was merged.

@@ -131,8 +131,26 @@ fn report_error(exit_code: u8, message: Str) -> u8 {
   io.report(exit_code, "flatten-policy: {system.unquoted_line(message)}")
 }
 
+// `reject_repeats` only covers options that take a value, so flags are counted here. A value that
+// looks like a flag has to be joined to its option's name, or else follow `--`.
+fn read_options() -> Options {
+  options = cli.read<Options>("flatten-policy", reject_repeats: true)
+  var seen = Set<Text>()
+  for argument in Env.args() {
+    word = "{argument}"
+    if word == "--" { break }
+    if word.starts_with("--") and seen.has(word) {
+      fail cli.invalid("flatten-policy", "{system.unquoted_line(word)} was given twice")
+    }
+
+    seen.add(word)
+  }
+
+  options
+}
+
 fn main() -> u8 {
-  options = cli.read<Options>("flatten-policy") catch e { return cli.report(e) }
+  options = read_options() catch e { return cli.report(e) }
   run(options) catch failure {
     return match failure {
       :bad_input(message) => report_error(1, message)

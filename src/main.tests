@@ -415,3 +415,12 @@ test "every option in the help is refused if it's repeated, however it's spelled
     expect read_file("5") is none and read_file("6") is none
   })
 }
+
+test "a value or a file may look like an option that's also given" with scenarios {
+  with_tool(() => {
+    write_file("--details", example)
+    expect run_command("--details -- --details").stdout.contains("With nyc down")
+    expect run_command("cdn.json --details --out=--details").exit_code == 0
+    expect run_command("cdn.json --max-weight 5 --merge-within 5").exit_code == 0
+  })
+}
