@@ -8,6 +8,7 @@ import ./cases { Case }
 import ./merge_cases
 import ./model
 import ./policy { Policy }
+import ./report_cases
 import ./samples
 
 type SmallLimit = Int where 1 <= it <= 30
@@ -422,5 +423,12 @@ test "a value or a file may look like an option that's also given" with scenario
     expect run_command("--details -- --details").stdout.contains("With nyc down")
     expect run_command("cdn.json --details --out=--details").exit_code == 0
     expect run_command("cdn.json --max-weight 5 --merge-within 5").exit_code == 0
+  })
+}
+
+test "the verdict gives what moves normally, if no outage moves as much" with scenarios {
+  with_tool(() => {
+    expect_report(report_cases.only_differs_normally, "")
+    expect_report(report_cases.differs_most_normally, "--details")
   })
 }
