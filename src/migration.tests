@@ -116,11 +116,15 @@ fn expect_largest_changes(words: [Text], expected: Map<Text, Chances>) {
   }
 }
 
-test "the table and its verdict cover each region in each outage" (seed: u64, limit: SmallLimit) {
+test "the table covers each region in each outage, and the verdict normal conditions too" (
+  seed: u64,
+  limit: SmallLimit,
+) {
   trial = Trial(seed, limit)
   lines = trial.section("Single-site outages")
   var most_moved = 0.0
   for region in samples.regions {
+    most_moved = max(most_moved, moved(trial.expected(region, Set())))
     for lost_site in samples.sites {
       expected = trial.expected(region, set_of([lost_site]))
       most_moved = max(most_moved, moved(expected))
@@ -141,8 +145,9 @@ test "the table and its verdict cover each region in each outage" (seed: u64, li
   } else {
     figure = verdict[1].trim_prefix("worst,")
     expect shows(figure, most_moved)
+    down = if verdict[5] == "every" { Set<Text>() } else { set_of([verdict[5]]) }
     for region in verdict[3].split(',') {
-      expect shows(figure, moved(trial.expected(region, set_of([verdict[5]]))))
+      expect shows(figure, moved(trial.expected(region, down)))
     }
   }
 }

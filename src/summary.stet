@@ -24,8 +24,13 @@ pub data Summary { rows: List<Row>, worst: Row? }
 pub fn summarize(old_policy: Policy, groups: [Group], sites: [Text]) -> Summary {
   proved require every group in groups { group.is_converted_from(old_policy) }
   claim result.rows == outage_rows(old_policy, groups, sites)
-  claim (result.worst is none) == every site in sites {
-    every group in groups { group.has_same_shares(old_policy, outage_of(site)) }
+  claim (result.worst is none) == every group in groups {
+    group.has_same_shares(old_policy, Set())
+      and every site in sites { group.has_same_shares(old_policy, outage_of(site)) }
+  }
+
+  claim if result.worst is some(worst) {
+    every group in groups { group.differs_by_at_most(worst.moved, old_policy, Set()) }
   }
 
   claim if result.worst is some(worst) {

@@ -78,12 +78,28 @@ def check_report(report, records, policies):
     assert sorted(re.findall(r"^  (s\d+) +(r\d+) +(\S+%)", report, re.MULTILINE)) == sorted(outages)
 
 
+def check_verdict(report, records, policies):
+    """`max` keeps the first of a tie, so the table's rows are listed before normal conditions."""
+    groups = [(region, record) for record in records for region in record["regions"]]
+    rows = [(region, record, [site]) for site in SITES for region, record in groups
+            if site in sites_of(record)[0]]
+    most, region, down = max(
+        ((moved(old_shares(policies[region], down), new_shares(record, down)), region, down)
+         for region, record, down in rows + [(*group, []) for group in groups]),
+        key=lambda candidate: candidate[0])
+    when = f"{down[0]} down" if down else "every site healthy"
+    verdict = (f"At worst, {percent_text(most)} moves, for {region} with {when}." if most
+               else "The models agree in every outage listed.")
+    assert f"  {verdict}\n" in report, (verdict, report)
+
+
 def check(policies, separate, millionths, *options):
     percent = f"{millionths // 10_000}.{millionths % 10_000:04}"
     records, report = run("--merge-within", percent, *options)
     assert records == merged(separate, list(policies), Fraction(percent)), (policies, percent, options)
     assert report.startswith(records_section(records, len(separate)))
     check_report(report, records, policies)
+    check_verdict(report, records, policies)
     return len(records)
 
 
