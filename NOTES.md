@@ -18,6 +18,7 @@ None.
 12. Neither of a region's saved lists is ever more than `--merge-within` away from the one that it would get without the option.
 13. The report and the overload check describe the very records that are saved.
 14. No option is silently ignored in favor of another.
+15. The verdict never understates what moves, normally or with one site down.
 
 ## Other rules
 - The new service uses a backup list only once every primary site is down.
@@ -32,7 +33,7 @@ None.
 - If two lists of weights are equally close, the smaller weights win.
 - A list is sorted by site name. Records and regions keep the order of the file's `regions`.
 - The report groups regions that take the same path through the old policy, so it may show one record's regions in several groups.
-- The verdict below the outage table covers every region in every single-site outage, including a region that doesn't use the lost site and whose shares differ normally. A tie goes to the first row of the table.
+- The verdict below the outage table gives the most that moves for any group, normally or in any single-site outage, compared exactly. It says `with every site healthy` if more moves normally than in every row of the table. A tie goes to the first row of the table, and otherwise to the first group under `Normal conditions`. It only says that the models agree if they agree normally too.
 - Percentages are rounded to two places, but only nothing is `0%` and only everything is `100%`. What would round to those is `<0.01%` or `>99.99%`.
 - An option or a flag that's given more than once exits with 2 before any file is read, however it's spelled and even with the same value. The message has its long name. `--help` just prints the help, however often it's given.
 - `--out` can't be the policy file or the loads file, and if the disk can't say whether it is, nothing is saved and the exit code is 3. The records are saved before the report is printed, and unless an overload is refused, the exit code is 0 however much the models differ.

@@ -35,7 +35,7 @@ pub const just_within = Case {
       fra   de, be      0%  none
       fra   nl          0%  none
       nyc   us          0%  no answer in either model
-      At worst, 5.00% moves, for nl with nyc down, as it does normally.
+      At worst, 5.00% moves, for nl with every site healthy.
 
     """,
 }
@@ -126,7 +126,7 @@ pub const first_kept_record = Case {
       fra   s           0%  none
       fra   t           0%  none
       fra   r           0%  none
-      The models agree in every outage listed.
+      At worst, 5.00% moves, for s with every site healthy.
 
     """,
 }
@@ -173,7 +173,7 @@ pub const distant_backup = Case {
       fra   nl          0%  none
       lon   -            -  no region uses it normally
       par   -            -  no region uses it normally
-      At worst, 10.00% moves, for be with lon down, as it does normally.
+      At worst, 10.00% moves, for be with every site healthy.
 
     """,
 }
@@ -208,7 +208,7 @@ pub const added_overload = Case {
       ams   nl          0%  none
       fra   de          0%  none
       fra   nl          0%  none
-      The models agree in every outage listed.
+      At worst, 5.00% moves, for nl with every site healthy.
 
     Site loads
       site  capacity  old normal  new normal  old peak  new peak  when

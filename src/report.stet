@@ -4,7 +4,7 @@ import ./comparison { Group, outage_of }
 import ./fraction { Fraction }
 import ./input { Network }
 import ./records { Record }
-import ./summary { Row, Shift }
+import ./summary { Row, Shift, Worst }
 import ./weights { WeightedList }
 
 // `details` adds a section for each outage, with every site's shares.
@@ -90,13 +90,12 @@ fn outage_summary(network: Network, groups: [Group]) -> Text {
 
 const models_agree = "The models agree in every outage listed."
 
-fn verdict(groups: [Group], worst: Row?) -> Text {
+fn verdict(groups: [Group], worst: Worst?) -> Text {
   claim (result == models_agree) == (worst is none)
 
-  row = worst else return models_agree
-  group = groups[row.group]
-  aside = if group.is_affected_by(row.lost_site) { "" } else { ", as it does normally" }
-  "At worst, {percent(row.moved)} moves, for {short_name(group)} with {row.lost_site} down{aside}."
+  found = worst else return models_agree
+  when = if found.lost_site is some(site) { "{site} down" } else { "every site healthy" }
+  "At worst, {percent(found.moved)} moves, for {short_name(groups[found.group])} with {when}."
 }
 
 fn outage_table(sites: Set<Text>, groups: [Group], rows: [Row]) -> Text {

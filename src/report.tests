@@ -65,7 +65,7 @@ test "a difference too small for the figures is still reported" {
 
 test "the verdict counts a region that another site's outage leaves as it is" {
   rounded = split([(1, site("a")), (99, site("b"))])
-  verdict = "  At worst, 3.76% moves, for east with c down, as it does normally.\n"
+  verdict = "  At worst, 3.76% moves, for east with every site healthy.\n"
   expect report_on(rounded).ends_with(verdict)
 
   // West's own outages move nothing in one case, and 0.54% in the other.
@@ -74,10 +74,17 @@ test "the verdict counts a region that another site's outage leaves as it is" {
   expect report_on(by_region("east", rounded, west), ["east", "west"]).ends_with(verdict)
 }
 
-test "a normal difference that no outage leaves in place isn't in the verdict" {
+test "a normal difference that no outage leaves in place is still in the verdict" {
   text = report_on(split([(1, site("a")), (1, site("b")), (98, site("c"))]))
   expect text.contains("east: 7.09% moves")
-  expect text.ends_with("  At worst, 3.75% moves, for east with a down.\n")
+  expect text.ends_with("  At worst, 7.09% moves, for east with every site healthy.\n")
+}
+
+test "a row of the table wins a tie with normal conditions" {
+  rounded = split([(1, site("a")), (99, site("b"))])
+  text = report_on(by_region("east", rounded, failover([site("c"), rounded])), ["east", "west"])
+  expect text.contains("east: 3.76% moves")
+  expect text.contains("  At worst, 3.76% moves, for west with c down.\n")
 }
 
 test "a large group is shortened only in the outage table" {

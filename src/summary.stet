@@ -1,7 +1,8 @@
-// The figures in the report's table of single-site outages.
+// The figures in the report's table of single-site outages, and in its verdict.
 import ./comparison { Change, Group, Outcome, outage_of }
 import ./fraction { Fraction }
 import ./policy { Policy }
+import ./ratio { Ratio }
 
 // How the models differ for one group, with one site down. `group` is its position in the list.
 pub data Row { lost_site: Text, group: Size, moved: Fraction, shift: Shift }
@@ -17,10 +18,19 @@ pub spec fn has_row(rows: [Row], lost_site: Str, group: Int) -> Bool {
   any row in rows { row.lost_site == lost_site and row.group == group }
 }
 
-pub data Summary { rows: List<Row>, worst: Row? }
+// The most that moves for any group. With no `lost_site`, that's with every site healthy.
+pub data Worst { lost_site: Text?, group: Size, moved: Fraction }
 
-// `worst` is the outage that moves the most. It may be one that has no row, since a group whose
-// shares differ normally still differs when a site that it doesn't use is down.
+spec fn Worst.is_true(self, old_policy: Policy, groups: [Group], sites: [Text]) -> Bool {
+  @group < groups.size and match @lost_site {
+    none => groups[@group].is_measured_by(@moved, old_policy, Set())
+    some(site) =>
+      sites.has(site) and groups[@group].is_measured_by(@moved, old_policy, outage_of(site))
+  }
+}
+
+pub data Summary { rows: List<Row>, worst: Worst? }
+
 pub fn summarize(old_policy: Policy, groups: [Group], sites: [Text]) -> Summary {
   proved require every group in groups { group.is_converted_from(old_policy) }
   claim result.rows == outage_rows(old_policy, groups, sites)
@@ -34,8 +44,7 @@ pub fn summarize(old_policy: Policy, groups: [Group], sites: [Text]) -> Summary 
   }
 
   claim if result.worst is some(worst) {
-    sites.has(worst.lost_site)
-      and worst.is_true(old_policy, groups)
+    worst.is_true(old_policy, groups, sites)
       and (every row in result.rows { row.moved.value().is_at_most(worst.moved.value()) })
       and every site in sites {
         every group in groups {
@@ -45,94 +54,97 @@ pub fn summarize(old_policy: Policy, groups: [Group], sites: [Text]) -> Summary 
   }
 
   rows = outage_rows(old_policy, groups, sites)
-  idle = idle_rows(old_policy, groups, sites)
-  spec candidates = rows + idle
+  normal = normal_moves(old_policy, groups)
+  worst = most_moved(rows, normal)
 
-  // So every outage of every group has a candidate that measures it.
+  // An outage that has no row moves just what moves normally.
   prove every site in sites {
-    every group in groups {
-      any row in candidates { group.is_measured_by(row.moved, old_policy, outage_of(site)) }
+    every at, group in groups {
+      group.is_measured_by(normal[at], old_policy, outage_of(site))
+        or any row in rows { group.is_measured_by(row.moved, old_policy, outage_of(site)) }
     }
   }
 
-  worst = most_moved_in_either(rows, idle)
   proof if worst is some(found) {
+    prove every group in groups { group.differs_by_at_most(found.moved, old_policy, Set()) } by {
+      worst_bounds_group(found, group, rows, normal, old_policy, Set())
+    }
+
     prove every site in sites {
       every group in groups {
         group.differs_by_at_most(found.moved, old_policy, outage_of(site))
       }
     } by {
-      prove every row in candidates {
-        if group.differs_by_at_most(row.moved, old_policy, outage_of(site)) {
-          group.differs_by_at_most(found.moved, old_policy, outage_of(site))
-        }
-      } by {
-        comparison.larger_bound_holds(group, row.moved, found.moved, old_policy, outage_of(site))
-      }
+      worst_bounds_group(found, group, rows, normal, old_policy, outage_of(site))
     }
   }
 
   Summary { rows, worst }
 }
 
-// Joining the two lists would copy every row.
-fn most_moved_in_either(first: [Row], second: [Row]) -> Row? {
-  claim is_most_moved(result, first + second)
+proof fn worst_bounds_group(
+  worst: Worst,
+  group: Group,
+  rows: [Row],
+  normal: [Fraction],
+  old_policy: Policy,
+  down: Set<Text>,
+) {
+  require every row in rows { is_within(row.moved, worst) }
+  require every moved in normal { is_within(moved, worst) }
+  require (any row in rows { group.is_measured_by(row.moved, old_policy, down) })
+    or any moved in normal { group.is_measured_by(moved, old_policy, down) }
+  claim group.differs_by_at_most(worst.moved, old_policy, down)
 
-  a = most_moved(first) else return most_moved(second)
-  b = most_moved(second) else return a
-  if a.moved.is_less_than(b.moved) { b } else { a }
-}
-
-spec fn is_most_moved(found: Row?, rows: [Row]) -> Bool {
-  worst = found else return every row in rows { row.moved.value().top == 0 }
-  (any row in rows { identical(row, worst) })
-    and worst.moved.value().top > 0
-    and every row in rows { row.moved.value().is_at_most(worst.moved.value()) }
-}
-
-// A tie goes to the first. Returns none if nothing moves.
-fn most_moved(rows: [Row]) -> Row? {
-  claim is_most_moved(result, rows)
-
-  if rows.is_empty() { return none }
-  var worst = 0
-  for at, row in rows {
-    if rows[worst].moved.is_less_than(row.moved) { worst = at }
+  if rows.first_where(row => group.is_measured_by(row.moved, old_policy, down)) is some(row) {
+    comparison.larger_bound_holds(group, row.moved, worst.moved, old_policy, down)
+  } else if normal.first_where(it => group.is_measured_by(it, old_policy, down)) is some(moved) {
+    comparison.larger_bound_holds(group, moved, worst.moved, old_policy, down)
   }
-
-  if rows[worst].moved.is_zero() { none } else { rows[worst] }
 }
 
-// For each group, the first site that it doesn't use normally stands for all such sites.
-fn idle_rows(old_policy: Policy, groups: [Group], sites: [Text]) -> List<Row> {
-  proved require every group in groups { group.is_converted_from(old_policy) }
-  claim every row in result { sites.has(row.lost_site) and row.is_true(old_policy, groups) }
-  claim every group in groups { has_idle_outages(result, group, old_policy, sites) }
+fn normal_moves(old_policy: Policy, groups: [Group]) -> List<Fraction> {
+  claim result.size == groups.size
+  claim every at, group in groups { group.is_measured_by(result[at], old_policy, Set()) }
 
-  var rows = List<Row>()
-  for at, group in groups {
-    idle = sites.first_where(site => not group.is_affected_by(site)) else continue
-    row = row_for(idle, at, old_policy, groups)
-    prove every site in sites {
-      group.is_affected_by(site) or group.is_measured_by(row.moved, old_policy, outage_of(site))
-    } by {
-      if not group.is_affected_by(site) {
-        comparison.unaffected_group_is_served_normally(group, old_policy, idle)
-        comparison.unaffected_group_is_served_normally(group, old_policy, site)
-      }
+  var found = List<Fraction>()
+  for group in groups { found.push(group.compare(old_policy, Set()).moved) }
+  found
+}
+
+// `normal` has what moves normally for each group. A tie goes to the first row, and otherwise to
+// the first group. Returns none if nothing moves.
+fn most_moved(rows: [Row], normal: [Fraction]) -> Worst? {
+  claim if result is some(worst) { worst.moved.value().top > 0 and worst.is_among(rows, normal) }
+  claim every row in rows { is_within(row.moved, result) }
+  claim every moved in normal { is_within(moved, result) }
+
+  var worst: Worst? = none
+  for row in rows {
+    if exceeds(row.moved, worst) {
+      worst = Worst { lost_site: row.lost_site, group: row.group, moved: row.moved }
     }
-
-    rows.push(row)
   }
 
-  rows
+  for group, moved in normal {
+    if exceeds(moved, worst) { worst = Worst { lost_site: none, group, moved } }
+  }
+
+  worst
 }
 
-spec fn has_idle_outages(rows: [Row], group: Group, old_policy: Policy, sites: [Text]) -> Bool {
-  every site in sites {
-    group.is_affected_by(site)
-      or any row in rows { group.is_measured_by(row.moved, old_policy, outage_of(site)) }
+fn exceeds(moved: Fraction, worst: Worst?) -> Bool {
+  if worst is some(found) { found.moved.is_less_than(moved) } else { not moved.is_zero() }
+}
+
+spec fn is_within(moved: Fraction, worst: Worst?) -> Bool {
+  moved.value().is_at_most(if worst is some(found) { found.moved.value() } else { Ratio.zero() })
+}
+
+spec fn Worst.is_among(self, rows: [Row], normal: [Fraction]) -> Bool {
+  site = @lost_site else return @group < normal.size and identical(normal[@group], @moved)
+  any row in rows {
+    row.lost_site == site and row.group == @group and identical(row.moved, @moved)
   }
 }
 
