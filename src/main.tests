@@ -432,3 +432,12 @@ test "the verdict gives what moves normally, if no outage moves as much" with sc
     expect_report(report_cases.differs_most_normally, "--details")
   })
 }
+
+test "a backup list that differs is shown, and changes neither the verdict nor the exit code"
+    with scenarios {
+  with_tool(() => {
+    expect_report(report_cases.differing_backups, "")
+    given = report_cases.backup_above_capacity
+    expect run_case(given) == CommandResult { stdout: given.report }
+  })
+}

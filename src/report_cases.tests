@@ -85,3 +85,121 @@ pub const differs_most_normally = Case {
 
     """,
 }
+
+pub const differing_backups = Case {
+  policy: `
+    {"sites": ["ams", "fra", "lon", "par"], "regions": ["de", "nl", "be", "uk", "fr"], "policy":
+      {"by_region": [{"regions": ["de"], "to": {"failover": [{"split": [{"percent": 50, "to":
+      "ams"}, {"percent": 50, "to": "fra"}]}, {"split": [{"percent": 99.9, "to": "lon"}, {"percent":
+      0.1, "to": "par"}]}]}}, {"regions": ["nl"], "to": {"failover": [{"split": [{"percent": 50,
+      "to": "ams"}, {"percent": 50, "to": "fra"}]}, {"split": [{"percent": 50, "to": "lon"},
+      {"percent": 50, "to": "par"}]}]}}, {"regions": ["be"], "to": {"failover": [{"split":
+      [{"percent": 50, "to": "ams"}, {"percent": 50, "to": "fra"}]}, {"split": [{"percent": 50.0001,
+      "to": "lon"}, {"percent": 49.9999, "to": "par"}]}]}}, {"regions": ["uk"], "to": {"failover":
+      ["lon", {"split": [{"percent": 99, "to": "ams"}, {"percent": 1, "to": "fra"}]}, "par"]}},
+      {"regions": ["fr"], "to": "par"}]}}
+    `,
+  report: """
+    Records
+      de
+        primary  ams=1 fra=1
+        backup   lon=20 par=1
+      nl, be
+        primary  ams=1 fra=1
+        backup   lon=1 par=1
+      uk
+        primary  lon=1
+        backup   ams=20 fra=1
+      fr
+        primary  par=1
+        backup   (empty)
+
+    Normal conditions (old -> new)
+      de: 0% moves
+        ams  50.00%  ->  50.00%
+        fra  50.00%  ->  50.00%
+      nl: 0% moves
+        ams  50.00%  ->  50.00%
+        fra  50.00%  ->  50.00%
+      be: 0% moves
+        ams  50.00%  ->  50.00%
+        fra  50.00%  ->  50.00%
+      uk: 0% moves
+        lon  100%  ->  100%
+      fr: 0% moves
+        par  100%  ->  100%
+
+    Single-site outages (a region that isn't named is served as it is normally)
+      down  regions  moves  largest changes (old -> new)
+      ams   de          0%  none
+      ams   nl          0%  none
+      ams   be          0%  none
+      fra   de          0%  none
+      fra   nl          0%  none
+      fra   be          0%  none
+      lon   uk       3.76%  ams 99.00% -> 95.24%, fra 1.00% -> 4.76%
+      par   fr          0%  no answer in either model
+      At worst, 3.76% moves, for uk with lon down.
+
+    Backup lists that differ (with every primary site down, old -> new)
+      de: 4.66% moves
+        lon  99.90%  ->  95.24%
+        par   0.10%  ->   4.76%
+      be: <0.01% moves
+        lon  50.00%  ->  50.00%
+        par  50.00%  ->  50.00%
+      uk: 3.76% moves
+        ams  99.00%  ->  95.24%
+        fra   1.00%  ->   4.76%
+
+    Standbys left out (the old policy used them only with several sites down)
+      uk: par
+
+    """,
+}
+
+pub const backup_above_capacity = Case {
+  policy: `
+    {"sites": ["ams", "fra", "lon", "par"], "regions": ["de"], "policy": {"failover": [{"split":
+      [{"percent": 50, "to": "ams"}, {"percent": 50, "to": "fra"}]}, {"split": [{"percent": 99.9,
+      "to": "lon"}, {"percent": 0.1, "to": "par"}]}]}}
+    `,
+  loads: `
+    {"traffic": {"de": 1000}, "capacity": {"ams": 1000, "fra": 1000, "lon": 1000, "par": 5}}
+    `,
+  report: """
+    Records
+      de
+        primary  ams=1 fra=1
+        backup   lon=20 par=1
+
+    Normal conditions (old -> new)
+      de: 0% moves
+        ams  50.00%  ->  50.00%
+        fra  50.00%  ->  50.00%
+
+    Single-site outages (a region that isn't named is served as it is normally)
+      down  regions  moves  largest changes (old -> new)
+      ams   de          0%  none
+      fra   de          0%  none
+      lon   -            -  no region uses it normally
+      par   -            -  no region uses it normally
+      The models agree in every outage listed.
+
+    Backup lists that differ (with every primary site down, old -> new)
+      de: 4.66% moves
+        lon  99.90%  ->  95.24%
+        par   0.10%  ->   4.76%
+
+    Site loads
+      site  capacity  old normal  new normal  old peak  new peak  when
+      ams       1000         500         500      1000      1000  fra down
+      fra       1000         500         500      1000      1000  ams down
+      lon       1000           0           0         0         0  normally
+      par          5           0           0         0         0  normally
+
+    Overloads
+      The new records add no overload.
+
+    """,
+}
