@@ -97,6 +97,27 @@ test "the report has each region's shares, normally and in each outage" (
   }
 }
 
+test "the report has each region's shares with every primary site down, just if they differ" (
+  seed: u64,
+  limit: SmallLimit,
+) {
+  trial = Trial(seed, limit)
+  title = "Backup lists that differ"
+  has_section = trial.sections.any(it => it.starts_with(title))
+  lines = if has_section { trial.section(title) } else { List<List<Text>>() }
+  expect has_section == not lines.is_empty()
+  for region in samples.regions {
+    primary = samples.sites.filter(name => model.chance(trial.policy, region, Set(), name) > 0.0)
+    expected = trial.expected(region, Set.of(primary))
+    if block_for(lines, region) is some(block) {
+      expect block[0][1] != "0%" and block.size > 1
+      expect_block(block, expected)
+    } else {
+      expect moved(expected) < 1e-12
+    }
+  }
+}
+
 // `words` is the end of a row, such as "a 50.00% -> 0%,b 50.00% -> 100%".
 fn expect_largest_changes(words: [Text], expected: Map<Text, Chances>) {
   if words[0] == "none" {

@@ -18,6 +18,7 @@ from exact import moved, new_shares, normalized, old_shares, percent_text
 rng = random.Random(1)
 MAX_SECONDS = 60
 LISTS = ("primary", "backup")
+BACKUP_TITLE = ".\n\nBackup lists that differ (with every primary site down, old -> new)\n"
 
 
 def write_policy(policies, sites):
@@ -67,14 +68,18 @@ def records_section(records, count_before):
 
 def check_report(report, records, policies):
     """Each region has a rule of its own, so it's a group of its own."""
-    normal, outages = [], []
+    normal, outages, backups = [], [], []
     for record in records:
         for region in record["regions"]:
             def moves(down):
                 return percent_text(moved(old_shares(policies[region], down), new_shares(record, down)))
             normal.append((region, moves([])))
             outages += [(it["site"], region, moves([it["site"]])) for it in record["primary"]]
-    assert re.findall(r"^  (r\d+): (\S+) moves", report, re.MULTILINE) == normal
+            if (figure := moves(sites_of(record)[0])) != "0%":
+                backups.append((region, figure))
+    for section, expected in zip(report.partition(BACKUP_TITLE)[::2], (normal, backups)):
+        assert re.findall(r"^  (r\d+): (\S+) moves", section, re.MULTILINE) == expected
+    assert (BACKUP_TITLE in report) == bool(backups)
     assert sorted(re.findall(r"^  (s\d+) +(r\d+) +(\S+%)", report, re.MULTILINE)) == sorted(outages)
 
 
