@@ -19,6 +19,7 @@ None.
 13. The report and the overload check describe the very records that are saved.
 14. No option is silently ignored in favor of another.
 15. The verdict never understates what moves, normally or with one site down.
+16. A backup list that differs from the old policy is always shown.
 
 ## Other rules
 - The new service uses a backup list only once every primary site is down.
@@ -34,6 +35,7 @@ None.
 - A list is sorted by site name. Records and regions keep the order of the file's `regions`.
 - The report groups regions that take the same path through the old policy, so it may show one record's regions in several groups.
 - The verdict below the outage table gives the most that moves for any group, normally or in any single-site outage, compared exactly. It says `with every site healthy` if more moves normally than in every row of the table. A tie goes to the first row of the table, and otherwise to the first group under `Normal conditions`. It only says that the models agree if they agree normally too.
+- `Backup lists that differ` comes straight after the verdict, with the order and layout of `Normal conditions`. It has each group whose shares differ at all when its primary sites, and no others, are down, even if there's only one. It's left out if there's no such group.
 - Percentages are rounded to two places, but only nothing is `0%` and only everything is `100%`. What would round to those is `<0.01%` or `>99.99%`.
 - An option or a flag that's given more than once exits with 2 before any file is read, however it's spelled and even with the same value. The message has its long name. `--help` just prints the help, however often it's given.
 - `--out` can't be the policy file or the loads file, and if the disk can't say whether it is, nothing is saved and the exit code is 3. The records are saved before the report is printed, and unless an overload is refused, the exit code is 0 however much the models differ.

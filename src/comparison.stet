@@ -1,6 +1,6 @@
 // Compares the old policy with the new records, normally and with one site down.
 import ./fraction { Fraction }
-import ./lists { Lists, keeps_normal_sites }
+import ./lists { Lists, is_outage_of_all, keeps_normal_sites }
 import ./policy { Policy, can_reach, path_of, share, treats_alike }
 import ./records { Record }
 import ./shares { Shares }
@@ -176,6 +176,23 @@ pub fn Group.compare(self, old_policy: Policy, down: Set<Text>) -> Outcome {
   }
 
   Outcome { moved, changes: changes(before, after) }
+}
+
+// Compares the models with all of the group's primary sites down, and no others. Returns none if
+// they agree.
+pub fn Group.backup_difference(self, old_policy: Policy) -> Outcome? {
+  claim any down: Set<Text> {
+    is_outage_of_all(@lists.primary, down) and match result {
+      none => @has_same_shares(old_policy, down)
+      some(outcome) =>
+        not @has_same_shares(old_policy, down) and @is_measured_by(outcome.moved, old_policy, down)
+    }
+  }
+
+  primary_sites = Set.of(@lists.primary.weights.keys())
+  prove is_outage_of_all(@lists.primary, primary_sites)
+  outcome = @compare(old_policy, primary_sites)
+  if outcome.moved.is_zero() { none } else { outcome }
 }
 
 // `moved` is zero just when the models agree, and no site's share differs by more.

@@ -210,7 +210,7 @@ pub spec fn keeps_standbys(lists: Lists, old_policy: Policy, region: Str) -> Boo
   }
 }
 
-spec fn is_outage_of_all(list: WeightedList, down: Set<Text>) -> Bool {
+pub spec fn is_outage_of_all(list: WeightedList, down: Set<Text>) -> Bool {
   every site: Text { down.has(site) == list.has(site) }
 }
 

@@ -175,6 +175,11 @@ pub const distant_backup = Case {
       par   -            -  no region uses it normally
       At worst, 10.00% moves, for be with every site healthy.
 
+    Backup lists that differ (with every primary site down, old -> new)
+      be: 10.00% moves
+        lon  60.00%  ->  50.00%
+        par  40.00%  ->  50.00%
+
     """,
 }
 

@@ -1,6 +1,6 @@
 // What the operator reads before switching to the new records.
 import unicode
-import ./comparison { Group, outage_of }
+import ./comparison { Group, Outcome, outage_of }
 import ./fraction { Fraction }
 import ./input { Network }
 import ./records { Record }
@@ -27,6 +27,7 @@ pub fn report(
   }
 
   sections.push(outage_summary(network, groups))
+  if backup_section(network, groups) is some(section) { sections.push(section) }
   if dropped_section(network, groups) is some(section) { sections.push(section) }
   sections.join("\n")
 }
@@ -59,24 +60,24 @@ fn shares_section(network: Network, groups: [Group], lost_site: Str?) -> Text {
   var text = ""
   for group in groups {
     if lost_site is some(site) and not group.is_affected_by(site) { continue }
-    outcome = group.compare(network.policy, down)
-    text.add("  {group.regions.join(", ")}: ")
-    if outcome.changes.is_empty() {
-      text.add("{no_answer}\n")
-      continue
-    }
-
-    text.add("{percent(outcome.moved)} moves\n")
-    var rows = List<List<Text>>()
-    for change in outcome.changes {
-      rows.push([change.site, percent(change.before), "->", percent(change.after)])
-    }
-
-    text.add(indented("    ", unicode.format_table(rows, [:left, :right, :left, :right])))
+    text.add(shares_block(group, group.compare(network.policy, down)))
   }
 
   title = if lost_site is some(site) { "With {site} down" } else { "Normal conditions" }
   "{title} (old -> new)\n" + if text.is_empty() { "  {not_used}\n" } else { text }
+}
+
+fn shares_block(group: Group, outcome: Outcome) -> Text {
+  regions = group.regions.join(", ")
+  if outcome.changes.is_empty() { return "  {regions}: {no_answer}\n" }
+
+  var rows = List<List<Text>>()
+  for change in outcome.changes {
+    rows.push([change.site, percent(change.before), "->", percent(change.after)])
+  }
+
+  "  {regions}: {percent(outcome.moved)} moves\n"
+    + indented("    ", unicode.format_table(rows, [:left, :right, :left, :right]))
 }
 
 fn outage_summary(network: Network, groups: [Group]) -> Text {
@@ -115,6 +116,17 @@ fn outage_table(sites: Set<Text>, groups: [Group], rows: [Row]) -> Text {
   }
 
   unicode.format_table(cells, [:left, :left, :right])
+}
+
+fn backup_section(network: Network, groups: [Group]) -> Text? {
+  var text = ""
+  for group in groups {
+    outcome = group.backup_difference(network.policy) else continue
+    text.add(shares_block(group, outcome))
+  }
+
+  if text.is_empty() { return none }
+  "Backup lists that differ (with every primary site down, old -> new)\n{text}"
 }
 
 fn dropped_section(network: Network, groups: [Group]) -> Text? {
