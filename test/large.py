@@ -43,10 +43,10 @@ def check_list(entries, shares):
     assert [(it["site"], it["weight"]) for it in entries] == sorted(best.items()), entries
 
 
-def convert(regions, policy):
+def convert(regions, policy, *options, sites=SITES):
     with open("policy.json", "w") as file:
-        json.dump({"sites": SITES, "regions": regions, "policy": policy}, file)
-    command = [os.environ["PROGRAM"], "policy.json", "--out", "records.json"]
+        json.dump({"sites": sites, "regions": regions, "policy": policy}, file)
+    command = [os.environ["PROGRAM"], "policy.json", "--out", "records.json", *options]
     report = subprocess.run(command, check=True, stdout=subprocess.PIPE, text=True,
                             timeout=MAX_SECONDS).stdout
     with open("records.json") as file:
@@ -95,6 +95,36 @@ def check_many_regions():
                        for (first, second), sharing in expected.items()]
 
 
+def check_regions_that_share_a_policy():
+    policy = {"split": [{"percent": (505 + 10 * n) / 1000, "to": SITES[n]} for n in range(100)]}
+    regions = [f"r{n}" for n in range(40_000)]
+    [alone], _ = convert(regions[:1], policy, "--max-weight", "255")
+    records, _ = convert(regions, policy, "--max-weight", "255")
+    assert records == [alone | {"regions": regions}]
+
+    # With a higher limit, the shares fit exactly.
+    _, report = convert(regions[:2000], policy, "--max-weight", "1000", sites=SITES[:100])
+    weights = sorted((SITES[n], 101 + 2 * n) for n in range(100))
+    names = ", ".join(regions[:2000])
+    assert report.splitlines() == [
+        "Records",
+        f"  {names}",
+        "    primary  " + " ".join(f"{site}={weight}" for site, weight in weights),
+        "    backup   (empty)",
+        "",
+        "Normal conditions (old -> new)",
+        f"  {names}: 0% moves",
+        *(f"    {site:3}  {share}  ->  {share}" for site, weight in weights
+          for share in [percent_text(Fraction(weight, 20_000))]),
+        "",
+        "Single-site outages (a region that isn't named is served as it is normally)",
+        "  down  regions           moves  largest changes (old -> new)",
+        *(f"  {site:4}  r0 and 1999 more     0%  none" for site in SITES[:100]),
+        "  The models agree in every outage listed.",
+    ]
+
+
 check_large_network()
 check_many_regions()
+check_regions_that_share_a_policy()
 check_deepest_policy()
