@@ -1,10 +1,10 @@
 #!/usr/bin/env python3
 """Checks that the built program's time grows in proportion to the number of regions, however they're
 divided among rules and records. It compares two runs, so the machine's speed doesn't matter."""
-import json
-import os
-import resource
-import subprocess
+import sys
+
+sys.dont_write_bytecode = True
+from usage import measure
 
 FEW, MANY = 2_500, 50_000
 # Time that's in proportion is 20 times as long for MANY, and quadratic time up to 400 times.
@@ -42,15 +42,8 @@ def few_rules_many_records(count):
 
 
 def seconds(shape, count, *options):
-    """The processor time of one run."""
-    with open("policy.json", "w") as file:
-        regions = [f"r{n}" for n in range(count)]
-        json.dump({"sites": SITES, "regions": regions, "policy": shape(count)}, file)
-    before = resource.getrusage(resource.RUSAGE_CHILDREN)
-    command = [os.environ["PROGRAM"], "policy.json", "--out", "records.json", *options]
-    subprocess.run(command, check=True, stdout=subprocess.DEVNULL)
-    after = resource.getrusage(resource.RUSAGE_CHILDREN)
-    return after.ru_utime + after.ru_stime - before.ru_utime - before.ru_stime
+    regions = [f"r{n}" for n in range(count)]
+    return measure({"sites": SITES, "regions": regions, "policy": shape(count)}, *options).seconds
 
 
 ratios = {}
