@@ -1,7 +1,7 @@
 // Compares the old policy with the new records, normally and with one site down.
 import ./fraction { Fraction }
 import ./lists { Lists, is_outage_of_all, keeps_normal_sites }
-import ./policy { Policy, can_reach, path_of, share, treats_alike }
+import ./policy { Policy, Step, can_reach, is_path, share, treats_alike }
 import ./records { Record }
 import ./shares { Shares }
 import ./ratio
@@ -35,11 +35,11 @@ fn groups_in(record: Record, old_policy: Policy) -> List<Group> {
   claim every group in result { group.is_uniform(old_policy) and group.is_part_of(record) }
   claim covers(result, record)
 
-  var by_path = Map<List<Int>, List<Text>>()
+  var by_path = Map<List<Step>, List<Text>>()
   for at, region in record.regions {
     invariant every path, regions in by_path {
       regions.size > 0 and every member in regions {
-        path_of(old_policy, member) == path and record.regions.has(member)
+        is_path(old_policy, member, path) and record.regions.has(member)
       }
     }
 
@@ -50,10 +50,10 @@ fn groups_in(record: Record, old_policy: Policy) -> List<Group> {
     by_path.get_or_insert(old_policy.path(region), []).push(region)
   }
 
-  prove every _, regions in by_path {
+  prove every path, regions in by_path {
     every region in regions { treats_alike(old_policy, regions[0], region) }
   } by {
-    policy.same_path_treats_alike(old_policy, regions[0], region)
+    policy.same_path_treats_alike(old_policy, regions[0], region, path)
   }
 
   by_path.map((_, regions) => Group { regions, lists: record.lists })

@@ -37,7 +37,8 @@ test "a load is the sum of traffic times share, and no traffic is lost" (
       var before = 0.0, after = 0.0
       for region, amount in traffic {
         before += F64(amount) * model.chance(sample, region, down, name)
-        after += F64(amount) * model.chance_in_lists(flatten(sample, region, 20), down, name)
+        new_lists = flatten(sample, sample.path(region), 20)
+        after += F64(amount) * model.chance_in_lists(new_lists, down, name)
       }
 
       expect is_near(found.loads[at].before, before) and is_near(found.loads[at].after, after)

@@ -1,5 +1,5 @@
 // The new model: a region has a primary list and a backup list, and nothing else.
-import ./policy { Policy, answers, can_reach, serves, share }
+import ./policy { Policy, Step, answers, are_shares, can_reach, is_path, serves, share }
 import ./ratio { Ratio }
 import ./shares { Shares }
 import ./weights { Entry, Weight, WeightedList }
@@ -62,19 +62,58 @@ pub fn Lists.shares(self, down: Set<Text>) -> Shares {
 
 // The primary list is what the policy does normally, and the backup list is what it does once all
 // of those sites are down.
-pub fn flatten(old_policy: Policy, region: Str, limit: Weight) -> Lists {
-  claim is_faithful(result, old_policy, region, limit)
-  claim result.primary.weights.is_empty() == not answers(old_policy, region, Set())
+pub fn flatten(old_policy: Policy, path: [Step], limit: Weight) -> Lists {
+  claim every region: Text {
+    if is_path(old_policy, region, path) {
+      is_faithful(result, old_policy, region, limit)
+        and result.primary.weights.is_empty() == not answers(old_policy, region, Set())
+    }
+  }
 
-  no_sites = Set<Text>()
-  normal = old_policy.shares(region, no_sites)
+  normal = old_policy.shares_along(path, Set())
   primary_sites = Set.of(normal.parts.keys())
-  fallback = old_policy.shares(region, primary_sites)
+  fallback = old_policy.shares_along(path, primary_sites)
   lists = Lists {
     primary: weights.approximate(normal, limit),
     backup: weights.approximate(fallback, limit),
   }
 
+  prove every region: Text {
+    if is_path(old_policy, region, path) {
+      is_faithful(lists, old_policy, region, limit)
+        and lists.primary.weights.is_empty() == not answers(old_policy, region, Set())
+    }
+  } by {
+    if is_path(old_policy, region, path) {
+      weighted_shares_are_faithful(
+        lists, normal, fallback, primary_sites, old_policy, region, limit,
+      )
+    }
+  }
+
+  lists
+}
+
+proof fn weighted_shares_are_faithful(
+  lists: Lists,
+  normal: Shares,
+  fallback: Shares,
+  primary_sites: Set<Text>,
+  old_policy: Policy,
+  region: Str,
+  limit: Int,
+) {
+  require are_shares(normal, old_policy, region, Set())
+  require are_shares(fallback, old_policy, region, primary_sites)
+  require every site: Text { primary_sites.has(site) == normal.has(site) }
+  require every site: Text { lists.primary.has(site) == normal.has(site) }
+  require every site: Text { lists.backup.has(site) == fallback.has(site) }
+  require lists.primary.keeps_order_of(normal), lists.backup.keeps_order_of(fallback)
+  require has_small_weights(lists, limit)
+  claim is_faithful(lists, old_policy, region, limit)
+  claim lists.primary.weights.is_empty() == not answers(old_policy, region, Set())
+
+  no_sites = Set<Text>()
   prove if not normal.is_empty() { lists.primary.has(normal.parts.keys()[0]) }
   prove if not lists.primary.weights.is_empty() { normal.has(lists.primary.weights.keys()[0]) }
   prove every site: Text {
@@ -84,8 +123,8 @@ pub fn flatten(old_policy: Policy, region: Str, limit: Weight) -> Lists {
   }
 
   // The weights follow the order of the parts, which is that of the policy's shares.
-  proof parts_have_policy_order(lists.primary, normal, old_policy, region, no_sites)
-  proof parts_have_policy_order(lists.backup, fallback, old_policy, region, primary_sites)
+  parts_have_policy_order(lists.primary, normal, old_policy, region, no_sites)
+  parts_have_policy_order(lists.backup, fallback, old_policy, region, primary_sites)
 
   // The backup was worked out with the primary sites down, so it has none of them.
   prove every site: Text {
@@ -138,8 +177,6 @@ pub fn flatten(old_policy: Policy, region: Str, limit: Weight) -> Lists {
       prove lists.has(fallback.parts.keys()[0]) and not normal.has(fallback.parts.keys()[0])
     }
   }
-
-  lists
 }
 
 // All that a region's lists promise about the policy that they replace.

@@ -4,7 +4,7 @@ import ./samples { by_region, failover, ratio, set_of, site, split }
 type SmallLimit = Int where 1 <= it <= 30
 
 fn describe(old_policy: Policy, region: Str = "east") -> Text {
-  lists = flatten(old_policy, region, 20)
+  lists = flatten(old_policy, old_policy.path(region), 20)
   "{ratio(lists.primary.shares(Set()))} | {ratio(lists.backup.shares(Set()))}"
 }
 
@@ -28,7 +28,8 @@ test "a third tier and a drained site are in neither list" {
 }
 
 test "the backup list waits until every primary site is down" {
-  lists = flatten(failover([split([(70, site("a")), (30, site("b"))]), site("c")]), "east", 20)
+  tiers = failover([split([(70, site("a")), (30, site("b"))]), site("c")])
+  lists = flatten(tiers, tiers.path("east"), 20)
   expect ratio(lists.shares(Set())) == "a=7 b=3"
   expect ratio(lists.shares(set_of(["a"]))) == "b=1"
   expect ratio(lists.shares(set_of(["a", "b"]))) == "c=1"
@@ -38,7 +39,7 @@ test "the backup list waits until every primary site is down" {
 test "the lists keep the rules, by the plain model" (seed: u64, limit: SmallLimit) {
   sample = samples.random_policy(seed)
   for region in samples.regions {
-    lists = flatten(sample, region, limit)
+    lists = flatten(sample, sample.path(region), limit)
     primary_sites = Set.of(lists.primary.weights.keys())
     for name in samples.sites {
       expect lists.backup.has(name) == (model.chance(sample, region, primary_sites, name) > 0.0)

@@ -130,7 +130,7 @@ pub spec fn nearly_suits_its_regions(
 ) -> Bool {
   every region in record.regions {
     is_safe(record.lists, old_policy, region, limit)
-      and if flatten(old_policy, region, limit) returns own {
+      and if flatten(old_policy, old_policy.path(region), limit) returns own {
         are_close(own, record.lists, tolerance)
       }
   }

@@ -54,7 +54,7 @@ data Chances { before: F64, after: F64 }
 
 // Each site's chances in the two models.
 fn Trial.expected(self, region: Str, down: Set<Text>) -> Map<Text, Chances> {
-  new_lists = flatten(@policy, region, @limit)
+  new_lists = flatten(@policy, @policy.path(region), @limit)
   Map.of(
     samples.sites,
     name => (

@@ -38,6 +38,20 @@ fn chosen(rules: [Rule], region: Str) -> Policy? {
   rules.first_where(rule => rule.regions?.has(region) else true)?.policy
 }
 
+// Lists the rule that covers the region, or none, at each choice by region that it meets.
+pub fn rules_met(policy: Policy, region: Str) -> List<Int?> {
+  match policy {
+    :site(_) => []
+    :split(branches) => branches.flat_map(branch => rules_met(branch.policy, region))
+    :failover(choices) => choices.flat_map(choice => rules_met(choice, region))
+    :by_region(rules) => {
+      var met: List<Int?> = [rules.list.find_where(rule => rule.regions?.has(region) else true)]
+      if chosen(rules.list, region) is some(next) { met.append(rules_met(next, region)) }
+      met
+    }
+  }
+}
+
 // Returns the chance that the new service sends a visitor to `site`.
 pub fn chance_in_lists(lists: Lists, down: Set<Text>, site: Str) -> F64 {
   for list in [lists.primary, lists.backup] {

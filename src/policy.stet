@@ -1,5 +1,5 @@
 // The old model: nested policies that choose by region, divide by percentage and fail over.
-part lemmas/outages, lemmas/paths
+part path, lemmas/outages, lemmas/paths
 
 import ./ratio { Ratio, Term, mean }
 import ./shares { Shares, Stream }
@@ -128,124 +128,66 @@ spec fn applies_to(rule: Rule, region: Str) -> Bool {
 
 // Returns each site's effective share of a region's traffic while the sites in `down` are down.
 pub fn Policy.shares(self, region: Str, down: Set<Text>) -> Shares {
-  claim result.is_empty() == not answers(self, region, down)
-  claim every site: Text { result.has(site) == serves(self, region, down, site) }
-  claim every site: Text { result.share(site).equals(share(self, region, down, site)) }
-  claim every site: Text {
-    serves(self, region, down, site) == (share(self, region, down, site).top > 0)
+  claim are_shares(result, self, region, down)
+
+  @shares_along(@path(region), down)
+}
+
+pub spec fn are_shares(found: Shares, policy: Policy, region: Str, down: Set<Text>) -> Bool {
+  found.is_empty() == not answers(policy, region, down)
+    and (every site: Text { found.has(site) == serves(policy, region, down, site) })
+    and (every site: Text { found.share(site).equals(share(policy, region, down, site)) })
+    and every site: Text {
+      serves(policy, region, down, site) == (share(policy, region, down, site).top > 0)
+    }
+}
+
+// The same, for all of the regions that take this path.
+pub fn Policy.shares_along(self, path: [Step], down: Set<Text>) -> Shares {
+  claim every region: Text {
+    if is_path(self, region, path) { are_shares(result, self, region, down) }
   }
 
   match self {
     :site(site) => if down.has(site) { Shares.no_answer() } else { Shares.all_to(site) }
-    :split(branches) => split_shares(branches, region, down)
-    :failover(choices) => failover_shares(choices, region, down)
-    :by_region(rules) => regional_shares(rules, region, down)
+    :split(branches) => split_shares(branches, path, down)
+    :failover(choices) => failover_shares(choices, path, down)
+    :by_region(rules) => {
+      at = rules.taken(path) else return Shares.no_answer()
+      rules.list[at].policy.shares_along(path_below(path, at), down)
+    }
   }
 }
 
-fn split_shares(branches: [Branch], region: Str, down: Set<Text>) -> Shares {
-  claim result.is_empty() == not any branch in branches {
-    branch.millionths > 0 and answers(branch.policy, region, down)
-  }
-
-  claim every site: Text {
-    result.has(site) == any branch in branches {
-      branch.millionths > 0 and serves(branch.policy, region, down, site)
+fn split_shares(branches: List<Branch>, path: [Step], down: Set<Text>) -> Shares {
+  claim every region: Text {
+    if is_path(:split(branches), region, path) {
+      are_shares(result, :split(branches), region, down)
     }
-  }
-
-  claim every site: Text {
-    result.share(site).equals(mean(branches.map(branch => branch_term(branch, region, down, site))))
   }
 
   var streams = List<Stream>()
   for at, branch in branches {
-    invariant streams.size == at
-    invariant every done in 0..at {
-      streams[done].size == branches[done].millionths
-        and streams[done].shares.is_empty() == not answers(branches[done].policy, region, down)
-    }
-
-    invariant every done in 0..at {
-      every site: Text {
-        streams[done].shares.has(site) == serves(branches[done].policy, region, down, site)
-      }
-    }
-
-    invariant every done in 0..at {
-      every site: Text {
-        streams[done].shares.share(site).equals(share(branches[done].policy, region, down, site))
-      }
-    }
-
-    streams.push(Stream { size: branch.millionths, shares: branch.policy.shares(region, down) })
+    found = branch.policy.shares_along(path_below(path, at), down)
+    streams.push(Stream { size: branch.millionths, shares: found })
   }
 
-  blended = shares.blend(streams)
-  prove every site: Text {
-    blended.share(site)
-      .equals(mean(branches.map(branch => branch_term(branch, region, down, site))))
-  } by {
-    found = streams.map(stream => stream.term(site))
-    wanted = branches.map(branch => branch_term(branch, region, down, site))
-    ratio.equal_terms_have_equal_means(found, wanted)
-  }
-
-  blended
+  shares.blend(streams)
 }
 
-fn failover_shares(choices: [Policy], region: Str, down: Set<Text>) -> Shares {
-  claim result.is_empty() == not any choice in choices { answers(choice, region, down) }
-  claim every site: Text {
-    result.has(site) == any at, choice in choices {
-      serves(choice, region, down, site)
-        and every earlier in 0..at { not answers(choices[earlier], region, down) }
+fn failover_shares(choices: List<Policy>, path: [Step], down: Set<Text>) -> Shares {
+  claim every region: Text {
+    if is_path(:failover(choices), region, path) {
+      are_shares(result, :failover(choices), region, down)
     }
-  }
-
-  claim every site: Text {
-    result.share(site).equals(
-      if choices.find_where(choice => answers(choice, region, down)) is some(at) {
-        share(choices[at], region, down, site)
-      } else {
-        Ratio.zero()
-      }
-    )
   }
 
   for at, choice in choices {
-    invariant every earlier in 0..at { not answers(choices[earlier], region, down) }
-
-    answer = choice.shares(region, down)
+    answer = choice.shares_along(path_below(path, at), down)
     if not answer.is_empty() { return answer }
   }
 
   Shares.no_answer()
-}
-
-fn regional_shares(rules: Rules, region: Str, down: Set<Text>) -> Shares {
-  claim result.is_empty() == not any at, rule in rules.list {
-    decides(rules.list, at, region) and answers(rule.policy, region, down)
-  }
-
-  claim every site: Text {
-    result.has(site) == any at, rule in rules.list {
-      decides(rules.list, at, region) and serves(rule.policy, region, down, site)
-    }
-  }
-
-  claim every site: Text {
-    result.share(site).equals(
-      if deciding_rule(rules.list, region) is some(at) {
-        share(rules.list[at].policy, region, down, site)
-      } else {
-        Ratio.zero()
-      }
-    )
-  }
-
-  at = rules.find(region) else return Shares.no_answer()
-  rules.list[at].policy.shares(region, down)
 }
 
 // Adds each site that the region's traffic could reach, however many others have to be down first.
@@ -263,34 +205,6 @@ pub fn Policy.add_reachable_sites(self, region: Str, edit found: Set<Text>) {
     :by_region(rules) => {
       at = rules.find(region) else return
       rules.list[at].policy.add_reachable_sites(region, edit found)
-    }
-  }
-}
-
-// Lists which rule covers the region, or -1 if none does, at each choice by region that it meets.
-// Two regions with the same path get the same answers in every outage.
-pub fn Policy.path(self, region: Str) -> List<Int> {
-  claim result == path_of(self, region)
-
-  match self {
-    :site(_) => []
-    :split(branches) => branches.flat_map(branch => branch.policy.path(region))
-    :failover(choices) => choices.flat_map(choice => choice.path(region))
-    :by_region(rules) => {
-      at = rules.find(region) else return [-1]
-      [at] + rules.list[at].policy.path(region)
-    }
-  }
-}
-
-pub spec fn path_of(policy: Policy, region: Str) -> List<Int> {
-  match policy {
-    :site(_) => []
-    :split(branches) => branches.flat_map(branch => path_of(branch.policy, region))
-    :failover(choices) => choices.flat_map(choice => path_of(choice, region))
-    :by_region(rules) => {
-      at = deciding_rule(rules.list, region) else return [-1]
-      [at] + path_of(rules.list[at].policy, region)
     }
   }
 }

@@ -68,3 +68,13 @@ test "shares match a plain model, whichever sites are down" (seed: u64, is_down:
     }
   }
 }
+
+test "two regions have the same path just if they meet the same rules" (seed: u64) {
+  sample = samples.random_policy(seed)
+  for a in samples.regions {
+    for b in samples.regions + ["unlisted"] {
+      expect (sample.path(a) == sample.path(b))
+        == (model.rules_met(sample, a) == model.rules_met(sample, b))
+    }
+  }
+}

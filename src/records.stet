@@ -1,6 +1,6 @@
 // The new service's records. Regions with identical lists share one.
 import ./lists { Lists, ListsKey, flatten, is_faithful, keeps_normal_sites }
-import ./policy { Policy, answers }
+import ./policy { Policy, Step, answers }
 import ./weights { Weight }
 
 pub data Record { regions: List<Text>, lists: Lists }
@@ -26,7 +26,8 @@ pub fn convert(old_policy: Policy, regions: [Text], limit: Weight) -> List<Recor
     every region: Text { times_listed(result, region) == regions.count_of(region) }
   }
 
-  var records = List<Record>(), keys = Set<ListsKey>()
+  // Only the first region on each path is flattened, since a great many may share it.
+  var records = List<Record>(), keys = Set<ListsKey>(), by_path = Map<List<Step>, Size>()
   for at, region in regions {
     // Each record's key has the same position as the record.
     invariant keys.size == records.size
@@ -35,7 +36,13 @@ pub fn convert(old_policy: Policy, regions: [Text], limit: Weight) -> List<Recor
     // Each region so far has gone into one record.
     invariant every name: Text { times_listed(records, name) == regions[..at].count_of(name) }
 
-    own_lists = flatten(old_policy, region, limit)
+    path = old_policy.path(region)
+    if by_path.get(path) is some(same) {
+      records[same].regions.push(region)
+      continue
+    }
+
+    own_lists = flatten(old_policy, path, limit)
     if own_lists.primary.weights.is_empty() { fail Unanswered { region } }
 
     key = own_lists.key()
@@ -48,6 +55,7 @@ pub fn convert(old_policy: Policy, regions: [Text], limit: Weight) -> List<Recor
         lists.equal_lists_are_faithful(own_lists, records[same].lists, old_policy, region, limit)
       }
 
+      by_path[path] = same
       records[same].regions.push(region)
     } else {
       // A new key means new lists.
@@ -55,6 +63,7 @@ pub fn convert(old_policy: Policy, regions: [Text], limit: Weight) -> List<Recor
         lists.keys_tell_lists_apart(record.lists, own_lists)
       }
 
+      by_path[path] = records.size
       keys.add(key)
       records.push(Record { regions: [region], lists: own_lists })
     }
@@ -67,7 +76,7 @@ pub fn convert(old_policy: Policy, regions: [Text], limit: Weight) -> List<Recor
 // for it.
 pub spec fn suits_its_regions(record: Record, old_policy: Policy, limit: Weight) -> Bool {
   every region in record.regions {
-    record.lists == flatten(old_policy, region, limit)
+    record.lists == flatten(old_policy, old_policy.path(region), limit)
       and is_faithful(record.lists, old_policy, region, limit)
   }
 }

@@ -57,13 +57,13 @@ pub proof fn merged_record_nearly_suits(
     every region in own.regions {
       if own.lists.has_same_sites(record.lists) and are_close(own.lists, record.lists, tolerance) {
         is_safe(record.lists, old_policy, region, limit)
-          and if flatten(old_policy, region, limit) returns alone {
+          and if flatten(old_policy, old_policy.path(region), limit) returns alone {
             are_close(alone, record.lists, tolerance)
           }
       }
     }
   } by {
-    if flatten(old_policy, region, limit) returns alone {
+    if flatten(old_policy, old_policy.path(region), limit) returns alone {
       // The lists that the region would get alone equal those of the record that it was in.
       equal_lists_move_alike(own.lists.primary, alone.primary, record.lists.primary)
       equal_lists_move_alike(own.lists.backup, alone.backup, record.lists.backup)

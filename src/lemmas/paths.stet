@@ -1,11 +1,11 @@
 // Why one region can stand for all that take its path.
 part of policy
 
-pub proof fn same_path_treats_alike(policy: Policy, a: Str, b: Str) {
-  require path_of(policy, a) == path_of(policy, b)
+pub proof fn same_path_treats_alike(policy: Policy, a: Str, b: Str, path: [Step]) {
+  require is_path(policy, a, path), is_path(policy, b, path)
   claim treats_alike(policy, a, b)
 
-  path_shows_rules(policy, a, b, [], [])
+  path_shows_rules(policy, a, b, path)
   prove every down: Set<Text> {
     every site: Text { share(policy, a, down, site) == share(policy, b, down, site) }
   } by {
@@ -31,76 +31,23 @@ spec fn meet_same_rules(policy: Policy, a: Str, b: Str) -> Bool {
   }
 }
 
-// A path has no separators, but its own steps tell where it ends, whatever follows it.
-proof fn path_shows_rules(policy: Policy, a: Str, b: Str, after_a: [Int], after_b: [Int]) {
-  require path_of(policy, a) + after_a == path_of(policy, b) + after_b
-  claim meet_same_rules(policy, a, b) and after_a == after_b
+proof fn path_shows_rules(policy: Policy, a: Str, b: Str, path: [Step]) {
+  require is_path(policy, a, path), is_path(policy, b, path)
+  claim meet_same_rules(policy, a, b)
 
   match policy {
     :site(_) => {}
-    :split(branches) => branch_paths_show_rules(branches, branches.size, a, b, after_a, after_b)
-    :failover(choices) => choice_paths_show_rules(choices, choices.size, a, b, after_a, after_b)
-    :by_region(rules) => {
-      if deciding_rule(rules.list, a) is some(at) {
-        path_shows_rules(rules.list[at].policy, a, b, after_a, after_b)
-      }
+    :split(branches) => prove every at, branch in branches {
+      meet_same_rules(branch.policy, a, b)
+    } by {
+      path_shows_rules(branch.policy, a, b, steps_below(path, at))
     }
-  }
-}
-
-proof fn branch_paths_show_rules(
-  branches: [Branch],
-  count: Int,
-  a: Str,
-  b: Str,
-  after_a: [Int],
-  after_b: [Int],
-) {
-  require 0 <= count <= branches.size
-  require branches[..count].flat_map(branch => path_of(branch.policy, a)) + after_a
-    == branches[..count].flat_map(branch => path_of(branch.policy, b)) + after_b
-  claim every at in 0..count { meet_same_rules(branches[at].policy, a, b) }
-  claim after_a == after_b
-
-  if count > 0 {
-    last = branches[count - 1].policy
-    branch_paths_show_rules(
-      branches,
-      count - 1,
-      a,
-      b,
-      path_of(last, a) + after_a,
-      path_of(last, b) + after_b,
-    )
-    path_shows_rules(last, a, b, after_a, after_b)
-  }
-}
-
-proof fn choice_paths_show_rules(
-  choices: [Policy],
-  count: Int,
-  a: Str,
-  b: Str,
-  after_a: [Int],
-  after_b: [Int],
-) {
-  require 0 <= count <= choices.size
-  require choices[..count].flat_map(choice => path_of(choice, a)) + after_a
-    == choices[..count].flat_map(choice => path_of(choice, b)) + after_b
-  claim every at in 0..count { meet_same_rules(choices[at], a, b) }
-  claim after_a == after_b
-
-  if count > 0 {
-    last = choices[count - 1]
-    choice_paths_show_rules(
-      choices,
-      count - 1,
-      a,
-      b,
-      path_of(last, a) + after_a,
-      path_of(last, b) + after_b,
-    )
-    path_shows_rules(last, a, b, after_a, after_b)
+    :failover(choices) => prove every at, choice in choices { meet_same_rules(choice, a, b) } by {
+      path_shows_rules(choice, a, b, steps_below(path, at))
+    }
+    :by_region(rules) => if deciding_rule(rules.list, a) is some(at) {
+      path_shows_rules(rules.list[at].policy, a, b, steps_below(path, at))
+    }
   }
 }
 
