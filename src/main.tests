@@ -441,3 +441,7 @@ test "a backup list that differs is shown, and changes neither the verdict nor t
     expect run_case(given) == CommandResult { stdout: given.report }
   })
 }
+
+test "a failover may have a by_region for each region" with scenarios {
+  with_tool(() => expect_report(report_cases.choice_for_each_region, ""))
+}

@@ -203,3 +203,45 @@ pub const backup_above_capacity = Case {
 
     """,
 }
+
+pub const choice_for_each_region = Case {
+  policy: `
+    {"sites": ["ams", "fra", "lon"], "regions": ["r0", "r1", "r2", "r3", "r4"], "policy":
+      {"failover": [{"by_region": [{"regions": ["r0"], "to": "ams"}]}, {"by_region": [{"regions":
+      ["r1"], "to": "fra"}]}, {"by_region": [{"regions": ["r2"], "to": "ams"}]}, {"by_region":
+      [{"regions": ["r3"], "to": "fra"}]}, {"by_region": [{"regions": ["r4"], "to": "ams"}]},
+      "lon"]}}
+    `,
+  report: """
+    Records
+      r0, r2, r4
+        primary  ams=1
+        backup   lon=1
+      r1, r3
+        primary  fra=1
+        backup   lon=1
+
+    Normal conditions (old -> new)
+      r0: 0% moves
+        ams  100%  ->  100%
+      r2: 0% moves
+        ams  100%  ->  100%
+      r4: 0% moves
+        ams  100%  ->  100%
+      r1: 0% moves
+        fra  100%  ->  100%
+      r3: 0% moves
+        fra  100%  ->  100%
+
+    Single-site outages (a region that isn't named is served as it is normally)
+      down  regions  moves  largest changes (old -> new)
+      ams   r0          0%  none
+      ams   r2          0%  none
+      ams   r4          0%  none
+      fra   r1          0%  none
+      fra   r3          0%  none
+      lon   -            -  no region uses it normally
+      The models agree in every outage listed.
+
+    """,
+}

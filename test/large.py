@@ -124,7 +124,16 @@ def check_regions_that_share_a_policy():
     ]
 
 
+def check_choice_for_each_region():
+    regions = [f"r{n}" for n in range(40_000)]
+    rules = [{"regions": [region], "to": SITES[n % 2]} for n, region in enumerate(regions)]
+    choices = [{"by_region": [rule]} for rule in rules]
+    assert (convert(regions, {"failover": choices + [SITES[2]]})
+            == convert(regions, {"failover": [{"by_region": rules}, SITES[2]]}))
+
+
 check_large_network()
+check_choice_for_each_region()
 check_many_regions()
 check_regions_that_share_a_policy()
 check_deepest_policy()
