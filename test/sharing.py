@@ -28,6 +28,10 @@ def wide_backup(regions):
     return {"failover": [SITES[0], wide_split(regions)]}
 
 
+def split_of_long_failovers(regions):
+    return {"split": [{"percent": 1, "to": {"failover": SITES[n:] + SITES[:n]}} for n in range(100)]}
+
+
 def under_one_rule(regions):
     return {"by_region": [{"regions": regions, "to": wide_split(regions)}]}
 
@@ -48,8 +52,8 @@ def seconds(shape, count, options):
     return measure(network, "--max-weight", "255", *options).seconds
 
 
-for shape in (wide_split, nested_splits, wide_backup, under_one_rule, two_policies_in_turn,
-              rule_below_nested_splits):
+for shape in (wide_split, nested_splits, wide_backup, split_of_long_failovers, under_one_rule,
+              two_policies_in_turn, rule_below_nested_splits):
     for options in ([], ["--loads", "loads.json", "--merge-within", "5"]):
         # Each region has to be read and printed, whatever its policy is.
         least = seconds(lambda regions: SITES[0], MANY, options) + seconds(shape, 2, options)
