@@ -8,11 +8,16 @@ import ./ratio
 
 // Regions that take the same path through the old policy, so that one can stand for them all.
 // Sharing a record isn't enough, since different policies can flatten to the same lists.
-pub data Group { regions: List<Text>, lists: Lists } where regions.size > 0
+pub data Group { regions: List<Text>, path: List<Step>, lists: Lists } where regions.size > 0
+
+pub spec fn Group.has_path_in(self, old_policy: Policy) -> Bool {
+  is_path(old_policy, @regions[0], @path)
+}
 
 // The first region gets what each of the others does, in every outage.
 pub spec fn Group.is_uniform(self, old_policy: Policy) -> Bool {
-  every region in @regions { treats_alike(old_policy, @regions[0], region) }
+  @has_path_in(old_policy)
+    and every region in @regions { treats_alike(old_policy, @regions[0], region) }
 }
 
 pub fn groups(old_policy: Policy, converted: [Record]) -> List<Group> {
@@ -56,7 +61,7 @@ fn groups_in(record: Record, old_policy: Policy) -> List<Group> {
     policy.same_path_treats_alike(old_policy, regions[0], region, path)
   }
 
-  by_path.map((_, regions) => Group { regions, lists: record.lists })
+  by_path.map((path, regions) => Group { regions, path, lists: record.lists })
 }
 
 pub spec fn Group.is_part_of(self, record: Record) -> Bool {
@@ -83,7 +88,9 @@ pub fn Group.is_affected_by(self, lost_site: Str) -> Bool { @lists.primary.has(l
 
 // The group's lists were made for its policy, which has an answer for it.
 pub spec fn Group.is_converted_from(self, old_policy: Policy) -> Bool {
-  keeps_normal_sites(@lists, old_policy, @regions[0]) and not @lists.primary.weights.is_empty()
+  @has_path_in(old_policy)
+    and keeps_normal_sites(@lists, old_policy, @regions[0])
+    and not @lists.primary.weights.is_empty()
 }
 
 pub spec fn Group.is_served_normally(self, old_policy: Policy, down: Set<Text>) -> Bool {
@@ -111,12 +118,13 @@ pub proof fn unaffected_group_is_served_normally(group: Group, old_policy: Polic
 // Returns the standbys that two lists have no room for, such as a failover's third choice. No
 // single outage shows that they're gone.
 pub fn Group.dropped_sites(self, old_policy: Policy) -> List<Text> {
+  proved require @has_path_in(old_policy)
   claim every site: Text {
     result.has(site) == (can_reach(old_policy, @regions[0], site) and not @lists.has(site))
   }
 
   var reachable = Set<Text>()
-  old_policy.add_reachable_sites(@regions[0], edit reachable)
+  old_policy.add_reachable_sites(@path, edit reachable)
   reachable.keys().filter(site => not @lists.has(site)).sorted()
 }
 
@@ -147,6 +155,7 @@ pub fn Outcome.largest(self, size: fn(Change) -> Fraction) -> Change {
 }
 
 pub fn Group.compare(self, old_policy: Policy, down: Set<Text>) -> Outcome {
+  proved require @has_path_in(old_policy)
   claim @is_measured_by(result.moved, old_policy, down)
   claim every change in result.changes { @has_change(change, old_policy, down) }
   claim every site: Text {
@@ -154,7 +163,7 @@ pub fn Group.compare(self, old_policy: Policy, down: Set<Text>) -> Outcome {
       == (share(old_policy, @regions[0], down, site).top > 0 or @lists.share(down, site).top > 0)
   }
 
-  before = old_policy.shares(@regions[0], down)
+  before = old_policy.shares(@path, down)
   after = @lists.shares(down)
   moved = shares.moved(before, after)
   prove every site: Text {
@@ -181,6 +190,7 @@ pub fn Group.compare(self, old_policy: Policy, down: Set<Text>) -> Outcome {
 // Compares the models with all of the group's primary sites down, and no others. Returns none if
 // they agree.
 pub fn Group.backup_difference(self, old_policy: Policy) -> Outcome? {
+  proved require @has_path_in(old_policy)
   claim any down: Set<Text> {
     is_outage_of_all(@lists.primary, down) and match result {
       none => @has_same_shares(old_policy, down)

@@ -55,7 +55,9 @@ pub spec fn Demand.stands_for(
 pub spec fn Demand.total(self) -> Int { @totals.sum() }
 
 pub spec fn Demand.is_answered_alike(self, old_policy: Policy) -> Bool {
-  every group in @groups { answers_alike(group.lists, old_policy, group.regions[0]) }
+  every group in @groups {
+    group.has_path_in(old_policy) and answers_alike(group.lists, old_policy, group.regions[0])
+  }
 }
 
 // Each site that could get traffic is there, and none is there twice.
@@ -215,7 +217,7 @@ pub fn Demand.situation(self, old_policy: Policy, sites: [Text], lost_site: Text
     invariant after.sum(stream => stream.flow()) + unanswered == @totals[..at].sum()
 
     size = @totals[at]
-    before.push(Stream { size, shares: old_policy.shares(group.regions[0], down) })
+    before.push(Stream { size, shares: old_policy.shares(group.path, down) })
     after.push(Stream { size, shares: group.lists.shares(down) })
     prove every site: Text {
       if before[at].shares.has(site) { sites.has(site) }

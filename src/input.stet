@@ -2,7 +2,7 @@
 // README.md describes the formats.
 import error
 import json { Node }
-import ./policy { Branch, Millionths, Policy, Rule, Rules, can_reach }
+import ./policy { Branch, Branches, Choices, Millionths, Policy, Rule, Rules, can_reach }
 
 // Sites and regions are in the file's order.
 pub data Network { sites: Set<Text>, regions: Set<Text>, policy: Policy }
@@ -99,10 +99,10 @@ fn Known.read_policy(self, node: Node) -> Policy {
 
   if node.get("split") is some(branches) {
     node.deny_unknown_names(["split"])
-    :split(@read_branches(branches))
+    :split(Branches.of(@read_branches(branches)))
   } else if node.get("failover") is some(choices) {
     node.deny_unknown_names(["failover"])
-    :failover(some_items(choices).map(choice => @read_policy(choice)))
+    :failover(Choices.of(some_items(choices).map(choice => @read_policy(choice))))
   } else if node.get("by_region") is some(listed) {
     node.deny_unknown_names(["by_region", "otherwise"])
     var rules = @read_rules(listed)

@@ -40,7 +40,7 @@ fn split_json(first: Str, second: Str) -> Text {
 
 test "a percentage is read exactly" {
   :split(branches) = parse(file_with(split_json("99.9999", "1e-4"))).policy else panic("a split")
-  expect branches.map(branch => Int(branch.millionths)) == [999_999, 1]
+  expect branches.list.map(branch => Int(branch.millionths)) == [999_999, 1]
 }
 
 const not_a_policy = "must be a site's name, or an object with split, failover or by_region"

@@ -70,9 +70,9 @@ pub fn flatten(old_policy: Policy, path: [Step], limit: Weight) -> Lists {
     }
   }
 
-  normal = old_policy.shares_along(path, Set())
+  normal = old_policy.shares(path, Set())
   primary_sites = Set.of(normal.parts.keys())
-  fallback = old_policy.shares_along(path, primary_sites)
+  fallback = old_policy.shares(path, primary_sites)
   lists = Lists {
     primary: weights.approximate(normal, limit),
     backup: weights.approximate(fallback, limit),

@@ -9,7 +9,7 @@ pub fn chance(policy: Policy, region: Str, down: Set<Text>, site: Str) -> F64 {
     :site(name) => if name == site and not down.has(name) { 1.0 } else { 0.0 }
     :split(branches) => {
       var reached = 0.0, answered = 0.0
-      for branch in branches {
+      for branch in branches.list {
         if not is_up(branch.policy, region, down) { continue }
         answered += F64(branch.millionths)
         reached += F64(branch.millionths) * chance(branch.policy, region, down, site)
@@ -18,7 +18,7 @@ pub fn chance(policy: Policy, region: Str, down: Set<Text>, site: Str) -> F64 {
       if answered > 0.0 { reached / answered } else { 0.0 }
     }
     :failover(choices) => {
-      first = choices.first_where(choice => is_up(choice, region, down)) else return 0.0
+      first = choices.list.first_where(choice => is_up(choice, region, down)) else return 0.0
       chance(first, region, down, site)
     }
     :by_region(rules) => chance(chosen(rules.list, region) else return 0.0, region, down, site)
@@ -28,8 +28,9 @@ pub fn chance(policy: Policy, region: Str, down: Set<Text>, site: Str) -> F64 {
 pub fn is_up(policy: Policy, region: Str, down: Set<Text>) -> Bool {
   match policy {
     :site(name) => not down.has(name)
-    :split(branches) => branches.any(it => it.millionths > 0 and is_up(it.policy, region, down))
-    :failover(choices) => choices.any(choice => is_up(choice, region, down))
+    :split(branches) =>
+      branches.list.any(it => it.millionths > 0 and is_up(it.policy, region, down))
+    :failover(choices) => choices.list.any(choice => is_up(choice, region, down))
     :by_region(rules) => is_up(chosen(rules.list, region) else return false, region, down)
   }
 }
@@ -42,8 +43,8 @@ fn chosen(rules: [Rule], region: Str) -> Policy? {
 pub fn rules_met(policy: Policy, region: Str) -> List<Int?> {
   match policy {
     :site(_) => []
-    :split(branches) => branches.flat_map(branch => rules_met(branch.policy, region))
-    :failover(choices) => choices.flat_map(choice => rules_met(choice, region))
+    :split(branches) => branches.list.flat_map(branch => rules_met(branch.policy, region))
+    :failover(choices) => choices.list.flat_map(choice => rules_met(choice, region))
     :by_region(rules) => {
       var met: List<Int?> = [rules.list.find_where(rule => rule.regions?.has(region) else true)]
       if chosen(rules.list, region) is some(next) { met.append(rules_met(next, region)) }

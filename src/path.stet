@@ -13,10 +13,12 @@ pub fn Policy.path(self, region: Str) -> List<Step> {
   var path = List<Step>()
   match self {
     :site(_) => {}
-    :split(branches) => for at, branch in branches {
-      add_step(edit path, at, branch.policy.path(region))
+    :split(branches) => for at in branches.index.listing(region) {
+      add_step(edit path, at, branches.list[at].policy.path(region))
     }
-    :failover(choices) => for at, choice in choices { add_step(edit path, at, choice.path(region)) }
+    :failover(choices) => for at in choices.index.listing(region) {
+      add_step(edit path, at, choices.list[at].path(region))
+    }
     :by_region(rules) => if rules.find(region) is some(at) {
       below = rules.list[at].policy.path(region)
       if rules.for_others != at or not below.is_empty() { path.push(Step { at, below }) }
@@ -45,10 +47,10 @@ fn Rules.taken(self, path: [Step]) -> Size? { path.first()?.at else @for_others 
 pub spec fn is_path(policy: Policy, region: Str, path: [Step]) -> Bool {
   is_ordered(path) and match policy {
     :site(_) => true
-    :split(branches) => every at, branch in branches {
+    :split(branches) => every at, branch in branches.list {
       is_path(branch.policy, region, steps_below(path, at))
     }
-    :failover(choices) => every at, choice in choices {
+    :failover(choices) => every at, choice in choices.list {
       is_path(choice, region, steps_below(path, at))
     }
     :by_region(rules) => (path.first()?.at else rules.for_others)

@@ -1,14 +1,14 @@
 // The old model: nested policies that choose by region, divide by percentage and fail over.
-part path, lemmas/outages, lemmas/paths
+part index, path, lemmas/outages, lemmas/paths
 
 import ./ratio { Ratio, Term, mean }
 import ./shares { Shares, Stream }
 
 pub type Policy =
   | site(Text)
-  | split(List<Branch>)     // Branches that have an answer divide the traffic by their percentages.
-  | failover(List<Policy>)  // The first that has an answer takes all of the traffic.
-  | by_region(Rules)        // The first rule that covers the region decides, even if it's down.
+  | split(Branches)    // Branches that have an answer divide the traffic by their percentages.
+  | failover(Choices)  // The first that has an answer takes all of the traffic.
+  | by_region(Rules)   // The first rule that covers the region decides, even if it's down.
 
 // A percentage with four decimal places.
 pub type Millionths = Int where 0 <= it <= 1_000_000
@@ -47,10 +47,10 @@ fn Rules.find(self, region: Str) -> Size? { @by_name.get(region) else @for_other
 pub spec fn can_reach(policy: Policy, region: Str, site: Str) -> Bool {
   match policy {
     :site(name) => name == site
-    :split(branches) => any branch in branches {
+    :split(branches) => any branch in branches.list {
       branch.millionths > 0 and can_reach(branch.policy, region, site)
     }
-    :failover(choices) => any choice in choices { can_reach(choice, region, site) }
+    :failover(choices) => any choice in choices.list { can_reach(choice, region, site) }
     :by_region(rules) => any at, rule in rules.list {
       decides(rules.list, at, region) and can_reach(rule.policy, region, site)
     }
@@ -61,10 +61,10 @@ pub spec fn can_reach(policy: Policy, region: Str, site: Str) -> Bool {
 pub spec fn answers(policy: Policy, region: Str, down: Set<Text>) -> Bool {
   match policy {
     :site(name) => not down.has(name)
-    :split(branches) => any branch in branches {
+    :split(branches) => any branch in branches.list {
       branch.millionths > 0 and answers(branch.policy, region, down)
     }
-    :failover(choices) => any choice in choices { answers(choice, region, down) }
+    :failover(choices) => any choice in choices.list { answers(choice, region, down) }
     :by_region(rules) => any at, rule in rules.list {
       decides(rules.list, at, region) and answers(rule.policy, region, down)
     }
@@ -75,12 +75,12 @@ pub spec fn answers(policy: Policy, region: Str, down: Set<Text>) -> Bool {
 pub spec fn serves(policy: Policy, region: Str, down: Set<Text>, site: Str) -> Bool {
   match policy {
     :site(name) => name == site and not down.has(name)
-    :split(branches) => any branch in branches {
+    :split(branches) => any branch in branches.list {
       branch.millionths > 0 and serves(branch.policy, region, down, site)
     }
-    :failover(choices) => any at, choice in choices {
+    :failover(choices) => any at, choice in choices.list {
       serves(choice, region, down, site)
-        and every earlier in 0..at { not answers(choices[earlier], region, down) }
+        and every earlier in 0..at { not answers(choices.list[earlier], region, down) }
     }
     :by_region(rules) => any at, rule in rules.list {
       decides(rules.list, at, region) and serves(rule.policy, region, down, site)
@@ -92,10 +92,10 @@ pub spec fn serves(policy: Policy, region: Str, down: Set<Text>, site: Str) -> B
 pub spec fn share(policy: Policy, region: Str, down: Set<Text>, site: Str) -> Ratio {
   match policy {
     :site(name) => Ratio.of(if name == site and not down.has(name) { 1 } else { 0 }, 1)
-    :split(branches) => mean(branches.map(branch => branch_term(branch, region, down, site)))
+    :split(branches) => mean(branches.list.map(branch => branch_term(branch, region, down, site)))
     :failover(choices) => {
-      at = choices.find_where(choice => answers(choice, region, down)) else return Ratio.zero()
-      share(choices[at], region, down, site)
+      at = choices.list.find_where(choice => answers(choice, region, down)) else return Ratio.zero()
+      share(choices.list[at], region, down, site)
     }
     :by_region(rules) => {
       at = deciding_rule(rules.list, region) else return Ratio.zero()
@@ -126,13 +126,6 @@ spec fn applies_to(rule: Rule, region: Str) -> Bool {
   rule.regions is none or (rule.regions is some(listed) and listed.has(region))
 }
 
-// Returns each site's effective share of a region's traffic while the sites in `down` are down.
-pub fn Policy.shares(self, region: Str, down: Set<Text>) -> Shares {
-  claim are_shares(result, self, region, down)
-
-  @shares_along(@path(region), down)
-}
-
 pub spec fn are_shares(found: Shares, policy: Policy, region: Str, down: Set<Text>) -> Bool {
   found.is_empty() == not answers(policy, region, down)
     and (every site: Text { found.has(site) == serves(policy, region, down, site) })
@@ -142,8 +135,9 @@ pub spec fn are_shares(found: Shares, policy: Policy, region: Str, down: Set<Tex
     }
 }
 
-// The same, for all of the regions that take this path.
-pub fn Policy.shares_along(self, path: [Step], down: Set<Text>) -> Shares {
+// Returns each site's effective share of the traffic of any region on this path, while the sites in
+// `down` are down.
+pub fn Policy.shares(self, path: [Step], down: Set<Text>) -> Shares {
   claim every region: Text {
     if is_path(self, region, path) { are_shares(result, self, region, down) }
   }
@@ -154,12 +148,12 @@ pub fn Policy.shares_along(self, path: [Step], down: Set<Text>) -> Shares {
     :failover(choices) => failover_shares(choices, path, down)
     :by_region(rules) => {
       at = rules.taken(path) else return Shares.no_answer()
-      rules.list[at].policy.shares_along(path_below(path, at), down)
+      rules.list[at].policy.shares(path_below(path, at), down)
     }
   }
 }
 
-fn split_shares(branches: List<Branch>, path: [Step], down: Set<Text>) -> Shares {
+fn split_shares(branches: Branches, path: [Step], down: Set<Text>) -> Shares {
   claim every region: Text {
     if is_path(:split(branches), region, path) {
       are_shares(result, :split(branches), region, down)
@@ -167,44 +161,55 @@ fn split_shares(branches: List<Branch>, path: [Step], down: Set<Text>) -> Shares
   }
 
   var streams = List<Stream>()
-  for at, branch in branches {
-    found = branch.policy.shares_along(path_below(path, at), down)
+  for at in branches.index.serving(path) {
+    branch = branches.list[at]
+    found = branch.policy.shares(path_below(path, at), down)
     streams.push(Stream { size: branch.millionths, shares: found })
   }
 
   shares.blend(streams)
 }
 
-fn failover_shares(choices: List<Policy>, path: [Step], down: Set<Text>) -> Shares {
+fn failover_shares(choices: Choices, path: [Step], down: Set<Text>) -> Shares {
   claim every region: Text {
     if is_path(:failover(choices), region, path) {
       are_shares(result, :failover(choices), region, down)
     }
   }
 
-  for at, choice in choices {
-    answer = choice.shares_along(path_below(path, at), down)
+  for at in choices.index.serving(path) {
+    answer = choices.list[at].shares(path_below(path, at), down)
     if not answer.is_empty() { return answer }
   }
 
   Shares.no_answer()
 }
 
-// Adds each site that the region's traffic could reach, however many others have to be down first.
-pub fn Policy.add_reachable_sites(self, region: Str, edit found: Set<Text>) {
-  claim every site: Text {
-    found.has(site) == ((old found).has(site) or can_reach(self, region, site))
+// Adds each site that the regions on this path could reach, however many others have to be down
+// first.
+pub fn Policy.add_reachable_sites(self, path: [Step], edit found: Set<Text>) {
+  claim every region: Text {
+    if is_path(self, region, path) {
+      every site: Text {
+        found.has(site) == ((old found).has(site) or can_reach(self, region, site))
+      }
+    }
   }
 
   match self {
     :site(site) => found.add(site)
-    :split(branches) => for branch in branches {
-      if branch.millionths > 0 { branch.policy.add_reachable_sites(region, edit found) }
+    :split(branches) => for at in branches.index.serving(path) {
+      branch = branches.list[at]
+      if branch.millionths > 0 {
+        branch.policy.add_reachable_sites(path_below(path, at), edit found)
+      }
     }
-    :failover(choices) => for choice in choices { choice.add_reachable_sites(region, edit found) }
+    :failover(choices) => for at in choices.index.serving(path) {
+      choices.list[at].add_reachable_sites(path_below(path, at), edit found)
+    }
     :by_region(rules) => {
-      at = rules.find(region) else return
-      rules.list[at].policy.add_reachable_sites(region, edit found)
+      at = rules.taken(path) else return
+      rules.list[at].policy.add_reachable_sites(path_below(path, at), edit found)
     }
   }
 }

@@ -2,7 +2,7 @@ import ./model
 import ./samples { by_region, failover, ratio, set_of, site, split }
 
 fn Policy.ratio(self, region: Str = "east", down: [Str] = []) -> Text {
-  ratio(@shares(region, set_of(down)))
+  ratio(@shares(@path(region), set_of(down)))
 }
 
 test "nested percentages multiply, and a site's shares add up" {
@@ -58,7 +58,7 @@ test "shares match a plain model, whichever sites are down" (seed: u64, is_down:
   }
 
   for region in samples.regions {
-    found = sample.shares(region, down)
+    found = sample.shares(sample.path(region), down)
     for name in samples.sites {
       expected = model.chance(sample, region, down, name)
       expect found.has(name) == (expected > 0.0)

@@ -56,6 +56,8 @@ const not_used = "no region uses it normally"
 const no_answer = "no answer in either model"
 
 fn shares_section(network: Network, groups: [Group], lost_site: Str?) -> Text {
+  proved require every group in groups { group.has_path_in(network.policy) }
+
   down = if lost_site is some(site) { outage_of(site) } else { Set<Text>() }
   var text = ""
   for group in groups {
@@ -119,6 +121,8 @@ fn outage_table(sites: Set<Text>, groups: [Group], rows: [Row]) -> Text {
 }
 
 fn backup_section(network: Network, groups: [Group]) -> Text? {
+  proved require every group in groups { group.has_path_in(network.policy) }
+
   var text = ""
   for group in groups {
     outcome = group.backup_difference(network.policy) else continue
@@ -130,6 +134,8 @@ fn backup_section(network: Network, groups: [Group]) -> Text? {
 }
 
 fn dropped_section(network: Network, groups: [Group]) -> Text? {
+  proved require every group in groups { group.has_path_in(network.policy) }
+
   var text = ""
   for group in groups {
     dropped = group.dropped_sites(network.policy)

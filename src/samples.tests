@@ -3,7 +3,7 @@ import json
 import random
 import ./fraction { nat }
 import ./input { Amount, Loads }
-import ./policy { Branch, Policy, Rule, Rules }
+import ./policy { Branch, Branches, Choices, Policy, Rule, Rules }
 import ./shares { Shares }
 
 // With so few names, a random policy often uses the same one in several places.
@@ -20,10 +20,11 @@ pub fn situations() -> List<Text?> {
 pub fn site(name: Str) -> Policy { :site(name) }
 
 pub fn split(percentages: [(Int, Policy)]) -> Policy {
-  :split(percentages.map(((percent, policy)) => Branch { millionths: percent * 10_000, policy }))
+  branches = percentages.map(((percent, policy)) => Branch { millionths: percent * 10_000, policy })
+  :split(Branches.of(branches))
 }
 
-pub fn failover(choices: [Policy]) -> Policy { :failover(copy choices) }
+pub fn failover(choices: [Policy]) -> Policy { :failover(Choices.of(copy choices)) }
 
 pub fn by_region(region: Str, policy: Policy, otherwise: Policy? = none) -> Policy {
   var rules: List<Rule> = [Rule { regions: set_of([region]), policy }]
@@ -84,9 +85,9 @@ fn grow(edit rng: random.Rng, depth: Int) -> Policy {
       }
 
       branches.push(Branch { millionths: left, policy: grow(edit rng, depth - 1) })
-      :split(branches)
+      :split(Branches.of(branches))
     }
-    3 | 4 => :failover(List.filled_by(1 + rng.below(3), _ => grow(edit rng, depth - 1)))
+    3 | 4 => failover(List.filled_by(1 + rng.below(3), _ => grow(edit rng, depth - 1)))
     else => {
       var left = copy regions, rules = List<Rule>()
       rng.shuffle(edit left)
@@ -119,7 +120,7 @@ fn policy_json(policy: Policy) -> Text {
   match policy {
     :site(name) => json.quote(name)
     :split(branches) => {
-      written = branches.map(branch => {
+      written = branches.list.map(branch => {
         percent = "{branch.millionths / 10_000}.{(branch.millionths % 10_000).zero_pad(4)}"
         `{"percent": ` + percent + `, "to": ` + policy_json(branch.policy) + "}"
       })
@@ -127,7 +128,7 @@ fn policy_json(policy: Policy) -> Text {
       `{"split": [` + written.join(", ") + "]}"
     }
     :failover(choices) =>
-      `{"failover": [` + choices.map(choice => policy_json(choice)).join(", ") + "]}"
+      `{"failover": [` + choices.list.map(choice => policy_json(choice)).join(", ") + "]}"
     :by_region(rules) => {
       var written = List<Text>(), otherwise = ""
       for rule in rules.list {

@@ -104,6 +104,7 @@ proof fn worst_bounds_group(
 }
 
 fn normal_moves(old_policy: Policy, groups: [Group]) -> List<Fraction> {
+  proved require every group in groups { group.has_path_in(old_policy) }
   claim result.size == groups.size
   claim every at, group in groups { group.is_measured_by(result[at], old_policy, Set()) }
 
@@ -182,6 +183,7 @@ pub fn outage_rows(old_policy: Policy, groups: [Group], sites: [Text]) -> List<R
 }
 
 fn rows_for(lost_site: Str, old_policy: Policy, groups: [Group]) -> List<Row> {
+  proved require every group in groups { group.has_path_in(old_policy) }
   claim every row in result {
     row.lost_site == lost_site and row.is_true(old_policy, groups)
   }
@@ -200,6 +202,7 @@ fn rows_for(lost_site: Str, old_policy: Policy, groups: [Group]) -> List<Row> {
 
 fn row_for(lost_site: Str, group: Size, old_policy: Policy, groups: [Group]) -> Row {
   require group < groups.size
+  proved require groups[group].has_path_in(old_policy)
   claim result.lost_site == lost_site
     and result.group == group
     and result.is_true(old_policy, groups)

@@ -68,10 +68,10 @@ def wrapped_choice_for_each(count):
     return {"failover": [even_split([{"failover": [choice]}]) for choice in own_choices(count)]}
 
 
-def choices_in_pairs(count):
+def choices_in_tens(count):
     level = own_choices(count)
     while len(level) > 1:
-        level = [{"failover": level[n:n + 2]} for n in range(0, len(level), 2)]
+        level = [{"failover": level[n:n + 10]} for n in range(0, len(level), 10)]
     return level[0]
 
 
@@ -89,7 +89,7 @@ def seconds(shape, count, *options):
 ratios = {}
 for shape in (one_rule_for_all, many_rules_one_record, many_rules_before_otherwise,
               few_rules_many_records, choice_for_each, standby_for_each, branch_for_each,
-              wrapped_choice_for_each, choices_in_pairs, choices_under_otherwise):
+              wrapped_choice_for_each, choices_in_tens, choices_under_otherwise):
     ratios[shape.__name__] = round(seconds(shape, MANY) / seconds(shape, FEW))
 # These records' sites differ, so they needn't be compared with each other.
 ratios["merging"] = round(seconds(few_rules_many_records, MANY, "--merge-within", "5")

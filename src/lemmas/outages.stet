@@ -39,19 +39,19 @@ pub proof fn outage_keeps_serving_site(
 
   match policy {
     :site(_) => {}
-    :split(branches) => prove every branch in branches {
+    :split(branches) => prove every branch in branches.list {
       if serves(branch.policy, region, down, site) { serves(branch.policy, region, more, site) }
     } by {
       outage_keeps_serving_site(branch.policy, region, down, more, site)
     }
     :failover(choices) => {
-      prove every choice in choices {
+      prove every choice in choices.list {
         if serves(choice, region, down, site) { serves(choice, region, more, site) }
       } by {
         outage_keeps_serving_site(choice, region, down, more, site)
       }
 
-      prove every choice in choices {
+      prove every choice in choices.list {
         if answers(choice, region, more) { answers(choice, region, down) }
       } by {
         recovery_keeps_answer(choice, region, more, down)
@@ -81,7 +81,7 @@ pub proof fn idle_outage_keeps_sites(policy: Policy, region: Str, down: Set<Text
   recovery_keeps_answer(policy, region, down, Set())
   match policy {
     :site(_) => {}
-    :split(branches) => prove every branch in branches {
+    :split(branches) => prove every branch in branches.list {
       if branch.millionths > 0 {
         serves(branch.policy, region, down, site) == serves(branch.policy, region, Set(), site)
           and answers(branch.policy, region, down) == answers(branch.policy, region, Set())
@@ -90,14 +90,14 @@ pub proof fn idle_outage_keeps_sites(policy: Policy, region: Str, down: Set<Text
       idle_outage_keeps_sites(branch.policy, region, down, site)
     }
     :failover(choices) => {
-      prove every choice in choices {
+      prove every choice in choices.list {
         if answers(choice, region, down) { answers(choice, region, Set()) }
       } by {
         recovery_keeps_answer(choice, region, down, Set())
       }
 
-      prove every at, choice in choices {
-        if every earlier in 0..at { not answers(choices[earlier], region, Set()) } {
+      prove every at, choice in choices.list {
+        if every earlier in 0..at { not answers(choices.list[earlier], region, Set()) } {
           serves(choice, region, down, site) == serves(choice, region, Set(), site)
             and answers(choice, region, down) == answers(choice, region, Set())
         }
@@ -105,8 +105,8 @@ pub proof fn idle_outage_keeps_sites(policy: Policy, region: Str, down: Set<Text
         idle_outage_keeps_sites(choice, region, down, site)
       }
 
-      if choices.find_where(choice => answers(choice, region, Set())) is some(first) {
-        prove answers(choices[first], region, down)
+      if choices.list.find_where(choice => answers(choice, region, Set())) is some(first) {
+        prove answers(choices.list[first], region, down)
       }
     }
     :by_region(rules) => prove every at, rule in rules.list {
@@ -128,7 +128,7 @@ pub proof fn idle_outage_keeps_shares(policy: Policy, region: Str, down: Set<Tex
   match policy {
     :site(_) => {}
     :split(branches) => {
-      prove every branch in branches {
+      prove every branch in branches.list {
         branch_term(branch, region, down, site) == branch_term(branch, region, Set(), site)
       } by {
         if branch.millionths > 0 {
@@ -138,15 +138,15 @@ pub proof fn idle_outage_keeps_shares(policy: Policy, region: Str, down: Set<Tex
       }
     }
     :failover(choices) => {
-      prove every choice in choices {
+      prove every choice in choices.list {
         if answers(choice, region, down) { answers(choice, region, Set()) }
       } by {
         recovery_keeps_answer(choice, region, down, Set())
       }
 
-      if choices.find_where(choice => answers(choice, region, Set())) is some(first) {
-        idle_outage_keeps_sites(choices[first], region, down, site)
-        idle_outage_keeps_shares(choices[first], region, down, site)
+      if choices.list.find_where(choice => answers(choice, region, Set())) is some(first) {
+        idle_outage_keeps_sites(choices.list[first], region, down, site)
+        idle_outage_keeps_shares(choices.list[first], region, down, site)
       }
     }
     :by_region(rules) => if deciding_rule(rules.list, region) is some(at) {

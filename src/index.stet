@@ -1,0 +1,148 @@
+// Finds the few choices or branches that concern a region, since there may be one for every region.
+part of policy
+
+pub type Branches { pub readonly list: List<Branch>, index: Index }
+  claim every at, branch in @list { @index.covers(at, branch.policy) }
+
+pub fn Branches.of(take list: List<Branch>) -> Branches {
+  claim identical(result.list, list)
+
+  var index = Index.new(list.map(branch => branch.policy.name_count()))
+  for at, branch in list { index.add(at, branch.policy) }
+  Branches { list, index }
+}
+
+pub type Choices { pub readonly list: List<Policy>, index: Index }
+  claim every at, choice in @list { @index.covers(at, choice) }
+
+pub fn Choices.of(take list: List<Policy>) -> Choices {
+  claim identical(result.list, list)
+
+  var index = Index.new(list.map(choice => choice.name_count()))
+  for at, choice in list { index.add(at, choice) }
+  Choices { list, index }
+}
+
+// `by_name` has the positions of the policies that list each region, at any depth, and `for_others`
+// those that have a site for an unlisted region. The policy with the most names is tried for every
+// region, and is left out of `by_name`, or else deep nesting would repeat its names at each level.
+type Index { by_name: Map<Text, List<Size>>, most_names: Size?, for_others: List<Size> }
+  claim is_increasing(@for_others)
+
+spec fn is_increasing(positions: [Size]) -> Bool {
+  every i in 0..positions.size {
+    every j in 0..i { positions[j] < positions[i] }
+  }
+}
+
+spec fn Index.covers(self, at: Int, policy: Policy) -> Bool {
+  (if serves_others(policy) { @for_others.has(at) }) and every region: Text {
+    if lists_region(policy, region) { @may_list(at, region) }
+  }
+}
+
+spec fn Index.may_list(self, at: Int, region: Str) -> Bool {
+  @most_names == at or (@by_name.get(region) is some(positions) and positions.has(at))
+}
+
+fn Index.new(name_counts: [Int]) -> Index {
+  most_names = if name_counts.any(count => count > 0) {
+    name_counts.find_max_by(count => count)
+  } else {
+    none
+  }
+
+  Index { by_name: Map(), most_names, for_others: [] }
+}
+
+fn Index.add(edit self, at: Size, policy: Policy) {
+  proved require every earlier in @for_others { earlier < at }
+
+  if policy.serves_others() { @for_others.push(at) }
+  if @most_names == at { return }
+
+  var names = Set<Text>()
+  policy.add_names(edit names)
+  for region in names { @by_name.get_or_insert(region, []).push(at) }
+}
+
+// Returns the positions of the policies that may list the region, in order.
+fn Index.listing(self, region: Str) -> List<Size> {
+  var positions = List<Size>()
+  if @by_name.get(region) is some(found) { positions.extend(found) }
+  if @most_names is some(at) { positions.push(at) }
+  in_order(positions)
+}
+
+// Returns the positions of the policies that may have a site for the regions on a path, in order.
+fn Index.serving(self, path: [Step]) -> List<Size> {
+  if path.is_empty() { return @for_others }
+  var positions = copy @for_others
+  for step in path { positions.push(step.at) }
+  in_order(positions)
+}
+
+fn in_order(take positions: List<Size>) -> List<Size> {
+  positions.sort()
+  positions.dedup()
+  positions
+}
+
+// A region that's listed twice counts twice.
+fn Policy.name_count(self) -> Int {
+  match self {
+    :site(_) => 0
+    :split(branches) => branches.list.sum(branch => branch.policy.name_count())
+    :failover(choices) => choices.list.sum(choice => choice.name_count())
+    :by_region(rules) => rules.by_name.size + rules.list.sum(rule => rule.policy.name_count())
+  }
+}
+
+fn Policy.add_names(self, edit names: Set<Text>) {
+  claim every region: Text {
+    if (old names).has(region) or lists_region(self, region) { names.has(region) }
+  }
+
+  match self {
+    :site(_) => {}
+    :split(branches) => for branch in branches.list { branch.policy.add_names(edit names) }
+    :failover(choices) => for choice in choices.list { choice.add_names(edit names) }
+    :by_region(rules) => {
+      for region, _ in rules.by_name { names.add(region) }
+      for rule in rules.list { rule.policy.add_names(edit names) }
+    }
+  }
+}
+
+spec fn lists_region(policy: Policy, region: Str) -> Bool {
+  match policy {
+    :site(_) => false
+    :split(branches) => any branch in branches.list { lists_region(branch.policy, region) }
+    :failover(choices) => any choice in choices.list { lists_region(choice, region) }
+    :by_region(rules) => rules.by_name.has(region)
+      or any rule in rules.list { lists_region(rule.policy, region) }
+  }
+}
+
+// The policy may have a site for a region that it doesn't list.
+fn Policy.serves_others(self) -> Bool {
+  claim if serves_others(self) { result }
+
+  match self {
+    :site(_) => true
+    :split(branches) => not branches.index.for_others.is_empty()
+    :failover(choices) => not choices.index.for_others.is_empty()
+    :by_region(rules) => rules.for_others is some(at) and rules.list[at].policy.serves_others()
+  }
+}
+
+spec fn serves_others(policy: Policy) -> Bool {
+  match policy {
+    :site(_) => true
+    :split(branches) => any branch in branches.list { serves_others(branch.policy) }
+    :failover(choices) => any choice in choices.list { serves_others(choice) }
+    :by_region(rules) => any at, rule in rules.list {
+      rules.for_others == at and serves_others(rule.policy)
+    }
+  }
+}
