@@ -8,7 +8,13 @@ pub fn Branches.of(take list: List<Branch>) -> Branches {
   claim identical(result.list, list)
 
   var index = Index.new(list.map(branch => branch.policy.name_count()))
-  for at, branch in list { index.add(at, branch.policy) }
+  for at, branch in list {
+    invariant every done in 0..at { index.covers(done, list[done].policy) }
+    invariant every earlier in index.for_others { earlier < at }
+
+    index.add(at, branch.policy)
+  }
+
   Branches { list, index }
 }
 
@@ -19,7 +25,13 @@ pub fn Choices.of(take list: List<Policy>) -> Choices {
   claim identical(result.list, list)
 
   var index = Index.new(list.map(choice => choice.name_count()))
-  for at, choice in list { index.add(at, choice) }
+  for at, choice in list {
+    invariant every done in 0..at { index.covers(done, list[done]) }
+    invariant every earlier in index.for_others { earlier < at }
+
+    index.add(at, choice)
+  }
+
   Choices { list, index }
 }
 
@@ -35,13 +47,13 @@ spec fn is_increasing(positions: [Size]) -> Bool {
   }
 }
 
-spec fn Index.covers(self, at: Int, policy: Policy) -> Bool {
+spec fn Index.covers(self, at: Size, policy: Policy) -> Bool {
   (if serves_others(policy) { @for_others.has(at) }) and every region: Text {
     if lists_region(policy, region) { @may_list(at, region) }
   }
 }
 
-spec fn Index.may_list(self, at: Int, region: Str) -> Bool {
+spec fn Index.may_list(self, at: Size, region: Str) -> Bool {
   @most_names == at or (@by_name.get(region) is some(positions) and positions.has(at))
 }
 
@@ -57,17 +69,35 @@ fn Index.new(name_counts: [Int]) -> Index {
 
 fn Index.add(edit self, at: Size, policy: Policy) {
   proved require every earlier in @for_others { earlier < at }
+  claim @covers(at, policy), every earlier in @for_others { earlier <= at }
+  claim every other in old @for_others { @for_others.has(other) }
+  claim every other: Size {
+    every region: Text {
+      if (old self).may_list(other, region) { @may_list(other, region) }
+    }
+  }
 
   if policy.serves_others() { @for_others.push(at) }
   if @most_names == at { return }
 
   var names = Set<Text>()
   policy.add_names(edit names)
-  for region in names { @by_name.get_or_insert(region, []).push(at) }
+  for region in names {
+    invariant every name: Text {
+      if names.has(name) and not _rest.has(name) { @may_list(at, name) }
+    }
+
+    @by_name.get_or_insert(region, []).push(at)
+  }
 }
 
 // Returns the positions of the policies that may list the region, in order.
 fn Index.listing(self, region: Str) -> List<Size> {
+  claim is_increasing(result)
+  claim every at: Size {
+    if @may_list(at, region) { result.has(at) }
+  }
+
   var positions = List<Size>()
   if @by_name.get(region) is some(found) { positions.extend(found) }
   if @most_names is some(at) { positions.push(at) }
@@ -76,13 +106,23 @@ fn Index.listing(self, region: Str) -> List<Size> {
 
 // Returns the positions of the policies that may have a site for the regions on a path, in order.
 fn Index.serving(self, path: [Step]) -> List<Size> {
+  claim @is_served_by(result, path)
+
   if path.is_empty() { return @for_others }
   var positions = copy @for_others
   for step in path { positions.push(step.at) }
   in_order(positions)
 }
 
+spec fn Index.is_served_by(self, positions: [Size], path: [Step]) -> Bool {
+  is_increasing(positions)
+    and (every at in @for_others { positions.has(at) })
+    and every step in path { positions.has(step.at) }
+}
+
 fn in_order(take positions: List<Size>) -> List<Size> {
+  claim is_increasing(result), every at in old positions { result.has(at) }
+
   positions.sort()
   positions.dedup()
   positions

@@ -102,7 +102,7 @@ fn Known.read_policy(self, node: Node) -> Policy {
     :split(Branches.of(@read_branches(branches)))
   } else if node.get("failover") is some(choices) {
     node.deny_unknown_names(["failover"])
-    :failover(Choices.of(some_items(choices).map(choice => @read_policy(choice))))
+    :failover(Choices.of(@read_choices(choices)))
   } else if node.get("by_region") is some(listed) {
     node.deny_unknown_names(["by_region", "otherwise"])
     var rules = @read_rules(listed)
@@ -132,6 +132,16 @@ fn Known.read_branches(self, node: Node) -> List<Branch> {
   }
 
   branches
+}
+
+fn Known.read_choices(self, node: Node) -> List<Policy> {
+  claim if succeeds {
+    every choice in result { reaches_only(choice, @sites) }
+  }
+
+  var choices = List<Policy>()
+  for item in some_items(node) { choices.push(@read_policy(item)) }
+  choices
 }
 
 fn Known.read_rules(self, node: Node) -> List<Rule> {

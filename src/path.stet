@@ -10,25 +10,71 @@ pub data Step { at: Size, below: List<Step> }
 pub fn Policy.path(self, region: Str) -> List<Step> {
   claim is_path(self, region, result)
 
-  var path = List<Step>()
   match self {
-    :site(_) => {}
-    :split(branches) => for at in branches.index.listing(region) {
-      add_step(edit path, at, branches.list[at].policy.path(region))
-    }
-    :failover(choices) => for at in choices.index.listing(region) {
-      add_step(edit path, at, choices.list[at].path(region))
-    }
-    :by_region(rules) => if rules.find(region) is some(at) {
+    :site(_) => []
+    :split(branches) => split_path(branches, region)
+    :failover(choices) => failover_path(choices, region)
+    :by_region(rules) => {
+      at = rules.find(region) else return []
       below = rules.list[at].policy.path(region)
-      if rules.for_others != at or not below.is_empty() { path.push(Step { at, below }) }
+      if rules.for_others == at and below.is_empty() { [] } else { [Step { at, below }] }
     }
+  }
+}
+
+fn split_path(branches: Branches, region: Str) -> List<Step> {
+  claim is_path(:split(branches), region, result)
+
+  positions = branches.index.listing(region)
+  prove every at, branch in branches.list {
+    positions.has(at) or is_path(branch.policy, region, [])
+  } by {
+    unlisted_region_has_empty_path(branch.policy, region)
+  }
+
+  var path = List<Step>()
+  for done, at in positions {
+    invariant is_ordered(path), every step in path { positions[..done].has(step.at) }
+    invariant every earlier, branch in branches.list {
+      if positions[..done].has(earlier) {
+        is_path(branch.policy, region, steps_below(path, earlier))
+      }
+    }
+
+    add_step(edit path, at, branches.list[at].policy.path(region))
+  }
+
+  path
+}
+
+fn failover_path(choices: Choices, region: Str) -> List<Step> {
+  claim is_path(:failover(choices), region, result)
+
+  positions = choices.index.listing(region)
+  prove every at, choice in choices.list { positions.has(at) or is_path(choice, region, []) } by {
+    unlisted_region_has_empty_path(choice, region)
+  }
+
+  var path = List<Step>()
+  for done, at in positions {
+    invariant is_ordered(path), every step in path { positions[..done].has(step.at) }
+    invariant every earlier, choice in choices.list {
+      if positions[..done].has(earlier) { is_path(choice, region, steps_below(path, earlier)) }
+    }
+
+    add_step(edit path, at, choices.list[at].path(region))
   }
 
   path
 }
 
 fn add_step(edit path: List<Step>, at: Size, take below: List<Step>) {
+  proved require is_ordered(path), every step in path { step.at < at }
+  claim is_ordered(path), every step in path { step.at == at or (old path).has(step) }
+  claim every other: Int {
+    steps_below(path, other) == if other == at { old below } else { steps_below(old path, other) }
+  }
+
   if not below.is_empty() { path.push(Step { at, below }) }
 }
 

@@ -1,5 +1,5 @@
 // The old model: nested policies that choose by region, divide by percentage and fail over.
-part index, path, lemmas/outages, lemmas/paths
+part index, path, lemmas/outages, lemmas/paths, lemmas/skipping
 
 import ./ratio { Ratio, Term, mean }
 import ./shares { Shares, Stream }
@@ -160,14 +160,34 @@ fn split_shares(branches: Branches, path: [Step], down: Set<Text>) -> Shares {
     }
   }
 
+  positions = branches.index.serving(path)
   var streams = List<Stream>()
-  for at in branches.index.serving(path) {
+  for done, at in positions {
+    invariant streams.size == done
+    invariant every region: Text {
+      if is_path(:split(branches), region, path) {
+        are_streams(streams, branches.list, positions, region, down)
+      }
+    }
+
     branch = branches.list[at]
     found = branch.policy.shares(path_below(path, at), down)
     streams.push(Stream { size: branch.millionths, shares: found })
   }
 
-  shares.blend(streams)
+  blended = shares.blend(streams)
+  proof skipped_branches_have_nothing(branches, path, positions)
+  prove every region: Text {
+    if is_path(:split(branches), region, path) {
+      are_shares(blended, :split(branches), region, down)
+    }
+  } by {
+    if is_path(:split(branches), region, path) {
+      blend_gives_split_shares(blended, streams, branches, positions, region, down)
+    }
+  }
+
+  blended
 }
 
 fn failover_shares(choices: Choices, path: [Step], down: Set<Text>) -> Shares {
@@ -177,9 +197,40 @@ fn failover_shares(choices: Choices, path: [Step], down: Set<Text>) -> Shares {
     }
   }
 
-  for at in choices.index.serving(path) {
+  positions = choices.index.serving(path)
+  proof skipped_choices_have_nothing(choices, path, positions)
+  for done, at in positions {
+    invariant every region: Text {
+      every earlier, choice in choices.list {
+        if is_path(:failover(choices), region, path) and positions[..done].has(earlier) {
+          not answers(choice, region, down)
+        }
+      }
+    }
+
     answer = choices.list[at].shares(path_below(path, at), down)
-    if not answer.is_empty() { return answer }
+    if answer.is_empty() { continue }
+    prove every region: Text {
+      if is_path(:failover(choices), region, path) {
+        are_shares(answer, :failover(choices), region, down)
+      }
+    } by {
+      if is_path(:failover(choices), region, path) {
+        first_answer_gives_failover_shares(answer, choices, at, region, down)
+      }
+    }
+
+    return answer
+  }
+
+  prove every region: Text {
+    every site: Text {
+      if serves(:failover(choices), region, down, site) {
+        answers(:failover(choices), region, down)
+      }
+    }
+  } by {
+    served_region_has_answer(:failover(choices), region, down, site)
   }
 
   Shares.no_answer()
@@ -189,8 +240,8 @@ fn failover_shares(choices: Choices, path: [Step], down: Set<Text>) -> Shares {
 // first.
 pub fn Policy.add_reachable_sites(self, path: [Step], edit found: Set<Text>) {
   claim every region: Text {
-    if is_path(self, region, path) {
-      every site: Text {
+    every site: Text {
+      if is_path(self, region, path) {
         found.has(site) == ((old found).has(site) or can_reach(self, region, site))
       }
     }
@@ -198,14 +249,46 @@ pub fn Policy.add_reachable_sites(self, path: [Step], edit found: Set<Text>) {
 
   match self {
     :site(site) => found.add(site)
-    :split(branches) => for at in branches.index.serving(path) {
-      branch = branches.list[at]
-      if branch.millionths > 0 {
-        branch.policy.add_reachable_sites(path_below(path, at), edit found)
+    :split(branches) => {
+      positions = branches.index.serving(path)
+      proof skipped_branches_have_nothing(branches, path, positions)
+      for done, at in positions {
+        invariant every region: Text {
+          every site: Text {
+            if is_path(self, region, path) {
+              found.has(site)
+                == ((old found).has(site) or any earlier, branch in branches.list {
+                  positions[..done].has(earlier)
+                    and branch.millionths > 0
+                    and can_reach(branch.policy, region, site)
+                })
+            }
+          }
+        }
+
+        branch = branches.list[at]
+        if branch.millionths > 0 {
+          branch.policy.add_reachable_sites(path_below(path, at), edit found)
+        }
       }
     }
-    :failover(choices) => for at in choices.index.serving(path) {
-      choices.list[at].add_reachable_sites(path_below(path, at), edit found)
+    :failover(choices) => {
+      positions = choices.index.serving(path)
+      proof skipped_choices_have_nothing(choices, path, positions)
+      for done, at in positions {
+        invariant every region: Text {
+          every site: Text {
+            if is_path(self, region, path) {
+              found.has(site)
+                == ((old found).has(site) or any earlier, choice in choices.list {
+                  positions[..done].has(earlier) and can_reach(choice, region, site)
+                })
+            }
+          }
+        }
+
+        choices.list[at].add_reachable_sites(path_below(path, at), edit found)
+      }
     }
     :by_region(rules) => {
       at = rules.taken(path) else return

@@ -80,32 +80,48 @@ pub proof fn sum_over_common_denominator(terms: [Term], amounts: [Int], common: 
   }
 }
 
-pub proof fn equal_terms_have_equal_means(a: [Term], b: [Term]) {
-  require a.size == b.size
-  require every at in 0..a.size {
-    a[at].weight == b[at].weight and a[at].value.equals(b[at].value)
-  }
+// Terms that have no weight can be left out. `positions` says where each of the picked ones is.
+pub proof fn picked_terms_have_same_mean(picked: [Term], positions: [Int], all: [Term]) {
+  require are_picked_from(picked, positions, all)
+  claim mean(picked).equals(mean(all))
 
-  claim mean(a).equals(mean(b))
-
-  equal_terms_have_equal_sums(a, b)
-  unfold mean(a)
+  picked_terms_have_same_sum(picked, positions, all)
+  unfold mean(picked)
 }
 
-proof fn equal_terms_have_equal_sums(a: [Term], b: [Term]) {
-  require a.size == b.size
-  require every at in 0..a.size {
-    a[at].weight == b[at].weight and a[at].value.equals(b[at].value)
-  }
+pub spec fn are_picked_from(picked: [Term], positions: [Int], all: [Term]) -> Bool {
+  picked.size == positions.size
+    and (every i, at in positions {
+      0 <= at < all.size
+        and picked[i].weight == all[at].weight
+        and picked[i].value.equals(all[at].value)
+    })
+    and (every i in 0..positions.size {
+      every j in 0..i { positions[j] < positions[i] }
+    })
+    and every at, term in all { positions.has(at) or term.weight == 0 }
+}
 
-  claim weighted_sum(a).equals(weighted_sum(b))
-  claim a.sum(term => term.weight) == b.sum(term => term.weight)
-  decreases a.size
+proof fn picked_terms_have_same_sum(picked: [Term], positions: [Int], all: [Term]) {
+  require are_picked_from(picked, positions, all)
+  claim weighted_sum(picked).equals(weighted_sum(all))
+  claim picked.sum(term => term.weight) == all.sum(term => term.weight)
+  decreases all.size
 
-  if a.size > 0 {
-    last = a.size - 1
-    equal_terms_have_equal_sums(a[..last], b[..last])
-    adding_equal_terms(weighted_sum(a[..last]), weighted_sum(b[..last]), a[last], b[last])
+  if all.size > 0 {
+    last = all.size - 1
+    if positions.last() == last {
+      others = picked[..picked.size - 1]
+      picked_terms_have_same_sum(others, positions[..others.size], all[..last])
+      adding_equal_terms(
+        weighted_sum(others),
+        weighted_sum(all[..last]),
+        picked[others.size],
+        all[last],
+      )
+    } else {
+      picked_terms_have_same_sum(picked, positions, all[..last])
+    }
   }
 }
 

@@ -1,6 +1,6 @@
 // The new service's records. Regions with identical lists share one.
 import ./lists { Lists, ListsKey, flatten, is_faithful, keeps_normal_sites }
-import ./policy { Policy, Step, answers }
+import ./policy { Policy, Step, answers, is_path }
 import ./weights { Weight }
 
 pub data Record { regions: List<Text>, lists: Lists }
@@ -36,6 +36,24 @@ pub fn convert(old_policy: Policy, regions: [Text], limit: Weight) -> List<Recor
     // Each region so far has gone into one record.
     invariant every name: Text { times_listed(records, name) == regions[..at].count_of(name) }
 
+    // A path leads to the record with its lists.
+    invariant every path, position in by_path {
+      position < records.size and records[position].lists == flatten(old_policy, path, limit)
+    }
+
+    invariant every path, position in by_path {
+      every name: Text {
+        if is_path(old_policy, name, path) {
+          is_faithful(records[position].lists, old_policy, name, limit)
+            and answers(old_policy, name, Set())
+        }
+      }
+    }
+
+    invariant every record in records { suits_its_regions(record, old_policy, limit) }
+    invariant every record in records { record.is_converted_from(old_policy) }
+    invariant every done in 0..at { answers(old_policy, regions[done], Set()) }
+
     path = old_policy.path(region)
     if by_path.get(path) is some(same) {
       records[same].regions.push(region)
@@ -51,8 +69,14 @@ pub fn convert(old_policy: Policy, regions: [Text], limit: Weight) -> List<Recor
         lists.keys_tell_lists_apart(records[same].lists, own_lists)
       }
 
-      prove is_faithful(records[same].lists, old_policy, region, limit) by {
-        lists.equal_lists_are_faithful(own_lists, records[same].lists, old_policy, region, limit)
+      prove every name: Text {
+        if is_path(old_policy, name, path) {
+          is_faithful(records[same].lists, old_policy, name, limit)
+        }
+      } by {
+        if is_path(old_policy, name, path) {
+          lists.equal_lists_are_faithful(own_lists, records[same].lists, old_policy, name, limit)
+        }
       }
 
       by_path[path] = same

@@ -1,0 +1,167 @@
+// Why nothing is missed by visiting only the choices and branches that the index gives.
+part of policy
+
+proof fn unlisted_region_has_empty_path(policy: Policy, region: Str) {
+  claim lists_region(policy, region) or is_path(policy, region, [])
+
+  match policy {
+    :site(_) => {}
+    :split(branches) => prove every branch in branches.list {
+      lists_region(branch.policy, region) or is_path(branch.policy, region, [])
+    } by {
+      unlisted_region_has_empty_path(branch.policy, region)
+    }
+    :failover(choices) => prove every choice in choices.list {
+      lists_region(choice, region) or is_path(choice, region, [])
+    } by {
+      unlisted_region_has_empty_path(choice, region)
+    }
+    :by_region(rules) => {
+      prove (rules.by_name.get(region) else rules.for_others) == deciding_rule(rules.list, region)
+      if deciding_rule(rules.list, region) is some(at) {
+        unlisted_region_has_empty_path(rules.list[at].policy, region)
+      }
+    }
+  }
+}
+
+spec fn has_nothing_for(policy: Policy, region: Str) -> Bool {
+  (every site: Text { not can_reach(policy, region, site) })
+    and (every down: Set<Text> { not answers(policy, region, down) })
+    and every down: Set<Text> {
+      every site: Text { not serves(policy, region, down, site) }
+    }
+}
+
+proof fn empty_path_leads_nowhere(policy: Policy, region: Str) {
+  require is_path(policy, region, []), not serves_others(policy)
+  claim has_nothing_for(policy, region)
+
+  match policy {
+    :site(_) => {}
+    :split(branches) => prove every branch in branches.list {
+      has_nothing_for(branch.policy, region)
+    } by {
+      empty_path_leads_nowhere(branch.policy, region)
+    }
+    :failover(choices) => prove every choice in choices.list {
+      has_nothing_for(choice, region)
+    } by {
+      empty_path_leads_nowhere(choice, region)
+    }
+    :by_region(rules) => if deciding_rule(rules.list, region) is some(at) {
+      empty_path_leads_nowhere(rules.list[at].policy, region)
+    }
+  }
+}
+
+proof fn skipped_branches_have_nothing(branches: Branches, path: [Step], positions: [Size]) {
+  require branches.index.is_served_by(positions, path)
+  claim every region: Text {
+    every at, branch in branches.list {
+      if is_path(:split(branches), region, path) and not positions.has(at) {
+        has_nothing_for(branch.policy, region)
+      }
+    }
+  } by {
+    if is_path(:split(branches), region, path) and not positions.has(at) {
+      empty_path_leads_nowhere(branch.policy, region)
+    }
+  }
+}
+
+proof fn skipped_choices_have_nothing(choices: Choices, path: [Step], positions: [Size]) {
+  require choices.index.is_served_by(positions, path)
+  claim every region: Text {
+    every at, choice in choices.list {
+      if is_path(:failover(choices), region, path) and not positions.has(at) {
+        has_nothing_for(choice, region)
+      }
+    }
+  } by {
+    if is_path(:failover(choices), region, path) and not positions.has(at) {
+      empty_path_leads_nowhere(choice, region)
+    }
+  }
+}
+
+// There's a stream for each of these branches, with its percentage and its shares.
+spec fn are_streams(
+  streams: [Stream],
+  branches: [Branch],
+  positions: [Size],
+  region: Str,
+  down: Set<Text>,
+) -> Bool {
+  every i, stream in streams {
+    i < positions.size
+      and positions[i] < branches.size
+      and stream.size == branches[positions[i]].millionths
+      and are_shares(stream.shares, branches[positions[i]].policy, region, down)
+  }
+}
+
+proof fn blend_gives_split_shares(
+  blended: Shares,
+  streams: [Stream],
+  branches: Branches,
+  positions: [Size],
+  region: Str,
+  down: Set<Text>,
+) {
+  require is_increasing(positions), streams.size == positions.size
+  require are_streams(streams, branches.list, positions, region, down)
+  require every at, branch in branches.list {
+    positions.has(at) or has_nothing_for(branch.policy, region)
+  }
+
+  require blended.is_empty()
+    == not any stream in streams { stream.size > 0 and not stream.shares.is_empty() }
+
+  require every site: Text {
+    blended.has(site) == any stream in streams { stream.size > 0 and stream.shares.has(site) }
+  }
+
+  require every site: Text {
+    blended.share(site).equals(mean(streams.map(stream => stream.term(site))))
+  }
+
+  claim are_shares(blended, :split(branches), region, down)
+
+  prove blended.is_empty() == not answers(:split(branches), region, down)
+  prove every site: Text {
+    blended.has(site) == serves(:split(branches), region, down, site)
+  }
+
+  prove every site: Text {
+    blended.share(site).equals(share(:split(branches), region, down, site))
+  } by {
+    found = streams.map(stream => stream.term(site))
+    wanted = branches.list.map(branch => branch_term(branch, region, down, site))
+    ratio.picked_terms_have_same_mean(found, positions.map(at => Int(at)), wanted)
+    ratio.equality_is_transitive(blended.share(site), mean(found), mean(wanted))
+  }
+}
+
+proof fn first_answer_gives_failover_shares(
+  answer: Shares,
+  choices: Choices,
+  at: Int,
+  region: Str,
+  down: Set<Text>,
+) {
+  require 0 <= at < choices.list.size, not answer.is_empty()
+  require are_shares(answer, choices.list[at], region, down)
+  require every earlier in 0..at { not answers(choices.list[earlier], region, down) }
+  claim are_shares(answer, :failover(choices), region, down)
+
+  prove every site: Text {
+    serves(:failover(choices), region, down, site) == serves(choices.list[at], region, down, site)
+  } by {
+    prove every choice in choices.list {
+      if serves(choice, region, down, site) { answers(choice, region, down) }
+    } by {
+      served_region_has_answer(choice, region, down, site)
+    }
+  }
+}
