@@ -235,19 +235,6 @@ pub spec fn Group.differs_by_at_most(
   }
 }
 
-pub proof fn larger_bound_holds(
-  group: Group,
-  bound: Fraction,
-  larger: Fraction,
-  old_policy: Policy,
-  down: Set<Text>,
-) {
-  require bound.value().is_at_most(larger.value())
-  claim if group.differs_by_at_most(bound, old_policy, down) {
-    group.differs_by_at_most(larger, old_policy, down)
-  }
-}
-
 pub spec fn Group.has_change(self, change: Change, old_policy: Policy, down: Set<Text>) -> Bool {
   change.before.value().equals(share(old_policy, @regions[0], down, change.site))
     and change.after.value().equals(@lists.share(down, change.site))

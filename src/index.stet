@@ -8,13 +8,7 @@ pub fn Branches.of(take list: List<Branch>) -> Branches {
   claim identical(result.list, list)
 
   var index = Index.new(list.map(branch => branch.policy.name_count()))
-  for at, branch in list {
-    invariant every done in 0..at { index.covers(done, list[done].policy) }
-    invariant every earlier in index.for_others { earlier < at }
-
-    index.add(at, branch.policy)
-  }
-
+  for at, branch in list { index.add(at, branch.policy) }
   Branches { list, index }
 }
 
@@ -25,13 +19,7 @@ pub fn Choices.of(take list: List<Policy>) -> Choices {
   claim identical(result.list, list)
 
   var index = Index.new(list.map(choice => choice.name_count()))
-  for at, choice in list {
-    invariant every done in 0..at { index.covers(done, list[done]) }
-    invariant every earlier in index.for_others { earlier < at }
-
-    index.add(at, choice)
-  }
-
+  for at, choice in list { index.add(at, choice) }
   Choices { list, index }
 }
 

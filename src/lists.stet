@@ -118,8 +118,6 @@ proof fn weighted_shares_are_faithful(
   prove if not lists.primary.weights.is_empty() { normal.has(lists.primary.weights.keys()[0]) }
   prove every site: Text {
     if normal.has(site) { can_reach(old_policy, region, site) }
-  } by {
-    policy.serves_only_reachable_sites(old_policy, region, no_sites, site)
   }
 
   // The weights follow the order of the parts, which is that of the policy's shares.
@@ -129,8 +127,6 @@ proof fn weighted_shares_are_faithful(
   // The backup was worked out with the primary sites down, so it has none of them.
   prove every site: Text {
     if fallback.has(site) { can_reach(old_policy, region, site) and not normal.has(site) }
-  } by {
-    policy.serves_only_reachable_sites(old_policy, region, primary_sites, site)
   }
 
   // Another set of the same sites may be in another order, which changes nothing.
@@ -146,10 +142,8 @@ proof fn weighted_shares_are_faithful(
       lists.backup.has(site) == serves(old_policy, region, down, site)
     } by {
       policy.serves_only_reachable_sites(old_policy, region, down, site)
-      policy.serves_only_reachable_sites(old_policy, region, primary_sites, site)
       if not down.has(site) {
         policy.outage_keeps_serving_site(old_policy, region, down, primary_sites, site)
-        policy.outage_keeps_serving_site(old_policy, region, primary_sites, down, site)
       }
     }
   }
@@ -345,8 +339,6 @@ pub proof fn safe_lists_answer_alike(lists: Lists, old_policy: Policy, region: S
       policy.outage_keeps_serving_site(old_policy, region, Set(), down, site)
       policy.served_region_has_answer(old_policy, region, down, site)
     } else if down.size <= 1 {
-      prove down.has(lists.primary.weights.keys()[0])
-
       // The lost site was the only primary one.
       prove is_outage_of_all(lists.primary, down)
     }

@@ -17,6 +17,8 @@ pub fn Policy.path(self, region: Str) -> List<Step> {
     :by_region(rules) => {
       at = rules.find(region) else return []
       below = rules.list[at].policy.path(region)
+
+      // `otherwise` needs no step of its own, since it's taken wherever there is none.
       if rules.for_others == at and below.is_empty() { [] } else { [Step { at, below }] }
     }
   }
@@ -99,11 +101,13 @@ pub spec fn is_path(policy: Policy, region: Str, path: [Step]) -> Bool {
     :failover(choices) => every at, choice in choices.list {
       is_path(choice, region, steps_below(path, at))
     }
-    :by_region(rules) => (path.first()?.at else rules.for_others)
-        == deciding_rule(rules.list, region)
-      and if deciding_rule(rules.list, region) is some(at) {
-        is_path(rules.list[at].policy, region, steps_below(path, at))
-      }
+    :by_region(rules) => {
+      deciding = deciding_rule(rules.list, region)
+      (path.first()?.at else rules.for_others) == deciding
+        and if deciding is some(at) {
+          is_path(rules.list[at].policy, region, steps_below(path, at))
+        }
+    }
   }
 }
 

@@ -86,7 +86,6 @@ pub proof fn picked_terms_have_same_mean(picked: [Term], positions: [Int], all: 
   claim mean(picked).equals(mean(all))
 
   picked_terms_have_same_sum(picked, positions, all)
-  unfold mean(picked)
 }
 
 pub spec fn are_picked_from(picked: [Term], positions: [Int], all: [Term]) -> Bool {

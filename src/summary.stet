@@ -66,10 +66,6 @@ pub fn summarize(old_policy: Policy, groups: [Group], sites: [Text]) -> Summary 
   }
 
   proof if worst is some(found) {
-    prove every group in groups { group.differs_by_at_most(found.moved, old_policy, Set()) } by {
-      worst_bounds_group(found, group, rows, normal, old_policy, Set())
-    }
-
     prove every site in sites {
       every group in groups {
         group.differs_by_at_most(found.moved, old_policy, outage_of(site))
@@ -95,12 +91,6 @@ proof fn worst_bounds_group(
   require (any row in rows { group.is_measured_by(row.moved, old_policy, down) })
     or any moved in normal { group.is_measured_by(moved, old_policy, down) }
   claim group.differs_by_at_most(worst.moved, old_policy, down)
-
-  if rows.first_where(row => group.is_measured_by(row.moved, old_policy, down)) is some(row) {
-    comparison.larger_bound_holds(group, row.moved, worst.moved, old_policy, down)
-  } else if normal.first_where(it => group.is_measured_by(it, old_policy, down)) is some(moved) {
-    comparison.larger_bound_holds(group, moved, worst.moved, old_policy, down)
-  }
 }
 
 fn normal_moves(old_policy: Policy, groups: [Group]) -> List<Fraction> {

@@ -23,6 +23,5 @@ proof fn shares_of_amount_add_up(blended: Shares, sites: [Text], loads: [Fractio
   parts = sites.map(site => amount * blended.part(site))
   shares.parts_fit_whole(blended, sites)
   prove sites.sum(site => blended.part(site)) == blended.whole()
-  prove parts.sum() == amount * blended.whole()
   ratio.sum_over_common_denominator(terms, parts, max(blended.whole(), 1))
 }

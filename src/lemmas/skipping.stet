@@ -128,7 +128,6 @@ proof fn blend_gives_split_shares(
 
   claim are_shares(blended, :split(branches), region, down)
 
-  prove blended.is_empty() == not answers(:split(branches), region, down)
   prove every site: Text {
     blended.has(site) == serves(:split(branches), region, down, site)
   }
