@@ -1,4 +1,4 @@
-// Finds the few choices or branches that concern a region, since there may be one for every region.
+// Finds the few branches that concern a region, since there may be one for every region.
 part of policy
 
 pub type Branches { pub readonly list: List<Branch>, index: Index }
@@ -10,17 +10,6 @@ pub fn Branches.of(take list: List<Branch>) -> Branches {
   var index = Index.new(list.map(branch => branch.policy.name_count()))
   for at, branch in list { index.add(at, branch.policy) }
   Branches { list, index }
-}
-
-pub type Choices { pub readonly list: List<Policy>, index: Index }
-  claim every at, choice in @list { @index.covers(at, choice) }
-
-pub fn Choices.of(take list: List<Policy>) -> Choices {
-  claim identical(result.list, list)
-
-  var index = Index.new(list.map(choice => choice.name_count()))
-  for at, choice in list { index.add(at, choice) }
-  Choices { list, index }
 }
 
 // `by_name` has the positions of the policies that list each region, at any depth, and `for_others`
@@ -120,8 +109,8 @@ fn in_order(take positions: List<Size>) -> List<Size> {
 fn Policy.name_count(self) -> Int {
   match self {
     :site(_) => 0
-    :split(branches) => branches.list.sum(branch => branch.policy.name_count())
-    :failover(choices) => choices.list.sum(choice => choice.name_count())
+    :split(branches) | :failover(branches) =>
+      branches.list.sum(branch => branch.policy.name_count())
     :by_region(rules) => rules.by_name.size + rules.list.sum(rule => rule.policy.name_count())
   }
 }
@@ -133,8 +122,9 @@ fn Policy.add_names(self, edit names: Set<Text>) {
 
   match self {
     :site(_) => {}
-    :split(branches) => for branch in branches.list { branch.policy.add_names(edit names) }
-    :failover(choices) => for choice in choices.list { choice.add_names(edit names) }
+    :split(branches) | :failover(branches) => for branch in branches.list {
+      branch.policy.add_names(edit names)
+    }
     :by_region(rules) => {
       for region, _ in rules.by_name { names.add(region) }
       for rule in rules.list { rule.policy.add_names(edit names) }
@@ -145,8 +135,9 @@ fn Policy.add_names(self, edit names: Set<Text>) {
 spec fn lists_region(policy: Policy, region: Str) -> Bool {
   match policy {
     :site(_) => false
-    :split(branches) => any branch in branches.list { lists_region(branch.policy, region) }
-    :failover(choices) => any choice in choices.list { lists_region(choice, region) }
+    :split(branches) | :failover(branches) => any branch in branches.list {
+      lists_region(branch.policy, region)
+    }
     :by_region(rules) => rules.by_name.has(region)
       or any rule in rules.list { lists_region(rule.policy, region) }
   }
@@ -158,8 +149,7 @@ fn Policy.serves_others(self) -> Bool {
 
   match self {
     :site(_) => true
-    :split(branches) => not branches.index.for_others.is_empty()
-    :failover(choices) => not choices.index.for_others.is_empty()
+    :split(branches) | :failover(branches) => not branches.index.for_others.is_empty()
     :by_region(rules) => rules.for_others is some(at) and rules.list[at].policy.serves_others()
   }
 }
@@ -167,8 +157,9 @@ fn Policy.serves_others(self) -> Bool {
 spec fn serves_others(policy: Policy) -> Bool {
   match policy {
     :site(_) => true
-    :split(branches) => any branch in branches.list { serves_others(branch.policy) }
-    :failover(choices) => any choice in choices.list { serves_others(choice) }
+    :split(branches) | :failover(branches) => any branch in branches.list {
+      serves_others(branch.policy)
+    }
     :by_region(rules) => any at, rule in rules.list {
       rules.for_others == at and serves_others(rule.policy)
     }

@@ -2,7 +2,7 @@
 // README.md describes the formats.
 import error
 import json { Node }
-import ./policy { Branch, Branches, Choices, Millionths, Policy, Rule, Rules, can_reach }
+import ./policy { Branch, Branches, Policy, Rule, Rules, all_traffic, can_reach }
 
 // Sites and regions are in the file's order.
 pub data Network { sites: Set<Text>, regions: Set<Text>, policy: Policy }
@@ -21,7 +21,6 @@ pub data InvalidInput { message: Text }
 // The policy is read and evaluated by recursion, so its depth needs a limit.
 const max_json_depth = 1000
 const percent_places = 4
-const whole: Millionths = 1_000_000
 const max_amount = 1_000_000_000_000
 
 pub fn parse(source: [u8]) -> Network {
@@ -102,7 +101,7 @@ fn Known.read_policy(self, node: Node) -> Policy {
     :split(Branches.of(@read_branches(branches)))
   } else if node.get("failover") is some(choices) {
     node.deny_unknown_names(["failover"])
-    :failover(Choices.of(@read_choices(choices)))
+    :failover(Branches.of(@read_choices(choices)))
   } else if node.get("by_region") is some(listed) {
     node.deny_unknown_names(["by_region", "otherwise"])
     var rules = @read_rules(listed)
@@ -123,25 +122,25 @@ fn Known.read_branches(self, node: Node) -> List<Branch> {
 
   branches = some_items(node).map(item => {
     item.deny_unknown_names(["percent", "to"])
-    millionths = item.at("percent").decimal(0, whole, percent_places)
+    millionths = item.at("percent").decimal(0, all_traffic, percent_places)
     Branch { millionths, policy: @read_policy(item.at("to")) }
   })
 
-  if branches.sum(branch => Int(branch.millionths)) != whole {
+  if branches.sum(branch => Int(branch.millionths)) != all_traffic {
     fail node.error("the percentages must add up to 100")
   }
 
   branches
 }
 
-fn Known.read_choices(self, node: Node) -> List<Policy> {
+fn Known.read_choices(self, node: Node) -> List<Branch> {
   claim if succeeds {
-    every choice in result { reaches_only(choice, @sites) }
+    every branch in result { reaches_only(branch.policy, @sites) }
   }
 
-  var choices = List<Policy>()
-  for item in some_items(node) { choices.push(@read_policy(item)) }
-  choices
+  var branches = List<Branch>()
+  for item in some_items(node) { branches.push(Branch { policy: @read_policy(item) }) }
+  branches
 }
 
 fn Known.read_rules(self, node: Node) -> List<Rule> {

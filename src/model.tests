@@ -17,9 +17,9 @@ pub fn chance(policy: Policy, region: Str, down: Set<Text>, site: Str) -> F64 {
 
       if answered > 0.0 { reached / answered } else { 0.0 }
     }
-    :failover(choices) => {
-      first = choices.list.first_where(choice => is_up(choice, region, down)) else return 0.0
-      chance(first, region, down, site)
+    :failover(branches) => {
+      first = branches.list.first_where(it => is_up(it.policy, region, down)) else return 0.0
+      chance(first.policy, region, down, site)
     }
     :by_region(rules) => chance(chosen(rules.list, region) else return 0.0, region, down, site)
   }
@@ -30,7 +30,7 @@ pub fn is_up(policy: Policy, region: Str, down: Set<Text>) -> Bool {
     :site(name) => not down.has(name)
     :split(branches) =>
       branches.list.any(it => it.millionths > 0 and is_up(it.policy, region, down))
-    :failover(choices) => choices.list.any(choice => is_up(choice, region, down))
+    :failover(branches) => branches.list.any(it => is_up(it.policy, region, down))
     :by_region(rules) => is_up(chosen(rules.list, region) else return false, region, down)
   }
 }
@@ -43,8 +43,8 @@ fn chosen(rules: [Rule], region: Str) -> Policy? {
 pub fn rules_met(policy: Policy, region: Str) -> List<Int?> {
   match policy {
     :site(_) => []
-    :split(branches) => branches.list.flat_map(branch => rules_met(branch.policy, region))
-    :failover(choices) => choices.list.flat_map(choice => rules_met(choice, region))
+    :split(branches) | :failover(branches) =>
+      branches.list.flat_map(branch => rules_met(branch.policy, region))
     :by_region(rules) => {
       var met: List<Int?> = [rules.list.find_where(rule => rule.regions?.has(region) else true)]
       if chosen(rules.list, region) is some(next) { met.append(rules_met(next, region)) }

@@ -2,7 +2,7 @@
 // worked out from a path holds for every region that takes it.
 part of policy
 
-// A path has a step, in order, for each branch, choice or rule that leads to a rule that lists the
+// A path has a step, in order, for each branch or rule that leads to a rule that lists the
 // region. So it stays short however many others there are, and a region that's never listed has
 // none. `below` is the path through that part of the policy.
 pub data Step { at: Size, below: List<Step> }
@@ -12,8 +12,7 @@ pub fn Policy.path(self, region: Str) -> List<Step> {
 
   match self {
     :site(_) => []
-    :split(branches) => split_path(branches, region)
-    :failover(choices) => failover_path(choices, region)
+    :split(branches) | :failover(branches) => path_through(branches, region)
     :by_region(rules) => {
       at = rules.find(region) else return []
       below = rules.list[at].policy.path(region)
@@ -24,8 +23,8 @@ pub fn Policy.path(self, region: Str) -> List<Step> {
   }
 }
 
-fn split_path(branches: Branches, region: Str) -> List<Step> {
-  claim is_path(:split(branches), region, result)
+fn path_through(branches: Branches, region: Str) -> List<Step> {
+  claim is_ordered(result), leads_through(branches, region, result)
 
   positions = branches.index.listing(region)
   prove every at, branch in branches.list {
@@ -49,27 +48,6 @@ fn split_path(branches: Branches, region: Str) -> List<Step> {
   path
 }
 
-fn failover_path(choices: Choices, region: Str) -> List<Step> {
-  claim is_path(:failover(choices), region, result)
-
-  positions = choices.index.listing(region)
-  prove every at, choice in choices.list { positions.has(at) or is_path(choice, region, []) } by {
-    unlisted_region_has_empty_path(choice, region)
-  }
-
-  var path = List<Step>()
-  for done, at in positions {
-    invariant is_ordered(path), every step in path { positions[..done].has(step.at) }
-    invariant every earlier, choice in choices.list {
-      if positions[..done].has(earlier) { is_path(choice, region, steps_below(path, earlier)) }
-    }
-
-    add_step(edit path, at, choices.list[at].path(region))
-  }
-
-  path
-}
-
 fn add_step(edit path: List<Step>, at: Size, take below: List<Step>) {
   proved require is_ordered(path), every step in path { step.at < at }
   claim is_ordered(path), every step in path { step.at == at or (old path).has(step) }
@@ -80,7 +58,7 @@ fn add_step(edit path: List<Step>, at: Size, take below: List<Step>) {
   if not below.is_empty() { path.push(Step { at, below }) }
 }
 
-// Returns the path through the branch, choice or rule at this position.
+// Returns the path through the branch or rule at this position.
 fn path_below(path: [Step], at: Int) -> [Step] {
   claim if is_ordered(path) { result == steps_below(path, at) }
 
@@ -95,11 +73,8 @@ fn Rules.taken(self, path: [Step]) -> Size? { path.first()?.at else @for_others 
 pub spec fn is_path(policy: Policy, region: Str, path: [Step]) -> Bool {
   is_ordered(path) and match policy {
     :site(_) => true
-    :split(branches) => every at, branch in branches.list {
+    :split(branches) | :failover(branches) => every at, branch in branches.list {
       is_path(branch.policy, region, steps_below(path, at))
-    }
-    :failover(choices) => every at, choice in choices.list {
-      is_path(choice, region, steps_below(path, at))
     }
     :by_region(rules) => {
       deciding = deciding_rule(rules.list, region)
@@ -109,6 +84,10 @@ pub spec fn is_path(policy: Policy, region: Str, path: [Step]) -> Bool {
         }
     }
   }
+}
+
+spec fn leads_through(branches: Branches, region: Str, path: [Step]) -> Bool {
+  every at, branch in branches.list { is_path(branch.policy, region, steps_below(path, at)) }
 }
 
 spec fn is_ordered(path: [Step]) -> Bool {

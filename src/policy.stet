@@ -6,14 +6,17 @@ import ./shares { Shares, Stream }
 
 pub type Policy =
   | site(Text)
-  | split(Branches)    // Branches that have an answer divide the traffic by their percentages.
-  | failover(Choices)  // The first that has an answer takes all of the traffic.
-  | by_region(Rules)   // The first rule that covers the region decides, even if it's down.
+  | split(Branches)     // Branches that have an answer divide the traffic by their percentages.
+  | failover(Branches)  // The first branch that has an answer takes all of the traffic.
+  | by_region(Rules)    // The first rule that covers the region decides, even if it's down.
 
 // A percentage with four decimal places.
 pub type Millionths = Int where 0 <= it <= 1_000_000
 
-pub data Branch { millionths: Millionths, policy: Policy }
+pub const all_traffic: Millionths = 1_000_000
+
+// A branch of a split is offered its percentage of the traffic, and one of a failover all of it.
+pub data Branch { millionths: Millionths = all_traffic, policy: Policy }
 
 // A rule with no set of regions covers them all.
 pub data Rule { regions: Set<Text>?, policy: Policy }
@@ -50,7 +53,7 @@ pub spec fn can_reach(policy: Policy, region: Str, site: Str) -> Bool {
     :split(branches) => any branch in branches.list {
       branch.millionths > 0 and can_reach(branch.policy, region, site)
     }
-    :failover(choices) => any choice in choices.list { can_reach(choice, region, site) }
+    :failover(branches) => any branch in branches.list { can_reach(branch.policy, region, site) }
     :by_region(rules) => any at, rule in rules.list {
       decides(rules.list, at, region) and can_reach(rule.policy, region, site)
     }
@@ -64,7 +67,7 @@ pub spec fn answers(policy: Policy, region: Str, down: Set<Text>) -> Bool {
     :split(branches) => any branch in branches.list {
       branch.millionths > 0 and answers(branch.policy, region, down)
     }
-    :failover(choices) => any choice in choices.list { answers(choice, region, down) }
+    :failover(branches) => any branch in branches.list { answers(branch.policy, region, down) }
     :by_region(rules) => any at, rule in rules.list {
       decides(rules.list, at, region) and answers(rule.policy, region, down)
     }
@@ -78,9 +81,9 @@ pub spec fn serves(policy: Policy, region: Str, down: Set<Text>, site: Str) -> B
     :split(branches) => any branch in branches.list {
       branch.millionths > 0 and serves(branch.policy, region, down, site)
     }
-    :failover(choices) => any at, choice in choices.list {
-      serves(choice, region, down, site)
-        and every earlier in 0..at { not answers(choices.list[earlier], region, down) }
+    :failover(branches) => any at, branch in branches.list {
+      serves(branch.policy, region, down, site)
+        and every earlier in 0..at { not answers(branches.list[earlier].policy, region, down) }
     }
     :by_region(rules) => any at, rule in rules.list {
       decides(rules.list, at, region) and serves(rule.policy, region, down, site)
@@ -93,9 +96,10 @@ pub spec fn share(policy: Policy, region: Str, down: Set<Text>, site: Str) -> Ra
   match policy {
     :site(name) => Ratio.of(if name == site and not down.has(name) { 1 } else { 0 }, 1)
     :split(branches) => mean(branches.list.map(branch => branch_term(branch, region, down, site)))
-    :failover(choices) => {
-      at = choices.list.find_where(choice => answers(choice, region, down)) else return Ratio.zero()
-      share(choices.list[at], region, down, site)
+    :failover(branches) => {
+      at = branches.list.find_where(branch => answers(branch.policy, region, down))
+        else return Ratio.zero()
+      share(branches.list[at].policy, region, down, site)
     }
     :by_region(rules) => {
       at = deciding_rule(rules.list, region) else return Ratio.zero()
@@ -145,7 +149,7 @@ pub fn Policy.shares(self, path: [Step], down: Set<Text>) -> Shares {
   match self {
     :site(site) => if down.has(site) { Shares.no_answer() } else { Shares.all_to(site) }
     :split(branches) => split_shares(branches, path, down)
-    :failover(choices) => failover_shares(choices, path, down)
+    :failover(branches) => failover_shares(branches, path, down)
     :by_region(rules) => {
       at = rules.taken(path) else return Shares.no_answer()
       rules.list[at].policy.shares(path_below(path, at), down)
@@ -190,33 +194,33 @@ fn split_shares(branches: Branches, path: [Step], down: Set<Text>) -> Shares {
   blended
 }
 
-fn failover_shares(choices: Choices, path: [Step], down: Set<Text>) -> Shares {
+fn failover_shares(branches: Branches, path: [Step], down: Set<Text>) -> Shares {
   claim every region: Text {
-    if is_path(:failover(choices), region, path) {
-      are_shares(result, :failover(choices), region, down)
+    if is_path(:failover(branches), region, path) {
+      are_shares(result, :failover(branches), region, down)
     }
   }
 
-  positions = choices.index.serving(path)
-  proof skipped_choices_have_nothing(choices, path, positions)
+  positions = branches.index.serving(path)
+  proof skipped_branches_have_nothing(branches, path, positions)
   for done, at in positions {
     invariant every region: Text {
-      every earlier, choice in choices.list {
-        if is_path(:failover(choices), region, path) and positions[..done].has(earlier) {
-          not answers(choice, region, down)
+      every earlier, branch in branches.list {
+        if is_path(:failover(branches), region, path) and positions[..done].has(earlier) {
+          not answers(branch.policy, region, down)
         }
       }
     }
 
-    answer = choices.list[at].shares(path_below(path, at), down)
+    answer = branches.list[at].policy.shares(path_below(path, at), down)
     if answer.is_empty() { continue }
     prove every region: Text {
-      if is_path(:failover(choices), region, path) {
-        are_shares(answer, :failover(choices), region, down)
+      if is_path(:failover(branches), region, path) {
+        are_shares(answer, :failover(branches), region, down)
       }
     } by {
-      if is_path(:failover(choices), region, path) {
-        first_answer_gives_failover_shares(answer, choices, at, region, down)
+      if is_path(:failover(branches), region, path) {
+        first_answer_gives_failover_shares(answer, branches, at, region, down)
       }
     }
 
@@ -225,12 +229,12 @@ fn failover_shares(choices: Choices, path: [Step], down: Set<Text>) -> Shares {
 
   prove every region: Text {
     every site: Text {
-      if serves(:failover(choices), region, down, site) {
-        answers(:failover(choices), region, down)
+      if serves(:failover(branches), region, down, site) {
+        answers(:failover(branches), region, down)
       }
     }
   } by {
-    served_region_has_answer(:failover(choices), region, down, site)
+    served_region_has_answer(:failover(branches), region, down, site)
   }
 
   Shares.no_answer()
@@ -249,7 +253,7 @@ pub fn Policy.add_reachable_sites(self, path: [Step], edit found: Set<Text>) {
 
   match self {
     :site(site) => found.add(site)
-    :split(branches) => {
+    :split(branches) | :failover(branches) => {
       positions = branches.index.serving(path)
       proof skipped_branches_have_nothing(branches, path, positions)
       for done, at in positions {
@@ -259,7 +263,7 @@ pub fn Policy.add_reachable_sites(self, path: [Step], edit found: Set<Text>) {
               found.has(site)
                 == ((old found).has(site) or any earlier, branch in branches.list {
                   positions[..done].has(earlier)
-                    and branch.millionths > 0
+                    and not @drains(branch)
                     and can_reach(branch.policy, region, site)
                 })
             }
@@ -267,27 +271,9 @@ pub fn Policy.add_reachable_sites(self, path: [Step], edit found: Set<Text>) {
         }
 
         branch = branches.list[at]
-        if branch.millionths > 0 {
+        if not @drains(branch) {
           branch.policy.add_reachable_sites(path_below(path, at), edit found)
         }
-      }
-    }
-    :failover(choices) => {
-      positions = choices.index.serving(path)
-      proof skipped_choices_have_nothing(choices, path, positions)
-      for done, at in positions {
-        invariant every region: Text {
-          every site: Text {
-            if is_path(self, region, path) {
-              found.has(site)
-                == ((old found).has(site) or any earlier, choice in choices.list {
-                  positions[..done].has(earlier) and can_reach(choice, region, site)
-                })
-            }
-          }
-        }
-
-        choices.list[at].add_reachable_sites(path_below(path, at), edit found)
       }
     }
     :by_region(rules) => {
@@ -296,6 +282,8 @@ pub fn Policy.add_reachable_sites(self, path: [Step], edit found: Set<Text>) {
     }
   }
 }
+
+fn Policy.drains(self, branch: Branch) -> Bool { self is :split(_) and branch.millionths == 0 }
 
 // The two regions can reach the same sites, and get the same shares whichever sites are down.
 pub spec fn treats_alike(policy: Policy, a: Str, b: Str) -> Bool {

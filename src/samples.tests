@@ -3,7 +3,7 @@ import json
 import random
 import ./fraction { nat }
 import ./input { Amount, Loads }
-import ./policy { Branch, Branches, Choices, Policy, Rule, Rules }
+import ./policy { Branch, Branches, Policy, Rule, Rules }
 import ./shares { Shares }
 
 // With so few names, a random policy often uses the same one in several places.
@@ -24,7 +24,9 @@ pub fn split(percentages: [(Int, Policy)]) -> Policy {
   :split(Branches.of(branches))
 }
 
-pub fn failover(choices: [Policy]) -> Policy { :failover(Choices.of(copy choices)) }
+pub fn failover(choices: [Policy]) -> Policy {
+  :failover(Branches.of(choices.map(policy => Branch { policy })))
+}
 
 pub fn by_region(region: Str, policy: Policy, otherwise: Policy? = none) -> Policy {
   var rules: List<Rule> = [Rule { regions: set_of([region]), policy }]
@@ -127,8 +129,8 @@ fn policy_json(policy: Policy) -> Text {
 
       `{"split": [` + written.join(", ") + "]}"
     }
-    :failover(choices) =>
-      `{"failover": [` + choices.list.map(choice => policy_json(choice)).join(", ") + "]}"
+    :failover(branches) =>
+      `{"failover": [` + branches.list.map(branch => policy_json(branch.policy)).join(", ") + "]}"
     :by_region(rules) => {
       var written = List<Text>(), otherwise = ""
       for rule in rules.list {

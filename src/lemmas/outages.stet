@@ -44,17 +44,17 @@ pub proof fn outage_keeps_serving_site(
     } by {
       outage_keeps_serving_site(branch.policy, region, down, more, site)
     }
-    :failover(choices) => {
-      prove every choice in choices.list {
-        if serves(choice, region, down, site) { serves(choice, region, more, site) }
+    :failover(branches) => {
+      prove every branch in branches.list {
+        if serves(branch.policy, region, down, site) { serves(branch.policy, region, more, site) }
       } by {
-        outage_keeps_serving_site(choice, region, down, more, site)
+        outage_keeps_serving_site(branch.policy, region, down, more, site)
       }
 
-      prove every choice in choices.list {
-        if answers(choice, region, more) { answers(choice, region, down) }
+      prove every branch in branches.list {
+        if answers(branch.policy, region, more) { answers(branch.policy, region, down) }
       } by {
-        recovery_keeps_answer(choice, region, more, down)
+        recovery_keeps_answer(branch.policy, region, more, down)
       }
     }
     :by_region(rules) => prove every rule in rules.list {
@@ -89,24 +89,24 @@ pub proof fn idle_outage_keeps_sites(policy: Policy, region: Str, down: Set<Text
     } by {
       idle_outage_keeps_sites(branch.policy, region, down, site)
     }
-    :failover(choices) => {
-      prove every choice in choices.list {
-        if answers(choice, region, down) { answers(choice, region, Set()) }
+    :failover(branches) => {
+      prove every branch in branches.list {
+        if answers(branch.policy, region, down) { answers(branch.policy, region, Set()) }
       } by {
-        recovery_keeps_answer(choice, region, down, Set())
+        recovery_keeps_answer(branch.policy, region, down, Set())
       }
 
-      prove every at, choice in choices.list {
-        if every earlier in 0..at { not answers(choices.list[earlier], region, Set()) } {
-          serves(choice, region, down, site) == serves(choice, region, Set(), site)
-            and answers(choice, region, down) == answers(choice, region, Set())
+      prove every at, branch in branches.list {
+        if every earlier in 0..at { not answers(branches.list[earlier].policy, region, Set()) } {
+          serves(branch.policy, region, down, site) == serves(branch.policy, region, Set(), site)
+            and answers(branch.policy, region, down) == answers(branch.policy, region, Set())
         }
       } by {
-        idle_outage_keeps_sites(choice, region, down, site)
+        idle_outage_keeps_sites(branch.policy, region, down, site)
       }
 
-      if choices.list.find_where(choice => answers(choice, region, Set())) is some(first) {
-        prove answers(choices.list[first], region, down)
+      if branches.list.find_where(branch => answers(branch.policy, region, Set())) is some(first) {
+        prove answers(branches.list[first].policy, region, down)
       }
     }
     :by_region(rules) => prove every at, rule in rules.list {
@@ -137,16 +137,16 @@ pub proof fn idle_outage_keeps_shares(policy: Policy, region: Str, down: Set<Tex
         }
       }
     }
-    :failover(choices) => {
-      prove every choice in choices.list {
-        if answers(choice, region, down) { answers(choice, region, Set()) }
+    :failover(branches) => {
+      prove every branch in branches.list {
+        if answers(branch.policy, region, down) { answers(branch.policy, region, Set()) }
       } by {
-        recovery_keeps_answer(choice, region, down, Set())
+        recovery_keeps_answer(branch.policy, region, down, Set())
       }
 
-      if choices.list.find_where(choice => answers(choice, region, Set())) is some(first) {
-        idle_outage_keeps_sites(choices.list[first], region, down, site)
-        idle_outage_keeps_shares(choices.list[first], region, down, site)
+      if branches.list.find_where(branch => answers(branch.policy, region, Set())) is some(first) {
+        idle_outage_keeps_sites(branches.list[first].policy, region, down, site)
+        idle_outage_keeps_shares(branches.list[first].policy, region, down, site)
       }
     }
     :by_region(rules) => if deciding_rule(rules.list, region) is some(at) {

@@ -21,8 +21,9 @@ pub proof fn same_path_treats_alike(policy: Policy, a: Str, b: Str, path: [Step]
 spec fn meet_same_rules(policy: Policy, a: Str, b: Str) -> Bool {
   match policy {
     :site(_) => true
-    :split(branches) => every branch in branches.list { meet_same_rules(branch.policy, a, b) }
-    :failover(choices) => every choice in choices.list { meet_same_rules(choice, a, b) }
+    :split(branches) | :failover(branches) => every branch in branches.list {
+      meet_same_rules(branch.policy, a, b)
+    }
     :by_region(rules) => {
       if deciding_rule(rules.list, a) != deciding_rule(rules.list, b) { return false }
       at = deciding_rule(rules.list, a) else return true
@@ -37,15 +38,10 @@ proof fn path_shows_rules(policy: Policy, a: Str, b: Str, path: [Step]) {
 
   match policy {
     :site(_) => {}
-    :split(branches) => prove every at, branch in branches.list {
+    :split(branches) | :failover(branches) => prove every at, branch in branches.list {
       meet_same_rules(branch.policy, a, b)
     } by {
       path_shows_rules(branch.policy, a, b, steps_below(path, at))
-    }
-    :failover(choices) => prove every at, choice in choices.list {
-      meet_same_rules(choice, a, b)
-    } by {
-      path_shows_rules(choice, a, b, steps_below(path, at))
     }
     :by_region(rules) => if deciding_rule(rules.list, a) is some(at) {
       path_shows_rules(rules.list[at].policy, a, b, steps_below(path, at))
@@ -61,21 +57,15 @@ proof fn same_rules_give_same_answer(policy: Policy, a: Str, b: Str, down: Set<T
 
   match policy {
     :site(_) => {}
-    :split(branches) => {
+    :split(branches) | :failover(branches) => {
       prove every branch in branches.list {
         answers(branch.policy, a, down) == answers(branch.policy, b, down)
           and can_reach(branch.policy, a, site) == can_reach(branch.policy, b, site)
+          and share(branch.policy, a, down, site) == share(branch.policy, b, down, site)
           and branch_term(branch, a, down, site) == branch_term(branch, b, down, site)
       } by {
         same_rules_give_same_answer(branch.policy, a, b, down, site)
       }
-    }
-    :failover(choices) => prove every choice in choices.list {
-      answers(choice, a, down) == answers(choice, b, down)
-        and can_reach(choice, a, site) == can_reach(choice, b, site)
-        and share(choice, a, down, site) == share(choice, b, down, site)
-    } by {
-      same_rules_give_same_answer(choice, a, b, down, site)
     }
     :by_region(rules) => if deciding_rule(rules.list, a) is some(at) {
       same_rules_give_same_answer(rules.list[at].policy, a, b, down, site)

@@ -1,4 +1,4 @@
-// Why nothing is missed by visiting only the choices and branches that the index gives.
+// Why nothing is missed by visiting only the branches that the index gives.
 part of policy
 
 proof fn unlisted_region_has_empty_path(policy: Policy, region: Str) {
@@ -6,15 +6,10 @@ proof fn unlisted_region_has_empty_path(policy: Policy, region: Str) {
 
   match policy {
     :site(_) => {}
-    :split(branches) => prove every branch in branches.list {
+    :split(branches) | :failover(branches) => prove every branch in branches.list {
       lists_region(branch.policy, region) or is_path(branch.policy, region, [])
     } by {
       unlisted_region_has_empty_path(branch.policy, region)
-    }
-    :failover(choices) => prove every choice in choices.list {
-      lists_region(choice, region) or is_path(choice, region, [])
-    } by {
-      unlisted_region_has_empty_path(choice, region)
     }
     :by_region(rules) => {
       prove (rules.by_name.get(region) else rules.for_others) == deciding_rule(rules.list, region)
@@ -39,15 +34,10 @@ proof fn empty_path_leads_nowhere(policy: Policy, region: Str) {
 
   match policy {
     :site(_) => {}
-    :split(branches) => prove every branch in branches.list {
+    :split(branches) | :failover(branches) => prove every branch in branches.list {
       has_nothing_for(branch.policy, region)
     } by {
       empty_path_leads_nowhere(branch.policy, region)
-    }
-    :failover(choices) => prove every choice in choices.list {
-      has_nothing_for(choice, region)
-    } by {
-      empty_path_leads_nowhere(choice, region)
     }
     :by_region(rules) => if deciding_rule(rules.list, region) is some(at) {
       empty_path_leads_nowhere(rules.list[at].policy, region)
@@ -59,28 +49,13 @@ proof fn skipped_branches_have_nothing(branches: Branches, path: [Step], positio
   require branches.index.is_served_by(positions, path)
   claim every region: Text {
     every at, branch in branches.list {
-      if is_path(:split(branches), region, path) and not positions.has(at) {
+      if leads_through(branches, region, path) and not positions.has(at) {
         has_nothing_for(branch.policy, region)
       }
     }
   } by {
-    if is_path(:split(branches), region, path) and not positions.has(at) {
+    if leads_through(branches, region, path) and not positions.has(at) {
       empty_path_leads_nowhere(branch.policy, region)
-    }
-  }
-}
-
-proof fn skipped_choices_have_nothing(choices: Choices, path: [Step], positions: [Size]) {
-  require choices.index.is_served_by(positions, path)
-  claim every region: Text {
-    every at, choice in choices.list {
-      if is_path(:failover(choices), region, path) and not positions.has(at) {
-        has_nothing_for(choice, region)
-      }
-    }
-  } by {
-    if is_path(:failover(choices), region, path) and not positions.has(at) {
-      empty_path_leads_nowhere(choice, region)
     }
   }
 }
@@ -144,23 +119,24 @@ proof fn blend_gives_split_shares(
 
 proof fn first_answer_gives_failover_shares(
   answer: Shares,
-  choices: Choices,
+  branches: Branches,
   at: Int,
   region: Str,
   down: Set<Text>,
 ) {
-  require 0 <= at < choices.list.size, not answer.is_empty()
-  require are_shares(answer, choices.list[at], region, down)
-  require every earlier in 0..at { not answers(choices.list[earlier], region, down) }
-  claim are_shares(answer, :failover(choices), region, down)
+  require 0 <= at < branches.list.size, not answer.is_empty()
+  require are_shares(answer, branches.list[at].policy, region, down)
+  require every earlier in 0..at { not answers(branches.list[earlier].policy, region, down) }
+  claim are_shares(answer, :failover(branches), region, down)
 
   prove every site: Text {
-    serves(:failover(choices), region, down, site) == serves(choices.list[at], region, down, site)
+    serves(:failover(branches), region, down, site)
+      == serves(branches.list[at].policy, region, down, site)
   } by {
-    prove every choice in choices.list {
-      if serves(choice, region, down, site) { answers(choice, region, down) }
+    prove every branch in branches.list {
+      if serves(branch.policy, region, down, site) { answers(branch.policy, region, down) }
     } by {
-      served_region_has_answer(choice, region, down, site)
+      served_region_has_answer(branch.policy, region, down, site)
     }
   }
 }
