@@ -1,5 +1,31 @@
-// Finds the few branches that concern a region, since there may be one for every region.
+// Finds the few rules or branches that concern a region, since there may be one for every region.
 part of policy
+
+// The rules of one choice by region. `first_listed_in` has the position of the rule that decides
+// for each listed region, and `otherwise` that of the first rule that covers them all.
+pub type Rules { pub readonly list: List<Rule>, first_listed_in: Map<Text, Size>, otherwise: Size? }
+  claim every region: Text {
+    (@first_listed_in.get(region) else @otherwise) == deciding_rule(@list, region)
+  }
+
+pub fn Rules.of(take list: List<Rule>) -> Rules {
+  claim identical(result.list, list)
+
+  var first_listed_in = Map<Text, Size>(), otherwise: Size? = none
+  for at, rule in list {
+    if otherwise is not none { break }
+    if rule.regions is some(regions) {
+      for region in regions { _ = first_listed_in.get_or_insert(region, at) }
+    } else {
+      otherwise = at
+    }
+  }
+
+  Rules { list, first_listed_in, otherwise }
+}
+
+// Returns the position of the first rule that covers the region.
+fn Rules.find(self, region: Str) -> Size? { @first_listed_in.get(region) else @otherwise }
 
 pub type Branches { pub readonly list: List<Branch>, index: Index }
   claim every at, branch in @list { @index.covers(at, branch.policy) }
@@ -111,7 +137,8 @@ fn Policy.name_count(self) -> Int {
     :site(_) => 0
     :split(branches) | :failover(branches) =>
       branches.list.sum(branch => branch.policy.name_count())
-    :by_region(rules) => rules.by_name.size + rules.list.sum(rule => rule.policy.name_count())
+    :by_region(rules) =>
+      rules.first_listed_in.size + rules.list.sum(rule => rule.policy.name_count())
   }
 }
 
@@ -126,7 +153,7 @@ fn Policy.add_names(self, edit names: Set<Text>) {
       branch.policy.add_names(edit names)
     }
     :by_region(rules) => {
-      for region, _ in rules.by_name { names.add(region) }
+      for region, _ in rules.first_listed_in { names.add(region) }
       for rule in rules.list { rule.policy.add_names(edit names) }
     }
   }
@@ -138,7 +165,7 @@ spec fn lists_region(policy: Policy, region: Str) -> Bool {
     :split(branches) | :failover(branches) => any branch in branches.list {
       lists_region(branch.policy, region)
     }
-    :by_region(rules) => rules.by_name.has(region)
+    :by_region(rules) => rules.first_listed_in.has(region)
       or any rule in rules.list { lists_region(rule.policy, region) }
   }
 }
@@ -150,7 +177,7 @@ fn Policy.serves_others(self) -> Bool {
   match self {
     :site(_) => true
     :split(branches) | :failover(branches) => not branches.index.for_others.is_empty()
-    :by_region(rules) => rules.for_others is some(at) and rules.list[at].policy.serves_others()
+    :by_region(rules) => rules.otherwise is some(at) and rules.list[at].policy.serves_others()
   }
 }
 
@@ -161,7 +188,7 @@ spec fn serves_others(policy: Policy) -> Bool {
       serves_others(branch.policy)
     }
     :by_region(rules) => any at, rule in rules.list {
-      rules.for_others == at and serves_others(rule.policy)
+      rules.otherwise == at and serves_others(rule.policy)
     }
   }
 }

@@ -18,7 +18,7 @@ pub fn Policy.path(self, region: Str) -> List<Step> {
       below = rules.list[at].policy.path(region)
 
       // `otherwise` needs no step of its own, since it's taken wherever there is none.
-      if rules.for_others == at and below.is_empty() { [] } else { [Step { at, below }] }
+      if rules.otherwise == at and below.is_empty() { [] } else { [Step { at, below }] }
     }
   }
 }
@@ -67,7 +67,7 @@ fn path_below(path: [Step], at: Int) -> [Step] {
 }
 
 // Returns the position of the rule that decides for the regions on this path.
-fn Rules.taken(self, path: [Step]) -> Size? { path.first()?.at else @for_others }
+fn Rules.taken(self, path: [Step]) -> Size? { path.first()?.at else @otherwise }
 
 // The path leads to the rule that decides for the region, at each choice by region that it meets.
 pub spec fn is_path(policy: Policy, region: Str, path: [Step]) -> Bool {
@@ -78,7 +78,7 @@ pub spec fn is_path(policy: Policy, region: Str, path: [Step]) -> Bool {
     }
     :by_region(rules) => {
       deciding = deciding_rule(rules.list, region)
-      (path.first()?.at else rules.for_others) == deciding
+      (path.first()?.at else rules.otherwise) == deciding
         and if deciding is some(at) {
           is_path(rules.list[at].policy, region, steps_below(path, at))
         }
