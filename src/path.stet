@@ -8,7 +8,7 @@ part of policy
 pub data Step { at: Size, below: List<Step> }
 
 pub fn Policy.path(self, region: Str) -> List<Step> {
-  claim is_path(self, region, result)
+  claim is_path(self, region, result), has_no_spare_steps(self, result)
 
   match self {
     :site(_) => []
@@ -25,6 +25,7 @@ pub fn Policy.path(self, region: Str) -> List<Step> {
 
 fn path_through(branches: Branches, region: Str) -> List<Step> {
   claim is_ordered(result), leads_through(branches, region, result)
+  claim every step in result { is_needed(step, branches) }
 
   positions = branches.index.listing(region)
   prove every at, branch in branches.list {
@@ -36,6 +37,7 @@ fn path_through(branches: Branches, region: Str) -> List<Step> {
   var path = List<Step>()
   for done, at in positions {
     invariant is_ordered(path), every step in path { positions[..done].has(step.at) }
+    invariant every step in path { is_needed(step, branches) }
     invariant every earlier, branch in branches.list {
       if positions[..done].has(earlier) {
         is_path(branch.policy, region, steps_below(path, earlier))
@@ -50,7 +52,11 @@ fn path_through(branches: Branches, region: Str) -> List<Step> {
 
 fn add_step(edit path: List<Step>, at: Size, take below: List<Step>) {
   proved require is_ordered(path), every step in path { step.at < at }
-  claim is_ordered(path), every step in path { step.at == at or (old path).has(step) }
+  claim is_ordered(path)
+  claim every step in path {
+    (old path).has(step) or (step.at == at and step.below == old below and step.below.size > 0)
+  }
+
   claim every other: Int {
     steps_below(path, other) == if other == at { old below } else { steps_below(old path, other) }
   }
@@ -88,6 +94,25 @@ pub spec fn is_path(policy: Policy, region: Str, path: [Step]) -> Bool {
 
 spec fn leads_through(branches: Branches, region: Str, path: [Step]) -> Bool {
   every at, branch in branches.list { is_path(branch.policy, region, steps_below(path, at)) }
+}
+
+// Each step leads to a rule that lists the region, so there's only one way to write a path.
+pub spec fn has_no_spare_steps(policy: Policy, path: [Step]) -> Bool {
+  match policy {
+    :site(_) => path.is_empty()
+    :split(branches) | :failover(branches) => every step in path { is_needed(step, branches) }
+    :by_region(rules) => path.size <= 1 and every step in path {
+      step.at < rules.list.size
+        and (step.at != rules.otherwise or step.below.size > 0)
+        and has_no_spare_steps(rules.list[step.at].policy, step.below)
+    }
+  }
+}
+
+spec fn is_needed(step: Step, branches: Branches) -> Bool {
+  step.at < branches.list.size
+    and step.below.size > 0
+    and has_no_spare_steps(branches.list[step.at].policy, step.below)
 }
 
 spec fn is_ordered(path: [Step]) -> Bool {

@@ -114,3 +114,18 @@ pub spec fn treats_alike(policy: Policy, a: Str, b: Str) -> Bool {
       every site: Text { share(policy, a, down, site) == share(policy, b, down, site) }
     }
 }
+
+// The same rule decides for both regions, at each choice by region that they meet.
+pub spec fn meet_same_rules(policy: Policy, a: Str, b: Str) -> Bool {
+  match policy {
+    :site(_) => true
+    :split(branches) | :failover(branches) => every branch in branches.list {
+      meet_same_rules(branch.policy, a, b)
+    }
+    :by_region(rules) => {
+      if deciding_rule(rules.list, a) != deciding_rule(rules.list, b) { return false }
+      at = deciding_rule(rules.list, a) else return true
+      meet_same_rules(rules.list[at].policy, a, b)
+    }
+  }
+}

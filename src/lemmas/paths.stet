@@ -1,5 +1,48 @@
-// Why one region can stand for all that take its path.
+// Why regions share a path just when they meet the same rules, and one can then stand for them all.
 part of policy
+
+pub proof fn paths_are_equal_just_for_same_rules(policy: Policy, a: Str, b: Str) {
+  claim if policy.path(a) returns of_a and policy.path(b) returns of_b {
+    (of_a == of_b) == meet_same_rules(policy, a, b)
+  }
+
+  if policy.path(a) returns of_a and policy.path(b) returns of_b {
+    if of_a == of_b { path_shows_rules(policy, a, b, of_a) }
+    if meet_same_rules(policy, a, b) { same_rules_give_same_path(policy, a, b, of_a, of_b) }
+  }
+}
+
+pub proof fn same_rules_give_same_path(policy: Policy, a: Str, b: Str, of_a: [Step], of_b: [Step]) {
+  require meet_same_rules(policy, a, b), is_path(policy, a, of_a), is_path(policy, b, of_b)
+  require has_no_spare_steps(policy, of_a), has_no_spare_steps(policy, of_b)
+  claim of_a == of_b
+
+  match policy {
+    :site(_) => {}
+    :split(branches) | :failover(branches) => {
+      prove every step in of_a { steps_below(of_a, step.at) == step.below }
+      prove every step in of_b { steps_below(of_b, step.at) == step.below }
+      prove every at, branch in branches.list {
+        steps_below(of_a, at) == steps_below(of_b, at)
+      } by {
+        same_rules_give_same_path(branch.policy, a, b, steps_below(of_a, at), steps_below(of_b, at))
+      }
+
+      prove every step in of_a { of_b.has(step) }
+      prove every step in of_b { of_a.has(step) }
+      same_members_sorted(of_a, of_b, (x, y) => x.at < y.at)
+    }
+    :by_region(rules) => if deciding_rule(rules.list, a) is some(at) {
+      same_rules_give_same_path(
+        rules.list[at].policy,
+        a,
+        b,
+        steps_below(of_a, at),
+        steps_below(of_b, at),
+      )
+    }
+  }
+}
 
 pub proof fn same_path_treats_alike(policy: Policy, a: Str, b: Str, path: [Step]) {
   require is_path(policy, a, path), is_path(policy, b, path)
@@ -14,21 +57,6 @@ pub proof fn same_path_treats_alike(policy: Policy, a: Str, b: Str, path: [Step]
 
   prove every site: Text { can_reach(policy, a, site) == can_reach(policy, b, site) } by {
     same_rules_give_same_answer(policy, a, b, Set(), site)
-  }
-}
-
-// The same rule decides for both regions, at each choice by region that they meet.
-spec fn meet_same_rules(policy: Policy, a: Str, b: Str) -> Bool {
-  match policy {
-    :site(_) => true
-    :split(branches) | :failover(branches) => every branch in branches.list {
-      meet_same_rules(branch.policy, a, b)
-    }
-    :by_region(rules) => {
-      if deciding_rule(rules.list, a) != deciding_rule(rules.list, b) { return false }
-      at = deciding_rule(rules.list, a) else return true
-      meet_same_rules(rules.list[at].policy, a, b)
-    }
   }
 }
 
