@@ -1,7 +1,5 @@
 import ./model
-import ./samples { by_region, failover, set_of, site, split }
-
-type SmallLimit = Int where 1 <= it <= 30
+import ./samples { SmallLimit, by_region, failover, set_of, site, split }
 
 fn groups_of(old_policy: Policy, limit: SmallLimit = 20) -> List<Group> {
   groups(old_policy, records.convert(old_policy, samples.regions, limit))
@@ -43,7 +41,7 @@ test "a third choice is dropped, but a drained site was never there" {
 }
 
 test "a dropped site is reachable and unlisted, and no single outage uses it" (seed: u64) {
-  sample = failover([samples.random_policy(seed), site("a")])
+  sample = samples.convertible_policy(seed)
   for group in groups_of(sample) {
     dropped = group.dropped_sites(sample)
     for region in group.regions {
@@ -57,13 +55,14 @@ test "a dropped site is reachable and unlisted, and no single outage uses it" (s
   }
 }
 
-fn is_near(exact: Fraction, expected: F64) -> Bool {
+// The tolerance is absolute, since a difference between two shares may be nearly nothing.
+fn is_near_share(exact: Fraction, expected: F64) -> Bool {
   (F64(exact.of(1_000_000_000_000)) / 1e12 - expected).abs() < 1e-11
 }
 
 // This also tries the regions that another stands for, and the outages that a report skips.
 test "every region in every outage matches the plain models" (seed: u64, limit: SmallLimit) {
-  sample = failover([samples.random_policy(seed), site("a")])
+  sample = samples.convertible_policy(seed)
   found = groups_of(sample, limit)
   expect found.flat_map(group => group.regions).sorted() == samples.regions.sorted()
   for group in found {
@@ -90,13 +89,13 @@ fn expect_as_modeled(
     after = model.chance_in_lists(new_lists, down, name)
     differences += (before - after).abs()
     if outcome.changes.first_where(change => change.site == name) is some(change) {
-      expect is_near(change.before, before) and is_near(change.after, after)
-      expect is_near(change.gain(), max(after - before, 0.0))
-      expect is_near(change.loss(), max(before - after, 0.0))
+      expect is_near_share(change.before, before) and is_near_share(change.after, after)
+      expect is_near_share(change.gain(), max(after - before, 0.0))
+      expect is_near_share(change.loss(), max(before - after, 0.0))
     } else {
       expect before == 0.0 and after == 0.0
     }
   }
 
-  expect is_near(outcome.moved, differences / 2.0)
+  expect is_near_share(outcome.moved, differences / 2.0)
 }

@@ -6,7 +6,8 @@ fn demand_for(old_policy: Policy, traffic: Map<Text, Amount>) -> Demand {
   Demand.of(old_policy, records.convert(old_policy, traffic.keys(), 20), traffic)
 }
 
-fn is_near(found: Fraction, expected: F64) -> Bool {
+// The tolerance is relative, since a load may be anything from nothing to trillions.
+fn is_near_load(found: Fraction, expected: F64) -> Bool {
   value =
     found.numerator.to_integer().divide_to_float(found.denominator.to_integer()) else return false
   (value - expected).abs() <= expected * 1e-12
@@ -27,7 +28,7 @@ test "a load is the sum of traffic times share, and no traffic is lost" (
   seed: u64,
   amounts: [Amount; 3],
 ) {
-  sample = failover([samples.random_policy(seed), site("a")])
+  sample = samples.convertible_policy(seed)
   traffic = samples.loads_of(amounts, []).traffic
   demand = demand_for(sample, traffic)
   for lost_site in samples.situations() {
@@ -41,7 +42,8 @@ test "a load is the sum of traffic times share, and no traffic is lost" (
         after += F64(amount) * model.chance_in_lists(new_lists, down, name)
       }
 
-      expect is_near(found.loads[at].before, before) and is_near(found.loads[at].after, after)
+      expect is_near_load(found.loads[at].before, before)
+        and is_near_load(found.loads[at].after, after)
     }
 
     total = amounts.sum(amount => Int(amount))
@@ -55,7 +57,7 @@ test "a region with no answer adds nothing to the other regions' sites" {
   demand = demand_for(regional, Map.of_pairs([("east", 70), ("west", 5)]))
   found = demand.situation(regional, ["a", "b"], "a")
   expect found.unanswered == 70
-  expect found.loads[0].after.is_zero() and is_near(found.loads[1].after, 5.0)
+  expect found.loads[0].after.is_zero() and is_near_load(found.loads[1].after, 5.0)
 }
 
 test "with no traffic at all, every load is zero" {

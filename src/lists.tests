@@ -1,7 +1,5 @@
 import ./model
-import ./samples { by_region, failover, ratio, set_of, site, split }
-
-type SmallLimit = Int where 1 <= it <= 30
+import ./samples { SmallLimit, by_region, failover, ratio, set_of, site, split }
 
 fn describe(old_policy: Policy, region: Str = "east") -> Text {
   lists = flatten(old_policy, old_policy.path(region), 20)

@@ -9,9 +9,7 @@ import ./merge_cases
 import ./model
 import ./policy { Policy }
 import ./report_cases
-import ./samples
-
-type SmallLimit = Int where 1 <= it <= 30
+import ./samples { SmallLimit }
 
 const example: Str = embed "../examples/cdn.json"
 const example_report: Str = embed "../examples/cdn.txt"

@@ -27,7 +27,7 @@ test "regions with different backups stay apart" {
 }
 
 test "any policy that answers every region is converted" (seed: u64) {
-  sample = failover([samples.random_policy(seed), site("a")])
+  sample = samples.convertible_policy(seed)
   records = convert(sample, samples.regions, 20)
   expect records.flat_map(record => record.regions).sorted() == samples.regions.sorted()
 }

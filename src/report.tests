@@ -93,6 +93,6 @@ test "a large group is shortened only in the outage table" {
 }
 
 test "any policy can be reported on" (seed: u64, details: Bool) {
-  sample = failover([samples.random_policy(seed), site("a")])
+  sample = samples.convertible_policy(seed)
   expect report_on(sample, ["east", "west", "north"], details).starts_with("Records\n")
 }

@@ -10,6 +10,9 @@ import ./shares { Shares }
 pub const sites: List<Text> = ["a", "b", "c", "d", "e"]
 pub const regions: List<Text> = ["east", "west", "north"]
 
+// The search for weights takes time in proportion to their limit.
+pub type SmallLimit = Int where 1 <= it <= 30
+
 // Normal conditions, and then each site's outage.
 pub fn situations() -> List<Text?> {
   var lost_sites: List<Text?> = [none]
@@ -74,6 +77,10 @@ pub fn random_policy(seed: u64) -> Policy {
   var rng = random.new(seed)
   grow(edit rng, 4)
 }
+
+// A random policy often leaves a region with no answer, and is then refused. This one never is,
+// since a last site stands by for every region.
+pub fn convertible_policy(seed: u64) -> Policy { failover([random_policy(seed), site("a")]) }
 
 fn grow(edit rng: random.Rng, depth: Int) -> Policy {
   match if depth == 0 { 0 } else { rng.below(6) } {

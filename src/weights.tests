@@ -1,6 +1,5 @@
-import ./samples { shares_of }
+import ./samples { SmallLimit, shares_of }
 
-type SmallLimit = Int where 1 <= it <= 30
 type SmallPart = Int where 1 <= it <= 30
 type Part = Int where 1 <= it <= 1_000_000
 

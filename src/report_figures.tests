@@ -1,16 +1,17 @@
 // These tests read the report as an operator would, and compare each figure with the plain models.
-import ./lists { Lists, flatten }
+import ./input { Network }
+import ./lists { flatten }
+import ./migration { prepare }
 import ./model
 import ./policy { Policy }
-import ./samples { failover, set_of, site }
-
-type SmallLimit = Int where 1 <= it <= 30
+import ./samples { SmallLimit, set_of }
+import ./weights { Weight }
 
 // A random policy, and the sections of its detailed report.
 data Trial { policy: Policy, limit: Weight, sections: List<Text> }
 
 fn Trial.new(seed: u64, limit: Weight) -> Trial {
-  policy = failover([samples.random_policy(seed), site("a")])
+  policy = samples.convertible_policy(seed)
   network = Network { sites: Set.of(samples.sites), regions: Set.of(samples.regions), policy }
   printed = prepare(network, limit, true).report
 
