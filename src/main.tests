@@ -4,18 +4,18 @@ import server/scenarios {
   CommandResult, check_all_or_nothing, read_file, run_command, start_command, write_file,
 }
 
-import ./cases { Case }
-import ./merge_cases
+import ./command/case { expect_report, run_case }
+import ./command/loads { swamped_canary }
 import ./model
 import ./policy { Policy }
 import ./report_cases
 import ./samples { SmallLimit }
 
-const example: Str = embed "../examples/cdn.json"
-const example_report: Str = embed "../examples/cdn.txt"
-const example_loads: Str = embed "../examples/loads.json"
+pub const example: Str = embed "../examples/cdn.json"
+pub const example_report: Str = embed "../examples/cdn.txt"
+pub const example_loads: Str = embed "../examples/loads.json"
 
-fn with_tool(scene: fn()) {
+pub fn with_tool(scene: fn()) {
   scenarios.run(
     main,
     autostart: false,
@@ -24,7 +24,7 @@ fn with_tool(scene: fn()) {
   )
 }
 
-fn refusal(exit_code: u8, message: Str) -> CommandResult {
+pub fn refusal(exit_code: u8, message: Str) -> CommandResult {
   CommandResult { exit_code, stderr: "flatten-policy: {message}\n" }
 }
 
@@ -201,27 +201,6 @@ test "a failing disk doesn't let --out overwrite the policy" with scenarios {
   })
 }
 
-test "the loads follow the usual report, and don't change the records" with scenarios {
-  with_tool(() => {
-    options = each("", "--details", "--max-weight 50")
-    plain = run_command("cdn.json -o plain.json {options}")
-    checked = run_command("cdn.json -o out.json --loads loads.json {options}")
-    expect checked.exit_code == 0 and checked.stdout.starts_with("{plain.stdout}\nSite loads\n")
-    expect read_file("out.json") == read_file("plain.json")
-  })
-}
-
-test "loads that can't be used leave the old records alone" with scenarios {
-  with_tool(() => {
-    write_file("typo.json", example_loads.replace("sfo", "sfx"))
-    expect run_command("cdn.json -o out.json --loads typo.json")
-      == refusal(1, "--loads: capacity.sfx: isn't one of the sites")
-    expect run_command("cdn.json -o out.json --loads x")
-      == refusal(2, `"x": no such file or folder`)
-    expect read_file("out.json") == "old"
-  })
-}
-
 test "--out can't overwrite the loads, even with a failing disk" with scenarios {
   with_tool(() => {
     command = "cdn.json --loads loads.json -o ./loads.json"
@@ -231,122 +210,11 @@ test "--out can't overwrite the loads, even with a failing disk" with scenarios 
   })
 }
 
-test "an added overload is refused after the whole report, unless it's allowed" with scenarios {
-  with_tool(() => {
-    write_file("tight.json", example_loads.replace(`"canary": 200`, `"canary": 100`))
-    refused = run_command("cdn.json --loads tight.json {each("", "-o out.json", "-o new.json")}")
-    expect refused.exit_code == 4 and refused.stderr.contains("add or worsen an overload")
-    expect refused.stdout.ends_with("  The new records add or worsen 2 overloads.\n")
-    expect read_file("out.json") == "old" and read_file("new.json") is none
-
-    expect run_command("cdn.json --loads tight.json -o out.json --allow-overload")
-      == CommandResult { stdout: refused.stdout }
-    expect run_command("cdn.json -o plain.json").exit_code == 0
-    expect read_file("out.json") == read_file("plain.json")
-  })
-}
-
 test "--allow-overload needs --loads" with scenarios {
   with_tool(() => {
     refused = run_command("cdn.json -o out.json --allow-overload")
     expect refused.exit_code == 2 and refused.stderr.contains("--allow-overload needs --loads")
     expect refused.stdout == "" and read_file("out.json") == "old"
-  })
-}
-
-fn run_case(given: Case, options: Str = "") -> CommandResult {
-  write_file("policy.json", given.policy)
-  write_file("loads.json", given.loads)
-  run_command("policy.json --loads loads.json {options}")
-}
-
-fn expect_refused(result: CommandResult, report: Str) {
-  expect result.stdout == report
-  expect result.exit_code == 4 and result.stderr.contains("overload")
-}
-
-fn expect_saved_as_without_loads() {
-  expect run_command("policy.json --out plain.json").exit_code == 0
-  expect read_file("records.json") == read_file("plain.json")
-}
-
-test "records that would swamp a canary are only saved if that's allowed" with scenarios {
-  with_tool(() => {
-    given = cases.swamped_canary
-    expect_refused(run_case(given, "--out records.json"), given.report)
-    expect read_file("records.json") is none
-    expect run_case(given, "--out records.json --allow-overload")
-      == CommandResult { stdout: given.report }
-    expect_saved_as_without_loads()
-  })
-}
-
-test "records that fill a site exactly, or worsen no overload, are saved" with scenarios {
-  with_tool(() => {
-    given = each(cases.exactly_full, cases.already_overloaded)
-    expect run_case(given) == CommandResult { stdout: given.report }
-    expect run_case(given, "--out records.json") == CommandResult { stdout: given.report }
-    expect_saved_as_without_loads()
-  })
-}
-
-test "an excess too small for the figures is still refused" with scenarios {
-  with_tool(() => {
-    expect_refused(run_case(cases.tiny_excess, "--max-weight 5"), cases.tiny_excess.report)
-    expect_refused(run_case(cases.largest_amounts), cases.largest_amounts.report)
-  })
-}
-
-test "a site with no capacity is named, and allowing overloads doesn't unprotect the loads"
-    with scenarios {
-  with_tool(() => {
-    given = cases.swamped_canary
-    expect run_case(Case { ..given, loads: given.loads.replace(`"iad": 2400, `, "") })
-      == refusal(1, "--loads: capacity.iad: is missing")
-    expect run_case(given, "--out ./loads.json --allow-overload")
-      == refusal(2, "--out would overwrite the loads")
-  })
-}
-
-fn expect_report(given: Case, options: Str) {
-  write_file("policy.json", given.policy)
-  expect run_command("policy.json {options}") == CommandResult { stdout: given.report }
-}
-
-test "records that are just close enough are merged, and saved that way" with scenarios {
-  expected = `
-    {"records": [
-      {
-        "regions": ["de", "nl", "be"],
-        "primary": [{"site": "ams", "weight": 7}, {"site": "fra", "weight": 3}],
-        "backup": []
-      },
-      {"regions": ["us"], "primary": [{"site": "nyc", "weight": 1}], "backup": []}
-    ]}
-    `
-  with_tool(() => {
-    expect_report(merge_cases.just_within, "--merge-within 5 --out records.json")
-    expect json.equals(read_file("records.json") else "", expected)
-  })
-}
-
-test "the records are counted even if none is merged" with scenarios {
-  with_tool(() => expect_report(merge_cases.just_beyond, "--merge-within 4.9999"))
-}
-
-test "a record joins the first kept one whose lists are both close" with scenarios {
-  with_tool(() => {
-    expect_report(merge_cases.first_kept_record, "--merge-within 5 --max-weight 100")
-    expect_report(merge_cases.distant_backup, "--merge-within 10")
-  })
-}
-
-test "an overload that only merging adds is refused" with scenarios {
-  with_tool(() => {
-    given = merge_cases.added_overload
-    expect_refused(run_case(given, "--merge-within 5 --out records.json"), given.report)
-    expect read_file("records.json") is none
-    expect run_case(given).exit_code == 0
   })
 }
 
@@ -373,7 +241,7 @@ fn expect_repeat_refused(arguments: Str, option: Str) {
 test "a second --loads or --out doesn't replace the first" with scenarios {
   with_tool(() => {
     peak = `{"traffic": {"us": 2200}, "capacity": {"nyc": 2600, "iad": 2400, "sea": 200}}`
-    write_file("policy.json", cases.swamped_canary.policy.replace(`"br", `, ""))
+    write_file("policy.json", swamped_canary.policy.replace(`"br", `, ""))
     write_file("peak.json", peak)
     write_file("night.json", peak.replace("2200", "100"))
     expect run_command("policy.json --loads peak.json").exit_code == 4

@@ -1,5 +1,5 @@
 // Policies from the owner, each with the report that it must give.
-import ./cases { Case }
+import ./command/case { Case }
 
 pub const only_differs_normally = Case {
   policy: `

@@ -1,7 +1,47 @@
-// Policies from the owner, each with the report that --merge-within must give.
-import ./cases { Case }
+// What --merge-within does to the records and the report.
+import json
+import server/scenarios { read_file }
+import ../main { with_tool }
+import ./case { Case, expect_refused, expect_report, run_case }
 
-pub const just_within = Case {
+test "records that are just close enough are merged, and saved that way" with scenarios {
+  expected = `
+    {"records": [
+      {
+        "regions": ["de", "nl", "be"],
+        "primary": [{"site": "ams", "weight": 7}, {"site": "fra", "weight": 3}],
+        "backup": []
+      },
+      {"regions": ["us"], "primary": [{"site": "nyc", "weight": 1}], "backup": []}
+    ]}
+    `
+  with_tool(() => {
+    expect_report(just_within, "--merge-within 5 --out records.json")
+    expect json.equals(read_file("records.json") else "", expected)
+  })
+}
+
+test "the records are counted even if none is merged" with scenarios {
+  with_tool(() => expect_report(just_beyond, "--merge-within 4.9999"))
+}
+
+test "a record joins the first kept one whose lists are both close" with scenarios {
+  with_tool(() => {
+    expect_report(first_kept_record, "--merge-within 5 --max-weight 100")
+    expect_report(distant_backup, "--merge-within 10")
+  })
+}
+
+test "an overload that only merging adds is refused" with scenarios {
+  with_tool(() => {
+    given = added_overload
+    expect_refused(run_case(given, "--merge-within 5 --out records.json"), given.report)
+    expect read_file("records.json") is none
+    expect run_case(given).exit_code == 0
+  })
+}
+
+const just_within = Case {
   policy: `
     {"sites": ["ams", "fra", "nyc"], "regions": ["de", "us", "nl", "be"], "policy": {"by_region":
       [{"regions": ["de", "be"], "to": {"split": [{"percent": 70, "to": "ams"}, {"percent": 30,
@@ -40,7 +80,7 @@ pub const just_within = Case {
     """,
 }
 
-pub const just_beyond = Case {
+const just_beyond = Case {
   policy: just_within.policy,
   report: """
     Records
@@ -77,7 +117,7 @@ pub const just_beyond = Case {
     """,
 }
 
-pub const first_kept_record = Case {
+const first_kept_record = Case {
   policy: `
     {"sites": ["ams", "fra"], "regions": ["p", "q", "r", "s", "t"], "policy": {"by_region":
       [{"regions": ["p"], "to": {"split": [{"percent": 52, "to": "ams"}, {"percent": 48, "to":
@@ -131,7 +171,7 @@ pub const first_kept_record = Case {
     """,
 }
 
-pub const distant_backup = Case {
+const distant_backup = Case {
   policy: `
     {"sites": ["ams", "fra", "lon", "par"], "regions": ["de", "nl", "be"], "policy": {"by_region":
       [{"regions": ["de"], "to": {"failover": [{"split": [{"percent": 50, "to": "ams"}, {"percent":
@@ -183,7 +223,7 @@ pub const distant_backup = Case {
     """,
 }
 
-pub const added_overload = Case {
+const added_overload = Case {
   policy: `
     {"sites": ["ams", "fra"], "regions": ["de", "nl"], "policy": {"by_region": [{"regions": ["de"],
       "to": {"split": [{"percent": 75, "to": "ams"}, {"percent": 25, "to": "fra"}]}}, {"regions":

@@ -1,5 +1,86 @@
-// Policies and loads from the owner, each with the report that it must give.
-pub data Case { policy: Str, loads: Str = "", report: Str }
+// What --loads adds to the report, and which records it refuses.
+import server/scenarios { CommandResult, read_file, run_command, write_file }
+import ../main { example_loads, refusal, with_tool }
+import ./case { Case, expect_refused, run_case }
+
+test "the loads follow the usual report, and don't change the records" with scenarios {
+  with_tool(() => {
+    options = each("", "--details", "--max-weight 50")
+    plain = run_command("cdn.json -o plain.json {options}")
+    checked = run_command("cdn.json -o out.json --loads loads.json {options}")
+    expect checked.exit_code == 0 and checked.stdout.starts_with("{plain.stdout}\nSite loads\n")
+    expect read_file("out.json") == read_file("plain.json")
+  })
+}
+
+test "loads that can't be used leave the old records alone" with scenarios {
+  with_tool(() => {
+    write_file("typo.json", example_loads.replace("sfo", "sfx"))
+    expect run_command("cdn.json -o out.json --loads typo.json")
+      == refusal(1, "--loads: capacity.sfx: isn't one of the sites")
+    expect run_command("cdn.json -o out.json --loads x")
+      == refusal(2, `"x": no such file or folder`)
+    expect read_file("out.json") == "old"
+  })
+}
+
+test "an added overload is refused after the whole report, unless it's allowed" with scenarios {
+  with_tool(() => {
+    write_file("tight.json", example_loads.replace(`"canary": 200`, `"canary": 100`))
+    refused = run_command("cdn.json --loads tight.json {each("", "-o out.json", "-o new.json")}")
+    expect refused.exit_code == 4 and refused.stderr.contains("add or worsen an overload")
+    expect refused.stdout.ends_with("  The new records add or worsen 2 overloads.\n")
+    expect read_file("out.json") == "old" and read_file("new.json") is none
+
+    expect run_command("cdn.json --loads tight.json -o out.json --allow-overload")
+      == CommandResult { stdout: refused.stdout }
+    expect run_command("cdn.json -o plain.json").exit_code == 0
+    expect read_file("out.json") == read_file("plain.json")
+  })
+}
+
+fn expect_saved_as_without_loads() {
+  expect run_command("policy.json --out plain.json").exit_code == 0
+  expect read_file("records.json") == read_file("plain.json")
+}
+
+test "records that would swamp a canary are only saved if that's allowed" with scenarios {
+  with_tool(() => {
+    given = swamped_canary
+    expect_refused(run_case(given, "--out records.json"), given.report)
+    expect read_file("records.json") is none
+    expect run_case(given, "--out records.json --allow-overload")
+      == CommandResult { stdout: given.report }
+    expect_saved_as_without_loads()
+  })
+}
+
+test "records that fill a site exactly, or worsen no overload, are saved" with scenarios {
+  with_tool(() => {
+    given = each(exactly_full, already_overloaded)
+    expect run_case(given) == CommandResult { stdout: given.report }
+    expect run_case(given, "--out records.json") == CommandResult { stdout: given.report }
+    expect_saved_as_without_loads()
+  })
+}
+
+test "an excess too small for the figures is still refused" with scenarios {
+  with_tool(() => {
+    expect_refused(run_case(tiny_excess, "--max-weight 5"), tiny_excess.report)
+    expect_refused(run_case(largest_amounts), largest_amounts.report)
+  })
+}
+
+test "a site with no capacity is named, and allowing overloads doesn't unprotect the loads"
+    with scenarios {
+  with_tool(() => {
+    given = swamped_canary
+    expect run_case(Case { ..given, loads: given.loads.replace(`"iad": 2400, `, "") })
+      == refusal(1, "--loads: capacity.iad: is missing")
+    expect run_case(given, "--out ./loads.json --allow-overload")
+      == refusal(2, "--out would overwrite the loads")
+  })
+}
 
 pub const swamped_canary = Case {
   policy: `
@@ -41,7 +122,7 @@ pub const swamped_canary = Case {
     """,
 }
 
-pub const exactly_full = Case {
+const exactly_full = Case {
   policy: `
     {"sites": ["a", "b", "c", "x"], "regions": ["r1", "r2", "r3", "uk", "idle"],
       "policy": {"by_region": [{"regions": ["r1", "r2", "r3"], "to": {"split": [{"percent": 25,
@@ -99,7 +180,7 @@ pub const exactly_full = Case {
     """,
 }
 
-pub const already_overloaded = Case {
+const already_overloaded = Case {
   policy: `
     {"sites": ["fra", "ams", "par", "lon"], "regions": ["de", "uk"],
       "policy": {"by_region": [{"regions": ["de"], "to": {"split": [{"percent": 60,
@@ -154,7 +235,7 @@ pub const already_overloaded = Case {
     """,
 }
 
-pub const tiny_excess = Case {
+const tiny_excess = Case {
   policy: `
     {"sites": ["a", "b", "c"], "regions": ["west", "east"],
       "policy": {"split": [{"percent": 33.3333, "to": "a"}, {"percent": 33.3333, "to": "b"},
@@ -202,7 +283,7 @@ pub const tiny_excess = Case {
     """,
 }
 
-pub const largest_amounts = Case {
+const largest_amounts = Case {
   policy: `
     {"sites": ["a", "b", "c"], "regions": ["p", "q"], "policy": {"by_region": [{"regions": ["p"],
       "to": {"failover": [{"split": [{"percent": 50, "to": "a"}, {"percent": 50, "to": "b"}]},
