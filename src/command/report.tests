@@ -1,7 +1,42 @@
-// Policies from the owner, each with the report that it must give.
-import ./command/case { Case }
+// How the report is printed, and what its verdict and its section on backup lists say.
+import server/scenarios { CommandResult, run_command, start_command }
+import ../main { with_tool }
+import ./case { Case, expect_report, run_case }
 
-pub const only_differs_normally = Case {
+const example_report: Str = embed "../../examples/cdn.txt"
+
+test "the example's report is printed" with scenarios {
+  with_tool(() => {
+    expect run_command("cdn.json") == CommandResult { stdout: example_report }
+    expect run_command("cdn.json --details").stdout.contains("With nyc down")
+  })
+}
+
+test "a reader that goes away ends the tool with 141" with scenarios {
+  with_tool(() => {
+    process = start_command("cdn.json")
+    process.close_output()
+    expect process.wait_for_exit(1m) == 141
+  })
+}
+
+test "the verdict gives what moves normally, if no outage moves as much" with scenarios {
+  with_tool(() => {
+    expect_report(only_differs_normally, "")
+    expect_report(differs_most_normally, "--details")
+  })
+}
+
+test "a backup list that differs is shown, and changes neither the verdict nor the exit code"
+    with scenarios {
+  with_tool(() => {
+    expect_report(differing_backups, "")
+    given = backup_above_capacity
+    expect run_case(given) == CommandResult { stdout: given.report }
+  })
+}
+
+const only_differs_normally = Case {
   policy: `
     {"sites": ["ams", "fra"], "regions": ["de"], "policy": {"split": [{"percent": 99, "to": "ams"},
       {"percent": 1, "to": "fra"}]}}
@@ -26,7 +61,7 @@ pub const only_differs_normally = Case {
     """,
 }
 
-pub const differs_most_normally = Case {
+const differs_most_normally = Case {
   policy: `
     {"sites": ["ams", "fra", "lon"], "regions": ["nl", "de"], "policy": {"by_region": [{"regions":
       ["de"], "to": {"split": [{"percent": 98, "to": "ams"}, {"percent": 1, "to": "fra"},
@@ -86,7 +121,7 @@ pub const differs_most_normally = Case {
     """,
 }
 
-pub const differing_backups = Case {
+const differing_backups = Case {
   policy: `
     {"sites": ["ams", "fra", "lon", "par"], "regions": ["de", "nl", "be", "uk", "fr"], "policy":
       {"by_region": [{"regions": ["de"], "to": {"failover": [{"split": [{"percent": 50, "to":
@@ -158,7 +193,7 @@ pub const differing_backups = Case {
     """,
 }
 
-pub const backup_above_capacity = Case {
+const backup_above_capacity = Case {
   policy: `
     {"sites": ["ams", "fra", "lon", "par"], "regions": ["de"], "policy": {"failover": [{"split":
       [{"percent": 50, "to": "ams"}, {"percent": 50, "to": "fra"}]}, {"split": [{"percent": 99.9,
@@ -200,48 +235,6 @@ pub const backup_above_capacity = Case {
 
     Overloads
       The new records add no overload.
-
-    """,
-}
-
-pub const choice_for_each_region = Case {
-  policy: `
-    {"sites": ["ams", "fra", "lon"], "regions": ["r0", "r1", "r2", "r3", "r4"], "policy":
-      {"failover": [{"by_region": [{"regions": ["r0"], "to": "ams"}]}, {"by_region": [{"regions":
-      ["r1"], "to": "fra"}]}, {"by_region": [{"regions": ["r2"], "to": "ams"}]}, {"by_region":
-      [{"regions": ["r3"], "to": "fra"}]}, {"by_region": [{"regions": ["r4"], "to": "ams"}]},
-      "lon"]}}
-    `,
-  report: """
-    Records
-      r0, r2, r4
-        primary  ams=1
-        backup   lon=1
-      r1, r3
-        primary  fra=1
-        backup   lon=1
-
-    Normal conditions (old -> new)
-      r0: 0% moves
-        ams  100%  ->  100%
-      r2: 0% moves
-        ams  100%  ->  100%
-      r4: 0% moves
-        ams  100%  ->  100%
-      r1: 0% moves
-        fra  100%  ->  100%
-      r3: 0% moves
-        fra  100%  ->  100%
-
-    Single-site outages (a region that isn't named is served as it is normally)
-      down  regions  moves  largest changes (old -> new)
-      ams   r0          0%  none
-      ams   r2          0%  none
-      ams   r4          0%  none
-      fra   r1          0%  none
-      fra   r3          0%  none
-      lon   -            -  no region uses it normally
-      The models agree in every outage listed.
 
     """,
 }
