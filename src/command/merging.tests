@@ -32,6 +32,10 @@ test "a record joins the first kept one whose lists are both close" with scenari
   })
 }
 
+test "even at 100, only records with the same sites are merged" with scenarios {
+  with_tool(() => expect_report(different_sites, "--merge-within 100"))
+}
+
 test "an overload that only merging adds is refused" with scenarios {
   with_tool(() => {
     given = added_overload
@@ -219,6 +223,55 @@ const distant_backup = Case {
       be: 10.00% moves
         lon  60.00%  ->  50.00%
         par  40.00%  ->  50.00%
+
+    """,
+}
+
+const different_sites = Case {
+  policy: `
+    {"sites": ["ams", "fra", "lon"], "regions": ["de", "nl", "be", "fr"], "policy": {"by_region":
+      [{"regions": ["de"], "to": {"split": [{"percent": 95, "to": "ams"}, {"percent": 5, "to":
+      "fra"}]}}, {"regions": ["nl"], "to": "ams"}, {"regions": ["be"], "to": {"failover": [{"split":
+      [{"percent": 95, "to": "ams"}, {"percent": 5, "to": "fra"}]}, "lon"]}}, {"regions": ["fr"],
+      "to": {"split": [{"percent": 5, "to": "ams"}, {"percent": 95, "to": "fra"}]}}]}}
+    `,
+  report: """
+    Records
+      de, fr
+        primary  ams=19 fra=1
+        backup   (empty)
+      nl
+        primary  ams=1
+        backup   (empty)
+      be
+        primary  ams=19 fra=1
+        backup   lon=1
+      Records before merging: 4. After: 3.
+
+    Normal conditions (old -> new)
+      de: 0% moves
+        ams  95.00%  ->  95.00%
+        fra   5.00%  ->   5.00%
+      fr: 90.00% moves
+        ams   5.00%  ->  95.00%
+        fra  95.00%  ->   5.00%
+      nl: 0% moves
+        ams  100%  ->  100%
+      be: 0% moves
+        ams  95.00%  ->  95.00%
+        fra   5.00%  ->   5.00%
+
+    Single-site outages (a region that isn't named is served as it is normally)
+      down  regions  moves  largest changes (old -> new)
+      ams   de          0%  none
+      ams   fr          0%  none
+      ams   nl          0%  no answer in either model
+      ams   be          0%  none
+      fra   de          0%  none
+      fra   fr          0%  none
+      fra   be          0%  none
+      lon   -            -  no region uses it normally
+      At worst, 90.00% moves, for fr with every site healthy.
 
     """,
 }

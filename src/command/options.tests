@@ -57,6 +57,14 @@ test "a second --loads or --out doesn't replace the first" with scenarios {
   })
 }
 
+test "a repeated flag is refused, and nothing is saved" with scenarios {
+  with_tool(() => {
+    write_file("policy.json", `{"sites": ["ams"], "regions": ["de"], "policy": "ams"}`)
+    expect_repeat_refused("policy.json --details --out records.json --details", "--details")
+    expect read_file("records.json") is none
+  })
+}
+
 // Returns the ways to write the option on one line of the help, with the long name first.
 fn spellings(help_line: Str) -> List<Text> {
   words = help_line.trim().cut_text("  ").0.replace(",", "").words().map(word => copy word)

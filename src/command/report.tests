@@ -27,6 +27,10 @@ test "the verdict gives what moves normally, if no outage moves as much" with sc
   })
 }
 
+test "the verdict names an outage that moves just as much as normal conditions" with scenarios {
+  with_tool(() => expect_report(tie_with_outage, ""))
+}
+
 test "a backup list that differs is shown, and changes neither the verdict nor the exit code"
     with scenarios {
   with_tool(() => {
@@ -117,6 +121,44 @@ const differs_most_normally = Case {
       lon   nl       3.75%  ams 98.99% -> 95.24%, fra 1.01% -> 4.76%
       lon   de       3.75%  ams 98.99% -> 95.24%, fra 1.01% -> 4.76%
       At worst, 7.09% moves, for nl with every site healthy.
+
+    """,
+}
+
+const tie_with_outage = Case {
+  policy: `
+    {"sites": ["ams", "fra", "lon"], "regions": ["de", "uk"], "policy": {"by_region": [{"regions":
+      ["de"], "to": {"split": [{"percent": 99, "to": "ams"}, {"percent": 1, "to": "fra"}]}},
+      {"regions": ["uk"], "to": {"failover": ["lon", {"split": [{"percent": 99, "to": "ams"},
+      {"percent": 1, "to": "fra"}]}]}}]}}
+    `,
+  report: """
+    Records
+      de
+        primary  ams=20 fra=1
+        backup   (empty)
+      uk
+        primary  lon=1
+        backup   ams=20 fra=1
+
+    Normal conditions (old -> new)
+      de: 3.76% moves
+        ams  99.00%  ->  95.24%
+        fra   1.00%  ->   4.76%
+      uk: 0% moves
+        lon  100%  ->  100%
+
+    Single-site outages (a region that isn't named is served as it is normally)
+      down  regions  moves  largest changes (old -> new)
+      ams   de          0%  none
+      fra   de          0%  none
+      lon   uk       3.76%  ams 99.00% -> 95.24%, fra 1.00% -> 4.76%
+      At worst, 3.76% moves, for uk with lon down.
+
+    Backup lists that differ (with every primary site down, old -> new)
+      uk: 3.76% moves
+        ams  99.00%  ->  95.24%
+        fra   1.00%  ->   4.76%
 
     """,
 }
