@@ -5,85 +5,75 @@ speed doesn't matter."""
 import sys
 
 sys.dont_write_bytecode = True
-from usage import measure
+from policies import by_region, even_split, failover, names, own_rules, shared_rules
+from program import run, write_policy
 
 FEW, MANY = 2_500, 50_000
 # Time that's in proportion is 20 times as long for MANY, and quadratic time up to 400 times.
 MAX_RATIO = 3 * MANY / FEW
 MAX_KILOBYTES_PER_REGION = 20
 POOL = 37  # Three choices among this many sites can give every region a record of its own.
-SITES = [f"s{n}" for n in range(3 * POOL)]
+SITES = names("s", 3 * POOL)
 
 
-def by_region(count, rule_of, policy_of):
-    members = {}
-    for n in range(count):
-        members.setdefault(rule_of(n), []).append(f"r{n}")
-    return {"by_region": [{"regions": regions, "to": policy_of(rule)}
-                          for rule, regions in members.items()]}
+def one_rule_for_all(regions):
+    return by_region([(regions, SITES[0])])
 
 
-def one_rule_for_all(count):
-    return by_region(count, lambda n: 0, lambda rule: SITES[0])
+def many_rules_one_record(regions):
+    return by_region(own_rules(dict.fromkeys(regions, SITES[0])))
 
 
-def many_rules_one_record(count):
-    return by_region(count, lambda n: n, lambda rule: SITES[0])
+def many_rules_before_otherwise(regions):
+    listed = regions[:len(regions) // 2]
+    return by_region(own_rules(dict.fromkeys(listed, SITES[0])), otherwise=SITES[1])
 
 
-def many_rules_before_otherwise(count):
-    return by_region(count // 2, lambda n: n, lambda rule: SITES[0]) | {"otherwise": SITES[1]}
-
-
-def few_rules_many_records(count):
+def few_rules_many_records(regions):
     def choice(digit):
-        return by_region(count, lambda n: n // POOL**digit % POOL,
-                         lambda rule: SITES[digit * POOL + rule])
-    standbys = [{"percent": 50, "to": choice(digit)} for digit in (1, 2)]
-    return {"failover": [choice(0), {"split": standbys}]}
+        return by_region(shared_rules({region: SITES[digit * POOL + n // POOL**digit % POOL]
+                                       for n, region in enumerate(regions)}))
+    return failover([choice(0), even_split([choice(1), choice(2)])])
 
 
-def own_choices(count):
+def own_choices(regions):
     """Each has an answer for just one region."""
-    return [{"by_region": [{"regions": [f"r{n}"], "to": SITES[n % 2]}]} for n in range(count)]
+    return [by_region([([region], SITES[n % 2])]) for n, region in enumerate(regions)]
 
 
-def even_split(policies):
-    return {"split": [{"percent": 100 / len(policies), "to": policy} for policy in policies]}
+def choice_for_each(regions):
+    return failover(own_choices(regions) + [SITES[2]])
 
 
-def choice_for_each(count):
-    return {"failover": own_choices(count) + [SITES[2]]}
+def standby_for_each(regions):
+    return failover([SITES[2]] + own_choices(regions))
 
 
-def standby_for_each(count):
-    return {"failover": [SITES[2]] + own_choices(count)}
+def branch_for_each(regions):
+    return even_split(own_choices(regions))
 
 
-def branch_for_each(count):
-    return even_split(own_choices(count))
+def wrapped_choice_for_each(regions):
+    return failover(even_split([failover([choice])]) for choice in own_choices(regions))
 
 
-def wrapped_choice_for_each(count):
-    return {"failover": [even_split([{"failover": [choice]}]) for choice in own_choices(count)]}
-
-
-def choices_in_tens(count):
-    level = own_choices(count)
+def choices_in_tens(regions):
+    level = own_choices(regions)
     while len(level) > 1:
-        level = [{"failover": level[n:n + 10]} for n in range(0, len(level), 10)]
+        level = [failover(level[n:n + 10]) for n in range(0, len(level), 10)]
     return level[0]
 
 
-def choices_under_otherwise(count):
-    return by_region(1, lambda n: 0, lambda rule: SITES[0]) | {"otherwise": choice_for_each(count)}
+def choices_under_otherwise(regions):
+    return by_region([(regions[:1], SITES[0])], otherwise=choice_for_each(regions))
 
 
 def seconds(shape, count, *options):
-    regions = [f"r{n}" for n in range(count)]
-    usage = measure({"sites": SITES, "regions": regions, "policy": shape(count)}, *options)
-    assert usage.kilobytes <= MAX_KILOBYTES_PER_REGION * MANY, (shape.__name__, usage)
-    return usage.seconds
+    regions = names("r", count)
+    write_policy(SITES, regions, shape(regions))
+    result = run(*options)
+    assert result.kilobytes <= MAX_KILOBYTES_PER_REGION * MANY, (shape.__name__, result.kilobytes)
+    return result.seconds
 
 
 ratios = {}

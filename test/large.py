@@ -1,35 +1,28 @@
 #!/usr/bin/env python3
 """Runs the built program on a large network, on a great many regions and on the deepest policy that
 it accepts, and checks the written records and the printed outage table against an exact model."""
-import json
 import math
-import os
 import random
 import re
-import subprocess
 import sys
 from fractions import Fraction
 
 sys.dont_write_bytecode = True
 from exact import moved, new_shares, normalized, old_shares, percent_text
+from policies import by_region, failover, names, own_rules, random_split, rising_split
+from program import run, saved_records, write_policy
 
 sys.setrecursionlimit(10_000)
 rng = random.Random(1)
-SITES = [f"s{n}" for n in range(400)]
+SITES = names("s", 400)
 MAX_WEIGHT = 20
 MAX_SECONDS = 30
 
 
-def split(policies):
-    cuts = [0] + sorted(rng.sample(range(1, 1_000_000), len(policies) - 1)) + [1_000_000]
-    return {"split": [{"percent": (high - low) / 10_000, "to": policy}
-                      for low, high, policy in zip(cuts, cuts[1:], policies)]}
-
-
 def pools():
-    near = [{"failover": [split(rng.sample(SITES, rng.randint(1, 6))), rng.choice(SITES)]}
+    near = [failover([random_split(rng, rng.sample(SITES, rng.randint(1, 6))), rng.choice(SITES)])
             for _ in range(5)]
-    return {"failover": [split(near), split(rng.sample(SITES, 4))]}
+    return failover([random_split(rng, near), random_split(rng, rng.sample(SITES, 4))])
 
 
 def check_list(entries, shares):
@@ -44,19 +37,14 @@ def check_list(entries, shares):
 
 
 def convert(regions, policy, *options, sites=SITES):
-    with open("policy.json", "w") as file:
-        json.dump({"sites": sites, "regions": regions, "policy": policy}, file)
-    command = [os.environ["PROGRAM"], "policy.json", "--out", "records.json", *options]
-    report = subprocess.run(command, check=True, stdout=subprocess.PIPE, text=True,
-                            timeout=MAX_SECONDS).stdout
-    with open("records.json") as file:
-        return json.load(file)["records"], report
+    write_policy(sites, regions, policy)
+    report = run(*options, max_seconds=MAX_SECONDS).report
+    return saved_records(), report
 
 
 def check_large_network():
-    policies = {f"r{n}": pools() for n in range(250)}
-    rules = [{"regions": [region], "to": policy} for region, policy in policies.items()]
-    records, report = convert(list(policies), {"by_region": rules})
+    policies = {region: pools() for region in names("r", 250)}
+    records, report = convert(policies, by_region(own_rules(policies)))
     assert [record["regions"] for record in records] == [[region] for region in policies]
 
     expected_rows = []
@@ -75,16 +63,16 @@ def check_large_network():
 def check_deepest_policy():
     policy = SITES[0]
     for level in range(333):
-        policy = split([policy, SITES[level % 20]])
+        policy = random_split(rng, [policy, SITES[level % 20]])
     [record], _ = convert(["everywhere"], policy)
     check_list(record["primary"], old_shares(policy, set()))
 
 
 def check_many_regions():
-    regions = [f"r{n}" for n in range(60_000)]
+    regions = names("r", 60_000)
     pairs = [rng.sample(SITES, 2) for _ in regions]
-    rules = [{"regions": [region], "to": {"failover": pair}} for region, pair in zip(regions, pairs)]
-    records, _ = convert(regions, {"by_region": rules})
+    rules = [([region], failover(pair)) for region, pair in zip(regions, pairs)]
+    records, _ = convert(regions, by_region(rules))
 
     expected = {}
     for region, pair in zip(regions, pairs):
@@ -96,8 +84,8 @@ def check_many_regions():
 
 
 def check_regions_that_share_a_policy():
-    policy = {"split": [{"percent": (505 + 10 * n) / 1000, "to": SITES[n]} for n in range(100)]}
-    regions = [f"r{n}" for n in range(40_000)]
+    policy = rising_split(SITES[:100])
+    regions = names("r", 40_000)
     [alone], _ = convert(regions[:1], policy, "--max-weight", "255")
     records, _ = convert(regions, policy, "--max-weight", "255")
     assert records == [alone | {"regions": regions}]
@@ -105,15 +93,15 @@ def check_regions_that_share_a_policy():
     # With a higher limit, the shares fit exactly.
     _, report = convert(regions[:2000], policy, "--max-weight", "1000", sites=SITES[:100])
     weights = sorted((SITES[n], 101 + 2 * n) for n in range(100))
-    names = ", ".join(regions[:2000])
+    listed = ", ".join(regions[:2000])
     assert report.splitlines() == [
         "Records",
-        f"  {names}",
+        f"  {listed}",
         "    primary  " + " ".join(f"{site}={weight}" for site, weight in weights),
         "    backup   (empty)",
         "",
         "Normal conditions (old -> new)",
-        f"  {names}: 0% moves",
+        f"  {listed}: 0% moves",
         *(f"    {site:3}  {share}  ->  {share}" for site, weight in weights
           for share in [percent_text(Fraction(weight, 20_000))]),
         "",
@@ -125,11 +113,11 @@ def check_regions_that_share_a_policy():
 
 
 def check_choice_for_each_region():
-    regions = [f"r{n}" for n in range(40_000)]
-    rules = [{"regions": [region], "to": SITES[n % 2]} for n, region in enumerate(regions)]
-    choices = [{"by_region": [rule]} for rule in rules]
-    assert (convert(regions, {"failover": choices + [SITES[2]]})
-            == convert(regions, {"failover": [{"by_region": rules}, SITES[2]]}))
+    regions = names("r", 40_000)
+    rules = [([region], SITES[n % 2]) for n, region in enumerate(regions)]
+    choices = [by_region([rule]) for rule in rules]
+    assert (convert(regions, failover(choices + [SITES[2]]))
+            == convert(regions, failover([by_region(rules), SITES[2]])))
 
 
 check_large_network()

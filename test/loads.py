@@ -1,42 +1,18 @@
 #!/usr/bin/env python3
 """Runs the built program with --loads, on many small networks and on large ones, and checks the
 sections on loads, the exit code and what's saved against an exact model."""
-import json
 import math
-import os
 import random
-import subprocess
 import sys
 from collections import Counter
-from pathlib import Path
 
 sys.dont_write_bytecode = True
 from exact import new_shares, old_shares
+from policies import by_region, failover, names, random_split, shared_rules
+from program import RECORDS, run, saved_records, write_loads, write_policy
 
 rng = random.Random(1)
 MAX_AMOUNT = 10**12
-MAX_SECONDS = 60
-RECORDS = Path("records.json")
-
-
-def run(*options):
-    command = [os.environ["PROGRAM"], "policy.json", "--out", RECORDS, *options]
-    return subprocess.run(command, capture_output=True, text=True, timeout=MAX_SECONDS)
-
-
-def write_inputs(policy, traffic, capacity):
-    Path("policy.json").write_text(
-        json.dumps({"sites": list(capacity), "regions": list(traffic), "policy": policy}))
-    Path("loads.json").write_text(
-        json.dumps({"traffic": traffic, "capacity": capacity}, sort_keys=True))
-
-
-def by_region(policies):
-    """Regions with equal policies share a rule."""
-    rules = {}
-    for region, policy in policies.items():
-        rules.setdefault(json.dumps(policy), {"regions": [], "to": policy})["regions"].append(region)
-    return {"by_region": list(rules.values())}
 
 
 def table(rows, alignments):
@@ -97,12 +73,11 @@ def overloads_section(situations, capacity):
 
 
 def check(policies, traffic, sites, *options):
-    """Returns the exit code. Each capacity is at or next to one of the site's own loads."""
-    write_inputs(by_region(policies), traffic, dict.fromkeys(sites, 0))
+    """Returns whether it was refused. Each capacity is at or next to one of the site's own loads."""
+    write_policy(sites, traffic, by_region(shared_rules(policies)))
     plain = run(*options)
-    assert plain.returncode == 0, plain.stderr
     saved = RECORDS.read_text()
-    lists = {region: it for it in json.loads(saved)["records"] for region in it["regions"]}
+    lists = {region: it for it in saved_records() for region in it["regions"]}
     situations = [Situation(down, policies, lists, traffic) for down in [[]] + [[it] for it in sites]]
 
     capacity = {}
@@ -110,87 +85,84 @@ def check(policies, traffic, sites, *options):
         loads = [model[site] for it in situations for model in (it.old, it.new)]
         load = rng.choice([rng.choice(loads), max(loads)])
         capacity[site] = min(rng.choice([math.floor, math.ceil])(load), MAX_AMOUNT)
-    write_inputs(by_region(policies), traffic, capacity)
-    report = (plain.stdout + loads_section(situations, capacity) + unanswered_section(situations)
+    write_loads(traffic, capacity)
+    report = (plain.report + loads_section(situations, capacity) + unanswered_section(situations)
               + overloads_section(situations, capacity))
     is_harmful = any(it.new[site] > max(it.old[site], capacity[site])
                      for it in situations for site in sites)
 
     RECORDS.write_text("old")
-    checked = run("--loads", "loads.json", *options)
-    assert checked.stdout == report, (policies, traffic, capacity, checked, report)
-    assert (checked.returncode, RECORDS.read_text()) == ((4, "old") if is_harmful else (0, saved))
+    checked = run("--loads", "loads.json", *options, exit_code=4 if is_harmful else 0)
+    assert checked.report == report, (policies, traffic, capacity, checked, report)
+    assert RECORDS.read_text() == ("old" if is_harmful else saved)
     allowed = run("--loads", "loads.json", "--allow-overload", *options)
-    assert (allowed.returncode, allowed.stdout, RECORDS.read_text()) == (0, report, saved)
-    return checked.returncode
-
-
-def split(policies, step=1):
-    cuts = [0] + sorted(rng.sample(range(step, 10**6, step), len(policies) - 1)) + [10**6]
-    return {"split": [{"percent": (high - low) / 10_000, "to": policy}
-                      for low, high, policy in zip(cuts, cuts[1:], policies)]}
+    assert (allowed.report, RECORDS.read_text()) == (report, saved)
+    return is_harmful
 
 
 def random_policy(sites, depth):
     if depth == 0 or rng.random() < 0.2:
         return rng.choice(sites)
     parts = [random_policy(sites, depth - 1) for _ in range(rng.randint(1, 3))]
-    return rng.choice([{"failover": parts}, split(parts), split(parts, step=250_000)])
+    return rng.choice([failover(parts), random_split(rng, parts), random_split(rng, parts, 250_000)])
 
 
 def check_small_networks():
-    codes = Counter()
+    refused = Counter()
     for _ in range(300):
         sites = rng.sample(["a", "b", "c", "d", "far-away"], rng.randint(1, 5))
         regions = rng.sample(["p", "q", "r", "s", "t", "u"], rng.randint(1, 6))
         choices = [random_policy(sites, 3) for _ in range(3)]
         # One policy has another's shares by a different path, so regions tie across groups.
-        choices.append({"failover": [choices[0]]})
+        choices.append(failover([choices[0]]))
         amounts = rng.choice([[0, 1, 2], [600], range(1000), [1, MAX_AMOUNT]])
-        codes[check({region: rng.choice(choices) for region in regions},
-                    {region: rng.choice(amounts) for region in regions},
-                    sites, "--max-weight", rng.choice(["1", "3", "20"]))] += 1
-    assert min(codes[0], codes[4]) > 50, codes
+        refused[check({region: rng.choice(choices) for region in regions},
+                      {region: rng.choice(amounts) for region in regions},
+                      sites, "--max-weight", rng.choice(["1", "3", "20"]))] += 1
+    assert min(refused[True], refused[False]) > 50, refused
 
 
-SITES = [f"s{n}" for n in range(100)]
-REGIONS = [f"r{n}" for n in range(250)]
+SITES = names("s", 100)
+REGIONS = names("r", 250)
 
 
 def check_large_network():
-    policies = {region: split([random_policy(SITES, 2) for _ in range(3)]) for region in REGIONS}
+    policies = {region: random_split(rng, [random_policy(SITES, 2) for _ in range(3)])
+                for region in REGIONS}
     check(policies, {region: rng.randint(0, MAX_AMOUNT // 10) for region in REGIONS}, SITES)
 
 
 def check_every_region_using_every_site():
     """The model would take minutes, so this checks the time and the old normal loads."""
-    policies = {region: split(SITES) for region in REGIONS}
+    policies = {region: random_split(rng, SITES) for region in REGIONS}
     traffic = {region: rng.randint(0, MAX_AMOUNT) for region in REGIONS}
-    write_inputs(by_region(policies), traffic, dict.fromkeys(SITES, 0))
-    checked = run("--loads", "loads.json")
+    write_policy(SITES, REGIONS, by_region(shared_rules(policies)))
+    write_loads(traffic, dict.fromkeys(SITES, 0))
+    report = run("--loads", "loads.json", exit_code=4).report
     loads = Counter()
     for region, policy in policies.items():
         loads.update({site: traffic[region] * it for site, it in old_shares(policy, []).items()})
-    rows = checked.stdout.split("\nSite loads\n")[1].splitlines()[1:len(SITES) + 1]
+    rows = report.split("\nSite loads\n")[1].splitlines()[1:len(SITES) + 1]
     assert [int(row.split()[2]) for row in rows] == [math.ceil(loads[site]) for site in SITES]
-    assert checked.returncode == 4
 
 
 def check_huge_total():
-    write_inputs("a", {f"r{n}": MAX_AMOUNT for n in range(100_000)}, {"a": MAX_AMOUNT})
-    checked = run("--loads", "loads.json")
-    assert checked.returncode == 0 and f"\n  a down  {100_000 * MAX_AMOUNT}\n" in checked.stdout
+    regions = names("r", 100_000)
+    write_policy(["a"], regions, "a")
+    write_loads(dict.fromkeys(regions, MAX_AMOUNT), {"a": MAX_AMOUNT})
+    assert f"\n  a down  {100_000 * MAX_AMOUNT}\n" in run("--loads", "loads.json").report
 
 
 def check_merged_records():
     """The model's loads come from the saved file, so they're those of the merged records."""
-    sites, codes = ["a", "b", "c", "d"], Counter()
+    sites, refused = ["a", "b", "c", "d"], Counter()
     for _ in range(100):
-        policies = {region: {"failover": [split(sites[:rng.choice([1, 3])]), split(sites[2:])]}
+        policies = {region: failover([random_split(rng, sites[:rng.choice([1, 3])]),
+                                      random_split(rng, sites[2:])])
                     for region in rng.sample(["p", "q", "r", "s", "t", "u"], 6)}
-        codes[check(policies, {region: rng.randrange(1000) for region in policies},
-                    sites, "--merge-within", rng.choice(["10", "30", "100"]))] += 1
-    assert min(codes[0], codes[4]) > 10, codes
+        refused[check(policies, {region: rng.randrange(1000) for region in policies},
+                      sites, "--merge-within", rng.choice(["10", "30", "100"]))] += 1
+    assert min(refused[True], refused[False]) > 10, refused
 
 
 check_small_networks()

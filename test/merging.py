@@ -1,38 +1,26 @@
 #!/usr/bin/env python3
 """Runs the built program with --merge-within, on many small networks and on large ones, and checks
 the saved records and the report against an exact model."""
-import json
 import math
-import os
 import random
 import re
-import subprocess
 import sys
 from collections import Counter
 from fractions import Fraction
-from pathlib import Path
 
 sys.dont_write_bytecode = True
 from exact import moved, new_shares, normalized, old_shares, percent_text
+from policies import by_region, failover, names, own_rules, random_percentages, split
+from program import run, saved_records, write_policy
 
 rng = random.Random(1)
-MAX_SECONDS = 60
 LISTS = ("primary", "backup")
 BACKUP_TITLE = ".\n\nBackup lists that differ (with every primary site down, old -> new)\n"
 
 
-def write_policy(policies, sites):
+def write_network(policies, sites):
     """The rules are in another order than the regions."""
-    rules = [{"regions": [region], "to": policies[region]} for region in sorted(policies)]
-    Path("policy.json").write_text(
-        json.dumps({"sites": sites, "regions": list(policies), "policy": {"by_region": rules}}))
-
-
-def run(*options):
-    command = [os.environ["PROGRAM"], "policy.json", "--out", "records.json", *options]
-    report = subprocess.run(command, check=True, stdout=subprocess.PIPE, text=True,
-                            timeout=MAX_SECONDS).stdout
-    return json.loads(Path("records.json").read_text())["records"], report
+    write_policy(sites, policies, by_region(sorted(own_rules(policies))))
 
 
 def distance(a, b):
@@ -100,7 +88,8 @@ def check_verdict(report, records, policies):
 
 def check(policies, separate, millionths, *options):
     percent = f"{millionths // 10_000}.{millionths % 10_000:04}"
-    records, report = run("--merge-within", percent, *options)
+    report = run("--merge-within", percent, *options).report
+    records = saved_records()
     assert records == merged(separate, list(policies), Fraction(percent)), (policies, percent, options)
     assert report.startswith(records_section(records, len(separate)))
     check_report(report, records, policies)
@@ -108,13 +97,11 @@ def check(policies, separate, millionths, *options):
     return len(records)
 
 
-def split(sites, step=1):
-    cuts = [0] + sorted(rng.sample(range(step, 10**6, step), len(sites) - 1)) + [10**6]
-    return {"split": [{"percent": (high - low) / 10_000, "to": site}
-                      for low, high, site in zip(cuts, cuts[1:], rng.sample(sites, len(sites)))]}
+def shuffled_split(sites, step=1):
+    return split(random_percentages(rng, len(sites), step), rng.sample(sites, len(sites)))
 
 
-SITES = [f"s{n}" for n in range(100)]
+SITES = names("s", 100)
 
 
 def check_small_networks():
@@ -124,11 +111,12 @@ def check_small_networks():
         shapes = [[rng.sample(SITES[:5], rng.randint(1, 3)) for _ in range(rng.randint(1, 3))]
                   for _ in range(rng.randint(1, 3))]
         step = rng.choice([1, 50_000, 250_000])
-        policies = {f"r{n}": {"failover": [split(tier, step) for tier in rng.choice(shapes)]}
+        policies = {f"r{n}": failover(shuffled_split(tier, step) for tier in rng.choice(shapes))
                     for n in rng.sample(range(12), rng.randint(2, 12))}
         options = ("--max-weight", rng.choice(["3", "20", "1000"]))
-        write_policy(policies, SITES[:5])
-        separate, _ = run(*options)
+        write_network(policies, SITES[:5])
+        run(*options)
+        separate = saved_records()
         edge = 10**6 * distance(rng.choice(separate), rng.choice(separate))
         millionths = rng.choice([0, 10**6, math.ceil(edge), max(math.ceil(edge) - 1, 0), 200_000])
         outcomes[check(policies, separate, millionths, *options) < len(separate)] += 1
@@ -137,18 +125,18 @@ def check_small_networks():
 
 def check_large_network():
     pools = [rng.sample(SITES, 10) for _ in range(10)]
-    policies = {f"r{n}": {"failover": [split(pools[n % 10][:8]), split(pools[n % 10][8:])]}
+    policies = {f"r{n}": failover(map(shuffled_split, [pools[n % 10][:8], pools[n % 10][8:]]))
                 for n in range(250)}
-    write_policy(policies, SITES)
-    separate, _ = run()
-    assert 50 < check(policies, separate, 300_000) < 200
+    write_network(policies, SITES)
+    run()
+    assert 50 < check(policies, saved_records(), 300_000) < 200
 
 
 def check_every_region_using_every_site():
     """Every pair has to be compared. The model would take minutes, so this checks the time."""
-    write_policy({f"r{n}": split(SITES) for n in range(250)}, SITES)
-    records, _ = run("--merge-within", "5")
-    assert len(records) == 250
+    write_network({region: shuffled_split(SITES) for region in names("r", 250)}, SITES)
+    run("--merge-within", "5")
+    assert len(saved_records()) == 250
 
 
 check_small_networks()
