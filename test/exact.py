@@ -2,6 +2,8 @@
 import math
 from fractions import Fraction
 
+LISTS = ("primary", "backup")
+
 
 def normalized(amounts):
     total = sum(amounts.values())
@@ -31,6 +33,17 @@ def moved(old, new):
     if not old and not new:
         return 0
     return 1 - sum(min(share, new.get(site, 0)) for site, share in old.items())
+
+
+def distance(a, b):
+    """The most that moves in either list of two records."""
+    def shares(entries):
+        return normalized({it["site"]: it["weight"] for it in entries})
+    return max(moved(shares(a[name]), shares(b[name])) for name in LISTS)
+
+
+def sites_of(record):
+    return [{it["site"] for it in record[name]} for name in LISTS]
 
 
 def percent_text(portion):
