@@ -149,7 +149,7 @@ pub fn Assessment.harmful_count(self) -> Size { @overloads.count(row => row.effe
 // Only one outage's loads are held at a time, since all of them would take far more memory.
 pub fn assess(old_policy: Policy, converted: [Record], loads: Loads) -> Assessment {
   proved require every region, _ in loads.traffic { times_listed(converted, region) == 1 }
-  proved require records.answer_alike(converted, old_policy)
+  proved require every record in converted { record.is_converted_from(old_policy) }
   proved require demand.are_all_sites(loads.capacity.keys(), old_policy)
   claim (result.harmful_count() > 0) == adds_overload(old_policy, converted, loads)
 
@@ -159,8 +159,8 @@ pub fn assess(old_policy: Policy, converted: [Record], loads: Loads) -> Assessme
   }
 
   sites = loads.capacity.keys()
-  traffic = Demand.of(old_policy, converted, loads.traffic)
-  normal = traffic.situation(old_policy, sites, none)
+  traffic = Demand.of(old_policy, converted, loads.traffic, sites)
+  normal = traffic.situation(none)
   proof situation_shows_exact_harm(normal, traffic, old_policy, converted, loads, Set())
   var found = Assessment {
     sites: normal.loads.map(load => SiteLoads { normal: load, peak: load, lost_site: none }),
@@ -174,7 +174,7 @@ pub fn assess(old_policy: Policy, converted: [Record], loads: Loads) -> Assessme
         adds_overload_in(outage_of(sites[earlier]), old_policy, converted, loads)
       })
 
-    outage = traffic.situation(old_policy, sites, lost_site)
+    outage = traffic.situation(lost_site)
     proof situation_shows_exact_harm(
       outage,
       traffic,

@@ -1,27 +1,41 @@
 // Compares the old policy with the new records, normally and with one site down.
 import ./fraction { Fraction }
-import ./lists { Lists, is_outage_of_all, keeps_normal_sites }
-import ./policy { Policy, Step, can_reach, is_path, share, treats_alike }
+import ./lists { Lists, is_outage_of_all, is_safe }
+import ./policy { Policy, Step, are_shares, can_reach, is_path, share, treats_alike }
 import ./records { Record }
 import ./shares { Shares }
-import ./ratio
+import ./ratio { Ratio }
 
 // Regions that take the same path through the old policy, so that one can stand for them all.
 // Sharing a record isn't enough, since different policies can flatten to the same lists.
-pub data Group { regions: List<Text>, path: List<Step>, lists: Lists } where regions.size > 0
+pub type Group {
+  pub readonly regions: List<Text>,
+  pub readonly old_policy: read Policy,
+  pub readonly lists: Lists,
+  path: List<Step>,
+} where regions.size > 0
+  claim is_path(@old_policy, @regions[0], @path)
 
-pub spec fn Group.has_path_in(self, old_policy: Policy) -> Bool {
-  is_path(old_policy, @regions[0], @path)
+  // The first region gets what each of the others does, in every outage.
+  claim every region in @regions { treats_alike(@old_policy, @regions[0], region) }
+
+  // The lists were made for the policy, which has an answer for the group.
+  claim is_safe(@lists, @old_policy, @regions[0]), not @lists.primary.weights.is_empty()
+
+pub spec fn Group.old_share(self, down: Set<Text>, site: Str) -> Ratio {
+  share(@old_policy, @regions[0], down, site)
 }
 
-// The first region gets what each of the others does, in every outage.
-pub spec fn Group.is_uniform(self, old_policy: Policy) -> Bool {
-  @has_path_in(old_policy)
-    and every region in @regions { treats_alike(old_policy, @regions[0], region) }
+pub fn Group.old_shares(self, down: Set<Text>) -> Shares {
+  claim are_shares(result, @old_policy, @regions[0], down)
+
+  @old_policy.shares(@path, down)
 }
 
 pub fn groups(old_policy: Policy, converted: [Record]) -> List<Group> {
-  claim every group in result { group.is_uniform(old_policy) }
+  from old_policy
+  proved require every record in converted { record.is_converted_from(old_policy) }
+  claim every group in result { identical(group.old_policy, old_policy) }
 
   // Each region is compared by its own record's lists, and none is left out.
   claim every group in result {
@@ -37,7 +51,12 @@ pub fn groups(old_policy: Policy, converted: [Record]) -> List<Group> {
 }
 
 fn groups_in(record: Record, old_policy: Policy) -> List<Group> {
-  claim every group in result { group.is_uniform(old_policy) and group.is_part_of(record) }
+  from old_policy
+  proved require record.is_converted_from(old_policy)
+  claim every group in result {
+    identical(group.old_policy, old_policy) and group.is_part_of(record)
+  }
+
   claim covers(result, record)
 
   var by_path = Map<List<Step>, List<Text>>()
@@ -61,7 +80,7 @@ fn groups_in(record: Record, old_policy: Policy) -> List<Group> {
     policy.same_path_treats_alike(old_policy, regions[0], region, path)
   }
 
-  by_path.map((path, regions) => Group { regions, path, lists: record.lists })
+  by_path.map((path, regions) => Group { regions, old_policy, lists: record.lists, path })
 }
 
 pub spec fn Group.is_part_of(self, record: Record) -> Bool {
@@ -86,45 +105,34 @@ pub fn outage_of(site: Str) -> Set<Text> {
 // Losing a site that normally gets none of the group's traffic changes nothing in either model.
 pub fn Group.is_affected_by(self, lost_site: Str) -> Bool { @lists.primary.has(lost_site) }
 
-// The group's lists were made for its policy, which has an answer for it.
-pub spec fn Group.is_converted_from(self, old_policy: Policy) -> Bool {
-  @has_path_in(old_policy)
-    and keeps_normal_sites(@lists, old_policy, @regions[0])
-    and not @lists.primary.weights.is_empty()
-}
-
-pub spec fn Group.is_served_normally(self, old_policy: Policy, down: Set<Text>) -> Bool {
+pub spec fn Group.is_served_normally(self, down: Set<Text>) -> Bool {
   every site: Text {
-    share(old_policy, @regions[0], down, site) == share(old_policy, @regions[0], Set(), site)
+    @old_share(down, site) == @old_share(Set(), site)
       and @lists.share(down, site) == @lists.share(Set(), site)
   }
 }
 
 // So the report loses nothing by skipping such an outage.
-pub proof fn unaffected_group_is_served_normally(group: Group, old_policy: Policy, lost_site: Str) {
-  require group.is_converted_from(old_policy), not group.is_affected_by(lost_site)
-  claim group.is_served_normally(old_policy, outage_of(lost_site))
+pub proof fn unaffected_group_is_served_normally(group: Group, lost_site: Str) {
+  require not group.is_affected_by(lost_site)
+  claim group.is_served_normally(outage_of(lost_site))
 
   down = outage_of(lost_site)
   prove group.lists.primary.healthy_weight(down) == group.lists.primary.healthy_weight(Set())
-  prove every site: Text {
-    share(old_policy, group.regions[0], down, site)
-      == share(old_policy, group.regions[0], Set(), site)
-  } by {
-    policy.idle_outage_keeps_shares(old_policy, group.regions[0], down, site)
+  prove every site: Text { group.old_share(down, site) == group.old_share(Set(), site) } by {
+    policy.idle_outage_keeps_shares(group.old_policy, group.regions[0], down, site)
   }
 }
 
 // Returns the standbys that two lists have no room for, such as a failover's third choice. No
 // single outage shows that they're gone.
-pub fn Group.dropped_sites(self, old_policy: Policy) -> List<Text> {
-  proved require @has_path_in(old_policy)
+pub fn Group.dropped_sites(self) -> List<Text> {
   claim every site: Text {
-    result.has(site) == (can_reach(old_policy, @regions[0], site) and not @lists.has(site))
+    result.has(site) == (can_reach(@old_policy, @regions[0], site) and not @lists.has(site))
   }
 
   var reachable = Set<Text>()
-  old_policy.add_reachable_sites(@path, edit reachable)
+  @old_policy.add_reachable_sites(@path, edit reachable)
   reachable.keys().filter(site => not @lists.has(site)).sorted()
 }
 
@@ -154,34 +162,30 @@ pub fn Outcome.largest(self, size: fn(Change) -> Fraction) -> Change {
   @changes[best]
 }
 
-pub fn Group.compare(self, old_policy: Policy, down: Set<Text>) -> Outcome {
-  proved require @has_path_in(old_policy)
-  claim @is_measured_by(result.moved, old_policy, down)
-  claim every change in result.changes { @has_change(change, old_policy, down) }
+pub fn Group.compare(self, down: Set<Text>) -> Outcome {
+  claim @is_measured_by(result.moved, down)
+  claim every change in result.changes { @has_change(change, down) }
   claim every site: Text {
     (any change in result.changes { change.site == site })
-      == (share(old_policy, @regions[0], down, site).top > 0 or @lists.share(down, site).top > 0)
+      == (@old_share(down, site).top > 0 or @lists.share(down, site).top > 0)
   }
 
-  before = old_policy.shares(@path, down)
+  before = @old_shares(down)
   after = @lists.shares(down)
   moved = shares.moved(before, after)
   prove every site: Text {
-    share(old_policy, @regions[0], down, site)
-      .distance_to(after.share(site))
-      .is_at_most(moved.value())
+    @old_share(down, site).distance_to(after.share(site)).is_at_most(moved.value())
   } by {
     ratio.equal_ratios_are_as_far(
       before.share(site),
-      share(old_policy, @regions[0], down, site),
+      @old_share(down, site),
       after.share(site),
       moved.value(),
     )
   }
 
   prove every site: Text {
-    before.share(site).equals(after.share(site))
-      == share(old_policy, @regions[0], down, site).equals(after.share(site))
+    before.share(site).equals(after.share(site)) == @old_share(down, site).equals(after.share(site))
   }
 
   Outcome { moved, changes: changes(before, after) }
@@ -189,54 +193,37 @@ pub fn Group.compare(self, old_policy: Policy, down: Set<Text>) -> Outcome {
 
 // Compares the models with all of the group's primary sites down, and no others. Returns none if
 // they agree.
-pub fn Group.backup_difference(self, old_policy: Policy) -> Outcome? {
-  proved require @has_path_in(old_policy)
+pub fn Group.backup_difference(self) -> Outcome? {
   claim any down: Set<Text> {
     is_outage_of_all(@lists.primary, down) and match result {
-      none => @has_same_shares(old_policy, down)
-      some(outcome) =>
-        not @has_same_shares(old_policy, down) and @is_measured_by(outcome.moved, old_policy, down)
+      none => @has_same_shares(down)
+      some(outcome) => not @has_same_shares(down) and @is_measured_by(outcome.moved, down)
     }
   }
 
   primary_sites = Set.of(@lists.primary.weights.keys())
   prove is_outage_of_all(@lists.primary, primary_sites)
-  outcome = @compare(old_policy, primary_sites)
+  outcome = @compare(primary_sites)
   if outcome.moved.is_zero() { none } else { outcome }
 }
 
 // `moved` is zero just when the models agree, and no site's share differs by more.
-pub spec fn Group.is_measured_by(
-  self,
-  moved: Fraction,
-  old_policy: Policy,
-  down: Set<Text>,
-) -> Bool {
-  (moved.value().top == 0) == @has_same_shares(old_policy, down)
-    and @differs_by_at_most(moved, old_policy, down)
+pub spec fn Group.is_measured_by(self, moved: Fraction, down: Set<Text>) -> Bool {
+  (moved.value().top == 0) == @has_same_shares(down) and @differs_by_at_most(moved, down)
 }
 
-pub spec fn Group.has_same_shares(self, old_policy: Policy, down: Set<Text>) -> Bool {
+pub spec fn Group.has_same_shares(self, down: Set<Text>) -> Bool {
+  every site: Text { @old_share(down, site).equals(@lists.share(down, site)) }
+}
+
+pub spec fn Group.differs_by_at_most(self, bound: Fraction, down: Set<Text>) -> Bool {
   every site: Text {
-    share(old_policy, @regions[0], down, site).equals(@lists.share(down, site))
+    @old_share(down, site).distance_to(@lists.share(down, site)).is_at_most(bound.value())
   }
 }
 
-pub spec fn Group.differs_by_at_most(
-  self,
-  bound: Fraction,
-  old_policy: Policy,
-  down: Set<Text>,
-) -> Bool {
-  every site: Text {
-    share(old_policy, @regions[0], down, site)
-      .distance_to(@lists.share(down, site))
-      .is_at_most(bound.value())
-  }
-}
-
-pub spec fn Group.has_change(self, change: Change, old_policy: Policy, down: Set<Text>) -> Bool {
-  change.before.value().equals(share(old_policy, @regions[0], down, change.site))
+pub spec fn Group.has_change(self, change: Change, down: Set<Text>) -> Bool {
+  change.before.value().equals(@old_share(down, change.site))
     and change.after.value().equals(@lists.share(down, change.site))
 }
 

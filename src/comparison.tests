@@ -8,7 +8,7 @@ fn groups_of(old_policy: Policy, limit: SmallLimit = 20) -> List<Group> {
 // In whole percentages.
 fn describe(old_policy: Policy, lost_site: Str?) -> Text {
   down = if lost_site is some(name) { outage_of(name) } else { Set<Text>() }
-  outcome = groups_of(old_policy)[0].compare(old_policy, down)
+  outcome = groups_of(old_policy)[0].compare(down)
   sites = outcome.changes.map(it => " {it.site}:{it.before.of(100)}>{it.after.of(100)}")
   "{outcome.moved.of(100)} moved{sites.join("")}"
 }
@@ -37,13 +37,13 @@ test "regions that share a record but not a policy are compared separately" {
 
 test "a third choice is dropped, but a drained site was never there" {
   tiers = failover([site("a"), site("b"), split([(100, site("c")), (0, site("d"))])])
-  expect groups_of(tiers)[0].dropped_sites(tiers) == ["c"]
+  expect groups_of(tiers)[0].dropped_sites() == ["c"]
 }
 
 test "a dropped site is reachable and unlisted, and no single outage uses it" (seed: u64) {
   sample = samples.convertible_policy(seed)
   for group in groups_of(sample) {
-    dropped = group.dropped_sites(sample)
+    dropped = group.dropped_sites()
     for region in group.regions {
       for name in samples.sites {
         others = Set.of(samples.sites.filter(other => other != name))
@@ -68,7 +68,7 @@ test "every region in every outage matches the plain models" (seed: u64, limit: 
   for group in found {
     for lost_site in samples.sites + ["no site"] {
       down = if group.is_affected_by(lost_site) { outage_of(lost_site) } else { Set<Text>() }
-      outcome = group.compare(sample, down)
+      outcome = group.compare(down)
       for region in group.regions {
         expect_as_modeled(outcome, sample, group.lists, region, set_of([lost_site]))
       }

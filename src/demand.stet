@@ -4,11 +4,11 @@ part lemmas/conserving, lemmas/grouping
 import ./comparison { Group, outage_of }
 import ./fraction { Count, Fraction, nat }
 import ./input { Amount }
-import ./lists { answers_alike }
+import ./lists
 import ./load_model { Model, exact_load, region_share, region_terms }
 import ./policy { Policy, can_reach }
 import ./ratio { Member, Ratio, Term, weighted_sum }
-import ./records { Record, answer_alike, times_listed }
+import ./records { Record, times_listed }
 import ./shares { Shares, Stream }
 
 // One region's traffic. `group` is its group's position in the list.
@@ -16,24 +16,22 @@ data Source { region: Text, traffic: Amount, group: Size }
 
 // The regions of a group get the same shares, so each situation is worked out once for the group,
 // with their total traffic. `busiest` has one region from each group, in the policy's order.
-pub type Demand { groups: List<Group>, totals: List<Count>, busiest: List<Source> }
-  claim @totals.size == @groups.size
+pub type Demand {
+  pub readonly sites: [Text],
+  groups: List<Group>,
+  totals: List<Count>,
+  busiest: List<Source>,
+}
+  claim @totals.size == @groups.size, are_distinct(@sites)
+  claim every group in @groups { are_all_sites(@sites, group.old_policy) }
 
-pub spec fn Demand.load(
-  self,
-  model: Model,
-  old_policy: Policy,
-  down: Set<Text>,
-  site: Str,
-) -> Ratio {
-  weighted_sum(@terms(model, old_policy, down, site))
+pub spec fn Demand.load(self, model: Model, down: Set<Text>, site: Str) -> Ratio {
+  weighted_sum(@terms(model, down, site))
 }
 
-spec fn Demand.terms(self, model: Model, old_policy: Policy, down: Set<Text>, site: Str) -> [Term] {
-  range_list(0, @groups.size).map(at => Term {
-    weight: @totals[at],
-    value: group_share(@groups[at], model, old_policy, down, site),
-  })
+spec fn Demand.terms(self, model: Model, down: Set<Text>, site: Str) -> [Term] {
+  range_list(0, @groups.size)
+    .map(at => Term { weight: @totals[at], value: group_share(@groups[at], model, down, site) })
 }
 
 pub spec fn Demand.stands_for(
@@ -45,7 +43,7 @@ pub spec fn Demand.stands_for(
   every model: Model {
     every down: Set<Text> {
       every site: Text {
-        @load(model, old_policy, down, site)
+        @load(model, down, site)
           .equals(exact_load(model, old_policy, converted, traffic, down, site))
       }
     }
@@ -53,12 +51,6 @@ pub spec fn Demand.stands_for(
 }
 
 pub spec fn Demand.total(self) -> Int { @totals.sum() }
-
-pub spec fn Demand.is_answered_alike(self, old_policy: Policy) -> Bool {
-  every group in @groups {
-    group.has_path_in(old_policy) and answers_alike(group.lists, old_policy, group.regions[0])
-  }
-}
 
 // Each site that could get traffic is there, and none is there twice.
 pub spec fn are_all_sites(sites: [Text], old_policy: Policy) -> Bool {
@@ -75,11 +67,19 @@ spec fn are_distinct(sites: [Text]) -> Bool {
   }
 }
 
-pub fn Demand.of(old_policy: Policy, converted: [Record], traffic: Map<Text, Amount>) -> Demand {
+pub fn Demand.of(
+  old_policy: Policy,
+  converted: [Record],
+  traffic: Map<Text, Amount>,
+  sites: [Text],
+) -> Demand {
+  from old_policy, sites
+  proved require are_all_sites(sites, old_policy)
+  proved require every record in converted { record.is_converted_from(old_policy) }
   proved require every region, _ in traffic { times_listed(converted, region) == 1 }
   claim result.stands_for(old_policy, converted, traffic)
   claim result.total() == traffic.values().sum()
-  claim if answer_alike(converted, old_policy) { result.is_answered_alike(old_policy) }
+  claim result.sites == sites
 
   groups = comparison.groups(old_policy, converted)
   positions = group_positions(groups)
@@ -90,17 +90,17 @@ pub fn Demand.of(old_policy: Policy, converted: [Record], traffic: Map<Text, Amo
   })
 
   totals = group_totals(sources, groups.size)
-  demand = Demand { groups, totals, busiest: busiest_in_each_group(sources) }
+  demand = Demand { sites, groups, totals, busiest: busiest_in_each_group(sources) }
   prove every model: Model {
     every down: Set<Text> {
       every site: Text {
-        demand.load(model, old_policy, down, site)
+        demand.load(model, down, site)
           .equals(exact_load(model, old_policy, converted, traffic, down, site))
       }
     }
   } by {
     prove every source in sources {
-      group_share(demand.groups[source.group], model, old_policy, down, site)
+      group_share(demand.groups[source.group], model, down, site)
         == region_share(model, old_policy, converted, source.region, down, site)
     } by {
       group_stands_for_region(
@@ -170,16 +170,10 @@ pub data Situation {
   after: List<Stream>,
 }
 
-pub spec fn Situation.has_loads_of(
-  self,
-  demand: Demand,
-  old_policy: Policy,
-  sites: [Text],
-  down: Set<Text>,
-) -> Bool {
-  @loads.size == sites.size and every at, site in sites {
-    @loads[at].before.value().equals(demand.load(:before, old_policy, down, site))
-      and @loads[at].after.value().equals(demand.load(:after, old_policy, down, site))
+pub spec fn Situation.has_loads_of(self, demand: Demand, down: Set<Text>) -> Bool {
+  @loads.size == demand.sites.size and every at, site in demand.sites {
+    @loads[at].before.value().equals(demand.load(:before, down, site))
+      and @loads[at].after.value().equals(demand.load(:after, down, site))
   }
 }
 
@@ -194,11 +188,10 @@ spec fn add_up_to(loads: [Fraction], amount: Int) -> Bool {
     .equals(Ratio.of(amount, 1))
 }
 
-pub fn Demand.situation(self, old_policy: Policy, sites: [Text], lost_site: Text?) -> Situation {
-  proved require @is_answered_alike(old_policy), are_all_sites(sites, old_policy)
+pub fn Demand.situation(self, lost_site: Text?) -> Situation {
   claim result.accounts_for(@total())
   claim result.lost_site == lost_site
-  claim result.has_loads_of(self, old_policy, sites, sites_down(lost_site))
+  claim result.has_loads_of(self, sites_down(lost_site))
 
   down = sites_down(lost_site)
   var before = List<Stream>(), after = List<Stream>(), unanswered: Count = 0
@@ -207,33 +200,41 @@ pub fn Demand.situation(self, old_policy: Policy, sites: [Text], lost_site: Text
 
     // Each stream stands for its group.
     invariant every done in 0..at {
-      @is_carried_by(before[done], done, :before, old_policy, down)
-        and @is_carried_by(after[done], done, :after, old_policy, down)
+      @is_carried_by(before[done], done, :before, down)
+        and @is_carried_by(after[done], done, :after, down)
     }
 
     // Each group's traffic so far has either gone to listed sites or had no answer.
-    invariant go_only_to(before, sites) and go_only_to(after, sites)
+    invariant go_only_to(before, @sites) and go_only_to(after, @sites)
     invariant before.sum(stream => stream.flow()) + unanswered == @totals[..at].sum()
     invariant after.sum(stream => stream.flow()) + unanswered == @totals[..at].sum()
 
     size = @totals[at]
-    before.push(Stream { size, shares: old_policy.shares(group.path, down) })
+    before.push(Stream { size, shares: group.old_shares(down) })
     after.push(Stream { size, shares: group.lists.shares(down) })
     prove every site: Text {
-      if before[at].shares.has(site) { sites.has(site) }
+      if before[at].shares.has(site) { @sites.has(site) }
     } by {
-      policy.serves_only_reachable_sites(old_policy, group.regions[0], down, site)
+      policy.serves_only_reachable_sites(group.old_policy, group.regions[0], down, site)
     }
 
-    prove before[at].shares.is_empty() == after[at].shares.is_empty()
+    prove before[at].shares.is_empty() == after[at].shares.is_empty() by {
+      lists.safe_lists_answer_when_policy_does(
+        group.lists,
+        group.old_policy,
+        group.regions[0],
+        down,
+      )
+    }
+
     if before[at].shares.is_empty() and after[at].shares.is_empty() { unanswered += size }
   }
 
-  old_loads = site_loads(before, sites)
-  new_loads = site_loads(after, sites)
-  proof streams_give_loads(self, before, old_loads, sites, :before, old_policy, down)
-  proof streams_give_loads(self, after, new_loads, sites, :after, old_policy, down)
-  loads = List.filled_by(sites.size, at => Load { before: old_loads[at], after: new_loads[at] })
+  old_loads = site_loads(before, @sites)
+  new_loads = site_loads(after, @sites)
+  proof streams_give_loads(self, before, old_loads, :before, down)
+  proof streams_give_loads(self, after, new_loads, :after, down)
+  loads = List.filled_by(@sites.size, at => Load { before: old_loads[at], after: new_loads[at] })
   prove loads.map(load => load.before) == old_loads and loads.map(load => load.after) == new_loads
   Situation { lost_site, loads, unanswered, before, after }
 }

@@ -175,19 +175,19 @@ proof fn weighted_shares_are_faithful(
 
 // All that a region's lists promise about the policy that they replace.
 pub spec fn is_faithful(lists: Lists, old_policy: Policy, region: Str, limit: Int) -> Bool {
-  is_safe(lists, old_policy, region, limit)
+  is_safe(lists, old_policy, region)
+    and has_small_weights(lists, limit)
     and keeps_order(lists.primary, old_policy, region, Set())
     and (any down: Set<Text> {
       is_outage_of_all(lists.primary, down) and keeps_order(lists.backup, old_policy, region, down)
     })
 }
 
-// The promises that still hold for a region that has taken another record's weights.
-pub spec fn is_safe(lists: Lists, old_policy: Policy, region: Str, limit: Int) -> Bool {
+// The promises about sites, which still hold for a region that has taken another record's weights.
+pub spec fn is_safe(lists: Lists, old_policy: Policy, region: Str) -> Bool {
   lists_only_reachable_sites(lists, old_policy, region)
     and keeps_normal_sites(lists, old_policy, region)
     and keeps_standbys(lists, old_policy, region)
-    and has_small_weights(lists, limit)
     and survives_one_outage(lists, old_policy, region)
     and covers_one_outage(lists, old_policy, region)
 }
@@ -204,15 +204,9 @@ pub proof fn equal_lists_are_faithful(
   claim is_faithful(b, old_policy, region, limit)
 }
 
-pub proof fn same_sites_are_as_safe(
-  a: Lists,
-  b: Lists,
-  old_policy: Policy,
-  region: Str,
-  limit: Int,
-) {
-  require a.has_same_sites(b), has_small_weights(b, limit), is_safe(a, old_policy, region, limit)
-  claim is_safe(b, old_policy, region, limit)
+pub proof fn same_sites_are_as_safe(a: Lists, b: Lists, old_policy: Policy, region: Str) {
+  require a.has_same_sites(b), is_safe(a, old_policy, region)
+  claim is_safe(b, old_policy, region)
 }
 
 pub spec fn lists_only_reachable_sites(lists: Lists, old_policy: Policy, region: Str) -> Bool {
@@ -314,34 +308,24 @@ pub spec fn covers_one_outage(lists: Lists, old_policy: Policy, region: Str) -> 
   }
 }
 
-// Normally and in any single outage, the lists have an answer just when the old policy has one, and
-// it's a site that the old policy could reach.
-pub spec fn answers_alike(lists: Lists, old_policy: Policy, region: Str) -> Bool {
-  lists_only_reachable_sites(lists, old_policy, region) and every down: Set<Text> {
-    if down.size <= 1 {
-      answers(old_policy, region, down) == has_healthy_site(lists, down)
-    }
-  }
-}
-
-pub proof fn safe_lists_answer_alike(lists: Lists, old_policy: Policy, region: Str, limit: Int) {
-  require is_safe(lists, old_policy, region, limit), not lists.primary.weights.is_empty()
-  claim answers_alike(lists, old_policy, region)
+// Normally and in any single outage, the lists have an answer just when the old policy has one.
+pub proof fn safe_lists_answer_when_policy_does(
+  lists: Lists,
+  old_policy: Policy,
+  region: Str,
+  down: Set<Text>,
+) {
+  require is_safe(lists, old_policy, region), not lists.primary.weights.is_empty(), down.size <= 1
+  claim answers(old_policy, region, down) == has_healthy_site(lists, down)
 
   // A healthy primary site still gets traffic. If there's none, the backup was made for this
   // outage.
-  prove every down: Set<Text> {
-    if down.size <= 1 {
-      answers(old_policy, region, down) == has_healthy_site(lists, down)
-    }
-  } by {
-    if lists.primary.weights.keys().first_where(site => not down.has(site)) is some(site) {
-      policy.outage_keeps_serving_site(old_policy, region, Set(), down, site)
-      policy.served_region_has_answer(old_policy, region, down, site)
-    } else if down.size <= 1 {
-      // The lost site was the only primary one.
-      prove is_outage_of_all(lists.primary, down)
-    }
+  if lists.primary.weights.keys().first_where(site => not down.has(site)) is some(site) {
+    policy.outage_keeps_serving_site(old_policy, region, Set(), down, site)
+    policy.served_region_has_answer(old_policy, region, down, site)
+  } else {
+    // The lost site was the only primary one.
+    prove is_outage_of_all(lists.primary, down)
   }
 }
 

@@ -2,7 +2,7 @@
 part lemmas/joining
 
 import ./fraction { Count }
-import ./lists { Lists, flatten, is_safe }
+import ./lists { Lists, flatten, has_small_weights, is_safe }
 import ./policy { Policy }
 import ./ratio { Ratio }
 import ./records { Record, lists_differ, suits_its_regions, times_listed }
@@ -129,7 +129,8 @@ pub spec fn nearly_suits_its_regions(
   tolerance: Percent,
 ) -> Bool {
   every region in record.regions {
-    is_safe(record.lists, old_policy, region, limit)
+    is_safe(record.lists, old_policy, region)
+      and has_small_weights(record.lists, limit)
       and if flatten(old_policy, old_policy.path(region), limit) returns own {
         are_close(own, record.lists, tolerance)
       }

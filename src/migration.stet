@@ -1,7 +1,6 @@
 // All that the command works out from a policy: the file for the name service, and the report.
 import ./capacity
 import ./input { Loads, Network }
-import ./lists
 import ./load_report
 import ./merging { Percent, nearly_suits_its_regions }
 import ./output
@@ -66,12 +65,6 @@ pub fn prepare(
     and keep_rules(converted, network, limit, merge_within)
   comparison = report.report(network, converted, details, count_before_merging)
   given = loads else return Migration { records_json, report: comparison }
-  prove every record in converted {
-    every region in record.regions { lists.answers_alike(record.lists, network.policy, region) }
-  } by {
-    lists.safe_lists_answer_alike(record.lists, network.policy, region, limit)
-  }
-
   found = capacity.assess(network.policy, converted, given)
   Migration {
     records_json,

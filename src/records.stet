@@ -1,5 +1,5 @@
 // The new service's records. Regions with identical lists share one.
-import ./lists { Lists, ListsKey, flatten, is_faithful, keeps_normal_sites }
+import ./lists { Lists, ListsKey, flatten, is_faithful, is_safe }
 import ./policy { Policy, Step, answers, is_path }
 import ./weights { Weight }
 
@@ -105,17 +105,11 @@ pub spec fn suits_its_regions(record: Record, old_policy: Policy, limit: Weight)
   }
 }
 
-// The record isn't empty, and its primary sites are those that each of its regions uses normally.
+// The record isn't empty, and its lists are safe for each of its regions, even after merging.
 pub spec fn Record.is_converted_from(self, old_policy: Policy) -> Bool {
   @regions.size > 0
     and not @lists.primary.weights.is_empty()
-    and every region in @regions { keeps_normal_sites(@lists, old_policy, region) }
-}
-
-pub spec fn answer_alike(records: [Record], old_policy: Policy) -> Bool {
-  every record in records {
-    every region in record.regions { lists.answers_alike(record.lists, old_policy, region) }
-  }
+    and every region in @regions { is_safe(@lists, old_policy, region) }
 }
 
 pub spec fn lists_differ(records: [Record]) -> Bool {

@@ -19,16 +19,16 @@ pub fn report(
   groups = comparison.groups(network.policy, converted)
   var sections: List<Text> = [
     records_section(converted, count_before_merging),
-    shares_section(network, groups, none),
+    shares_section(groups, none),
   ]
 
   if details {
-    for site in network.sites { sections.push(shares_section(network, groups, site)) }
+    for site in network.sites { sections.push(shares_section(groups, site)) }
   }
 
-  sections.push(outage_summary(network, groups))
-  if backup_section(network, groups) is some(section) { sections.push(section) }
-  if dropped_section(network, groups) is some(section) { sections.push(section) }
+  sections.push(outage_summary(groups, network.sites))
+  if backup_section(groups) is some(section) { sections.push(section) }
+  if dropped_section(groups) is some(section) { sections.push(section) }
   sections.join("\n")
 }
 
@@ -55,14 +55,12 @@ fn list_text(list: WeightedList) -> Text {
 const not_used = "no region uses it normally"
 const no_answer = "no answer in either model"
 
-fn shares_section(network: Network, groups: [Group], lost_site: Str?) -> Text {
-  proved require every group in groups { group.has_path_in(network.policy) }
-
+fn shares_section(groups: [Group], lost_site: Str?) -> Text {
   down = if lost_site is some(site) { outage_of(site) } else { Set<Text>() }
   var text = ""
   for group in groups {
     if lost_site is some(site) and not group.is_affected_by(site) { continue }
-    text.add(shares_block(group, group.compare(network.policy, down)))
+    text.add(shares_block(group, group.compare(down)))
   }
 
   title = if lost_site is some(site) { "With {site} down" } else { "Normal conditions" }
@@ -82,12 +80,10 @@ fn shares_block(group: Group, outcome: Outcome) -> Text {
     + indented("    ", unicode.format_table(rows, [:left, :right, :left, :right]))
 }
 
-fn outage_summary(network: Network, groups: [Group]) -> Text {
-  proved require every group in groups { group.is_converted_from(network.policy) }
-
-  found = summary.summarize(network.policy, groups, network.sites.keys())
+fn outage_summary(groups: [Group], sites: Set<Text>) -> Text {
+  found = summary.summarize(groups, sites.keys())
   "Single-site outages (a region that isn't named is served as it is normally)\n"
-    + indented("  ", outage_table(network.sites, groups, found.rows))
+    + indented("  ", outage_table(sites, groups, found.rows))
     + "  {verdict(groups, found.worst)}\n"
 }
 
@@ -120,12 +116,10 @@ fn outage_table(sites: Set<Text>, groups: [Group], rows: [Row]) -> Text {
   unicode.format_table(cells, [:left, :left, :right])
 }
 
-fn backup_section(network: Network, groups: [Group]) -> Text? {
-  proved require every group in groups { group.has_path_in(network.policy) }
-
+fn backup_section(groups: [Group]) -> Text? {
   var text = ""
   for group in groups {
-    outcome = group.backup_difference(network.policy) else continue
+    outcome = group.backup_difference() else continue
     text.add(shares_block(group, outcome))
   }
 
@@ -133,12 +127,10 @@ fn backup_section(network: Network, groups: [Group]) -> Text? {
   "Backup lists that differ (with every primary site down, old -> new)\n{text}"
 }
 
-fn dropped_section(network: Network, groups: [Group]) -> Text? {
-  proved require every group in groups { group.has_path_in(network.policy) }
-
+fn dropped_section(groups: [Group]) -> Text? {
   var text = ""
   for group in groups {
-    dropped = group.dropped_sites(network.policy)
+    dropped = group.dropped_sites()
     if not dropped.is_empty() { text.add("  {short_name(group)}: {dropped.join(" ")}\n") }
   }
 

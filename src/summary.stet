@@ -1,7 +1,6 @@
 // The figures in the report's table of single-site outages, and in its verdict.
 import ./comparison { Change, Group, Outcome, outage_of }
 import ./fraction { Fraction }
-import ./policy { Policy }
 import ./ratio { Ratio }
 
 // How the models differ for one group, with one site down. `group` is its position in the list.
@@ -10,8 +9,8 @@ pub data Row { lost_site: Text, group: Size, moved: Fraction, shift: Shift }
 // A row keeps only the largest changes, since all of them would take far more memory.
 pub type Shift = unanswered | unchanged | largest(loss: Change, gain: Change)
 
-pub spec fn Row.is_true(self, old_policy: Policy, groups: [Group]) -> Bool {
-  @group < groups.size and groups[@group].is_measured_by(@moved, old_policy, outage_of(@lost_site))
+pub spec fn Row.is_true(self, groups: [Group]) -> Bool {
+  @group < groups.size and groups[@group].is_measured_by(@moved, outage_of(@lost_site))
 }
 
 pub spec fn has_row(rows: [Row], lost_site: Str, group: Int) -> Bool {
@@ -21,57 +20,50 @@ pub spec fn has_row(rows: [Row], lost_site: Str, group: Int) -> Bool {
 // The most that moves for any group. With no `lost_site`, that's with every site healthy.
 pub data Worst { lost_site: Text?, group: Size, moved: Fraction }
 
-spec fn Worst.is_true(self, old_policy: Policy, groups: [Group], sites: [Text]) -> Bool {
+spec fn Worst.is_true(self, groups: [Group], sites: [Text]) -> Bool {
   @group < groups.size and match @lost_site {
-    none => groups[@group].is_measured_by(@moved, old_policy, Set())
-    some(site) =>
-      sites.has(site) and groups[@group].is_measured_by(@moved, old_policy, outage_of(site))
+    none => groups[@group].is_measured_by(@moved, Set())
+    some(site) => sites.has(site) and groups[@group].is_measured_by(@moved, outage_of(site))
   }
 }
 
 pub data Summary { rows: List<Row>, worst: Worst? }
 
-pub fn summarize(old_policy: Policy, groups: [Group], sites: [Text]) -> Summary {
-  proved require every group in groups { group.is_converted_from(old_policy) }
-  claim result.rows == outage_rows(old_policy, groups, sites)
+pub fn summarize(groups: [Group], sites: [Text]) -> Summary {
+  claim result.rows == outage_rows(groups, sites)
   claim (result.worst is none) == every group in groups {
-    group.has_same_shares(old_policy, Set())
-      and every site in sites { group.has_same_shares(old_policy, outage_of(site)) }
+    group.has_same_shares(Set()) and every site in sites { group.has_same_shares(outage_of(site)) }
   }
 
   claim if result.worst is some(worst) {
-    every group in groups { group.differs_by_at_most(worst.moved, old_policy, Set()) }
+    every group in groups { group.differs_by_at_most(worst.moved, Set()) }
   }
 
   claim if result.worst is some(worst) {
-    worst.is_true(old_policy, groups, sites)
+    worst.is_true(groups, sites)
       and (every row in result.rows { row.moved.value().is_at_most(worst.moved.value()) })
       and every site in sites {
-        every group in groups {
-          group.differs_by_at_most(worst.moved, old_policy, outage_of(site))
-        }
+        every group in groups { group.differs_by_at_most(worst.moved, outage_of(site)) }
       }
   }
 
-  rows = outage_rows(old_policy, groups, sites)
-  normal = normal_moves(old_policy, groups)
+  rows = outage_rows(groups, sites)
+  normal = normal_moves(groups)
   worst = most_moved(rows, normal)
 
   // An outage that has no row moves just what moves normally.
   prove every site in sites {
     every at, group in groups {
-      group.is_measured_by(normal[at], old_policy, outage_of(site))
-        or any row in rows { group.is_measured_by(row.moved, old_policy, outage_of(site)) }
+      group.is_measured_by(normal[at], outage_of(site))
+        or any row in rows { group.is_measured_by(row.moved, outage_of(site)) }
     }
   }
 
   proof if worst is some(found) {
     prove every site in sites {
-      every group in groups {
-        group.differs_by_at_most(found.moved, old_policy, outage_of(site))
-      }
+      every group in groups { group.differs_by_at_most(found.moved, outage_of(site)) }
     } by {
-      worst_bounds_group(found, group, rows, normal, old_policy, outage_of(site))
+      worst_bounds_group(found, group, rows, normal, outage_of(site))
     }
   }
 
@@ -83,23 +75,21 @@ proof fn worst_bounds_group(
   group: Group,
   rows: [Row],
   normal: [Fraction],
-  old_policy: Policy,
   down: Set<Text>,
 ) {
   require every row in rows { is_within(row.moved, worst) }
   require every moved in normal { is_within(moved, worst) }
-  require (any row in rows { group.is_measured_by(row.moved, old_policy, down) })
-    or any moved in normal { group.is_measured_by(moved, old_policy, down) }
-  claim group.differs_by_at_most(worst.moved, old_policy, down)
+  require (any row in rows { group.is_measured_by(row.moved, down) })
+    or any moved in normal { group.is_measured_by(moved, down) }
+  claim group.differs_by_at_most(worst.moved, down)
 }
 
-fn normal_moves(old_policy: Policy, groups: [Group]) -> List<Fraction> {
-  proved require every group in groups { group.has_path_in(old_policy) }
+fn normal_moves(groups: [Group]) -> List<Fraction> {
   claim result.size == groups.size
-  claim every at, group in groups { group.is_measured_by(result[at], old_policy, Set()) }
+  claim every at, group in groups { group.is_measured_by(result[at], Set()) }
 
   var found = List<Fraction>()
-  for group in groups { found.push(group.compare(old_policy, Set()).moved) }
+  for group in groups { found.push(group.compare(Set()).moved) }
   found
 }
 
@@ -140,9 +130,8 @@ spec fn Worst.is_among(self, rows: [Row], normal: [Fraction]) -> Bool {
 }
 
 // Has a row for each site and each group that uses it normally, in the order of the sites.
-pub fn outage_rows(old_policy: Policy, groups: [Group], sites: [Text]) -> List<Row> {
-  proved require every group in groups { group.is_converted_from(old_policy) }
-  claim every row in result { sites.has(row.lost_site) and row.is_true(old_policy, groups) }
+pub fn outage_rows(groups: [Group], sites: [Text]) -> List<Row> {
+  claim every row in result { sites.has(row.lost_site) and row.is_true(groups) }
   claim every site in sites {
     every at, group in groups {
       if group.is_affected_by(site) { has_row(result, site, at) }
@@ -152,31 +141,28 @@ pub fn outage_rows(old_policy: Policy, groups: [Group], sites: [Text]) -> List<R
   // A group that has no row for a site is served as it is normally, in both models.
   claim every site in sites {
     every at, group in groups {
-      has_row(result, site, at) or group.is_served_normally(old_policy, outage_of(site))
+      has_row(result, site, at) or group.is_served_normally(outage_of(site))
     }
   }
 
   var rows = List<Row>()
-  for site in sites { rows.append(rows_for(site, old_policy, groups)) }
+  for site in sites { rows.append(rows_for(site, groups)) }
 
   prove every site in sites {
     every group in groups {
-      group.is_affected_by(site) or group.is_served_normally(old_policy, outage_of(site))
+      group.is_affected_by(site) or group.is_served_normally(outage_of(site))
     }
   } by {
     if not group.is_affected_by(site) {
-      comparison.unaffected_group_is_served_normally(group, old_policy, site)
+      comparison.unaffected_group_is_served_normally(group, site)
     }
   }
 
   rows
 }
 
-fn rows_for(lost_site: Str, old_policy: Policy, groups: [Group]) -> List<Row> {
-  proved require every group in groups { group.has_path_in(old_policy) }
-  claim every row in result {
-    row.lost_site == lost_site and row.is_true(old_policy, groups)
-  }
+fn rows_for(lost_site: Str, groups: [Group]) -> List<Row> {
+  claim every row in result { row.lost_site == lost_site and row.is_true(groups) }
 
   claim every at, group in groups {
     if group.is_affected_by(lost_site) { has_row(result, lost_site, at) }
@@ -184,20 +170,17 @@ fn rows_for(lost_site: Str, old_policy: Policy, groups: [Group]) -> List<Row> {
 
   var rows = List<Row>()
   for at, group in groups {
-    if group.is_affected_by(lost_site) { rows.push(row_for(lost_site, at, old_policy, groups)) }
+    if group.is_affected_by(lost_site) { rows.push(row_for(lost_site, at, groups)) }
   }
 
   rows
 }
 
-fn row_for(lost_site: Str, group: Size, old_policy: Policy, groups: [Group]) -> Row {
+fn row_for(lost_site: Str, group: Size, groups: [Group]) -> Row {
   require group < groups.size
-  proved require groups[group].has_path_in(old_policy)
-  claim result.lost_site == lost_site
-    and result.group == group
-    and result.is_true(old_policy, groups)
+  claim result.lost_site == lost_site and result.group == group and result.is_true(groups)
 
-  outcome = groups[group].compare(old_policy, outage_of(lost_site))
+  outcome = groups[group].compare(outage_of(lost_site))
   Row { lost_site, group, moved: outcome.moved, shift: shift_in(outcome) }
 }
 

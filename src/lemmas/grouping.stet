@@ -1,15 +1,9 @@
 // Why a sum over the groups equals the sum over the regions.
 part of demand
 
-spec fn group_share(
-  group: Group,
-  model: Model,
-  old_policy: Policy,
-  down: Set<Text>,
-  site: Str,
-) -> Ratio {
+spec fn group_share(group: Group, model: Model, down: Set<Text>, site: Str) -> Ratio {
   match model {
-    :before => policy.share(old_policy, group.regions[0], down, site)
+    :before => group.old_share(down, site)
     :after => group.lists.share(down, site)
   }
 }
@@ -28,9 +22,9 @@ proof fn group_stands_for_region(
   down: Set<Text>,
   site: Str,
 ) {
-  require group.regions.has(region), group.is_uniform(old_policy)
+  require group.regions.has(region), identical(group.old_policy, old_policy)
   require times_listed(converted, region) == 1, any record in converted { group.is_part_of(record) }
-  claim group_share(group, model, old_policy, down, site)
+  claim group_share(group, model, down, site)
     == region_share(model, old_policy, converted, region, down, site)
 
   if converted.find_where(record => group.is_part_of(record)) is some(own) {
@@ -54,14 +48,14 @@ proof fn groups_give_same_load(
   require every at, entry in traffic.entry_list() {
     sources[at].traffic == entry.value
       and sources[at].group < demand.groups.size
-      and group_share(demand.groups[sources[at].group], model, old_policy, down, site)
+      and group_share(demand.groups[sources[at].group], model, down, site)
         == region_share(model, old_policy, converted, entry.key, down, site)
   }
 
-  claim demand.load(model, old_policy, down, site)
+  claim demand.load(model, down, site)
     .equals(exact_load(model, old_policy, converted, traffic, down, site))
 
-  merged = demand.terms(model, old_policy, down, site)
+  merged = demand.terms(model, down, site)
   members = sources.map(source => Member {
     group: source.group,
     term: Term { weight: source.traffic, value: merged.get(source.group)?.value else Ratio.zero() },
@@ -95,11 +89,10 @@ spec fn Demand.is_carried_by(
   stream: Stream,
   group: Int,
   model: Model,
-  old_policy: Policy,
   down: Set<Text>,
 ) -> Bool {
   0 <= group < @groups.size and stream.size == @totals[group] and every site: Text {
-    stream.shares.share(site).equals(group_share(@groups[group], model, old_policy, down, site))
+    stream.shares.share(site).equals(group_share(@groups[group], model, down, site))
   }
 }
 
@@ -107,25 +100,23 @@ proof fn streams_give_loads(
   demand: Demand,
   streams: [Stream],
   loads: [Fraction],
-  sites: [Text],
   model: Model,
-  old_policy: Policy,
   down: Set<Text>,
 ) {
-  require streams.size == demand.groups.size, loads.size == sites.size
-  require every at, stream in streams { demand.is_carried_by(stream, at, model, old_policy, down) }
-  require every at, site in sites { loads[at].value().equals(carried(streams, site)) }
-  claim every at, site in sites {
-    loads[at].value().equals(demand.load(model, old_policy, down, site))
+  require streams.size == demand.groups.size, loads.size == demand.sites.size
+  require every at, stream in streams { demand.is_carried_by(stream, at, model, down) }
+  require every at, site in demand.sites { loads[at].value().equals(carried(streams, site)) }
+  claim every at, site in demand.sites {
+    loads[at].value().equals(demand.load(model, down, site))
   } by {
     ratio.equal_products_have_equal_sums(
       streams.map(stream => stream.term(site)),
-      demand.terms(model, old_policy, down, site),
+      demand.terms(model, down, site),
     )
     ratio.equality_is_transitive(
       loads[at].value(),
       carried(streams, site),
-      demand.load(model, old_policy, down, site),
+      demand.load(model, down, site),
     )
   }
 }

@@ -56,7 +56,7 @@ pub proof fn merged_record_nearly_suits(
   prove every own in separate {
     every region in own.regions {
       if own.lists.has_same_sites(record.lists) and are_close(own.lists, record.lists, tolerance) {
-        is_safe(record.lists, old_policy, region, limit)
+        is_safe(record.lists, old_policy, region)
           and if flatten(old_policy, old_policy.path(region), limit) returns alone {
             are_close(alone, record.lists, tolerance)
           }
@@ -70,7 +70,7 @@ pub proof fn merged_record_nearly_suits(
     }
 
     if own.lists.has_same_sites(record.lists) {
-      lists.same_sites_are_as_safe(own.lists, record.lists, old_policy, region, limit)
+      lists.same_sites_are_as_safe(own.lists, record.lists, old_policy, region)
     }
   }
 }

@@ -35,7 +35,7 @@ proof fn situation_shows_exact_harm(
   down: Set<Text>,
 ) {
   require traffic.stands_for(old_policy, converted, loads.traffic)
-  require situation.has_loads_of(traffic, old_policy, loads.capacity.keys(), down)
+  require situation.has_loads_of(traffic, down), traffic.sites == loads.capacity.keys()
   claim shows_harm(situation, loads.capacity)
     == adds_overload_in(down, old_policy, converted, loads)
 
@@ -53,14 +53,10 @@ proof fn situation_shows_exact_harm(
     // In each model, the load equals the sum over groups, which equals the sum over regions.
     ratio.equality_is_transitive(
       load.before.value(),
-      traffic.load(:before, old_policy, down, entry.key),
+      traffic.load(:before, down, entry.key),
       before,
     )
-    ratio.equality_is_transitive(
-      load.after.value(),
-      traffic.load(:after, old_policy, down, entry.key),
-      after,
-    )
+    ratio.equality_is_transitive(load.after.value(), traffic.load(:after, down, entry.key), after)
     equal_loads_are_as_high(load.after.value(), after, load.before.value(), before, entry.value)
   }
 }
