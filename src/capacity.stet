@@ -1,29 +1,31 @@
 // The figures in the report's sections on loads, over normal conditions and every single outage.
 part lemmas/overloading
 
-import ./comparison { outage_of }
-import ./demand { Demand, Load, Situation }
+import ./demand { Demand, Distribution, Load }
 import ./fraction { Count, Fraction }
 import ./input { Amount, Loads }
 import ./load_model { exact_load }
 import ./policy { Policy }
 import ./ratio { Ratio }
 import ./records { Record, times_listed }
+import ./situation { Situation }
 
 // Normally or in some single outage, the records put a site above both its capacity and its old
 // load.
 pub spec fn adds_overload(old_policy: Policy, converted: [Record], loads: Loads) -> Bool {
-  adds_overload_in(Set(), old_policy, converted, loads) or any lost_site in loads.capacity.keys() {
-    adds_overload_in(outage_of(lost_site), old_policy, converted, loads)
-  }
+  adds_overload_in(:normal, old_policy, converted, loads)
+    or any lost_site in loads.capacity.keys() {
+      adds_overload_in(:outage(lost_site), old_policy, converted, loads)
+    }
 }
 
 spec fn adds_overload_in(
-  down: Set<Text>,
+  situation: Situation,
   old_policy: Policy,
   converted: [Record],
   loads: Loads,
 ) -> Bool {
+  down = situation.sites_down()
   any entry in loads.capacity.entry_list() {
     is_above_both(
       exact_load(:after, old_policy, converted, loads.traffic, down, entry.key),
@@ -37,15 +39,14 @@ spec fn is_above_both(new_load: Ratio, capacity: Int, old_load: Ratio) -> Bool {
   not new_load.is_at_most(Ratio.of(capacity, 1)) and not new_load.is_at_most(old_load)
 }
 
-// `peak` has each model's own highest load. `lost_site` is from the first situation that gives the
-// new model's.
-pub data SiteLoads { normal: Load, peak: Load, lost_site: Text? }
+// `peak` has each model's own highest load. `situation` is the first that gives the new model's.
+pub data SiteLoads { normal: Load, peak: Load, situation: Situation }
 
-fn SiteLoads.raise_peaks(edit self, load: Load, lost_site: Str) {
+fn SiteLoads.raise_peaks(edit self, load: Load, situation: Situation) {
   if @peak.before.is_less_than(load.before) { @peak.before = load.before }
   if @peak.after.is_less_than(load.after) {
     @peak.after = load.after
-    @lost_site = lost_site
+    @situation = situation
   }
 }
 
@@ -72,7 +73,7 @@ fn effect_on(load: Load, capacity: Amount) -> Effect? {
 
 // Only a harmful overload has `most_added_by`.
 pub data Overload {
-  lost_site: Text?,
+  situation: Situation,
   site: Text,
   load: Load,
   effect: Effect,
@@ -81,28 +82,28 @@ pub data Overload {
 
 // An outage's row is left out if it would only repeat the normal one.
 fn overloads_in(
-  situation: Situation,
-  normal: Situation,
+  current: Distribution,
+  normal: Distribution,
   capacities: Map<Text, Amount>,
 ) -> List<Overload> {
-  proved require situation.loads.size == capacities.size
-  claim if has_harmful_row(result) { shows_harm(situation, capacities) }
-  claim if shows_harm(situation, capacities) {
-    has_harmful_row(result) or (situation.lost_site is not none and shows_harm(normal, capacities))
+  proved require current.loads.size == capacities.size
+  claim if has_harmful_row(result) { shows_harm(current, capacities) }
+  claim if shows_harm(current, capacities) {
+    has_harmful_row(result) or (current.situation is :outage(_) and shows_harm(normal, capacities))
   }
 
   var rows = List<Overload>()
   for at, site in capacities.keys() {
     invariant every done in 0..at {
-      if is_harmful(situation.loads[done], capacities.entry_list()[done].value) {
+      if is_harmful(current.loads[done], capacities.entry_list()[done].value) {
         has_harmful_row(rows)
-          or (situation.lost_site is not none and shows_harm(normal, capacities))
+          or (current.situation is :outage(_) and shows_harm(normal, capacities))
       }
     }
 
-    load = situation.loads[at]
+    load = current.loads[at]
     effect = effect_on(load, capacities[site]) else continue
-    if situation.lost_site is not none and load.equals(normal.loads[at]) {
+    if current.situation is :outage(_) and load.equals(normal.loads[at]) {
       spec usual = normal.loads[at]
       proof equal_loads_are_as_high(
         load.after.value(),
@@ -114,17 +115,21 @@ fn overloads_in(
       continue
     }
 
-    rows.push(Overload { lost_site: situation.lost_site, site, load, effect })
+    rows.push(Overload { situation: current.situation, site, load, effect })
   }
 
   rows
 }
 
-fn with_causes(take rows: List<Overload>, traffic: Demand, situation: Situation) -> List<Overload> {
+fn with_causes(
+  take rows: List<Overload>,
+  traffic: Demand,
+  current: Distribution,
+) -> List<Overload> {
   claim has_harmful_row(result) == has_harmful_row(old rows)
 
   if not rows.any(row => row.effect.is_harmful) { return rows }
-  growths = traffic.largest_growths(situation)
+  growths = traffic.largest_growths(current)
   for edit row in rows {
     if not row.effect.is_harmful { continue }
     growth = growths.get(row.site) else panic("a load only grows if some region's traffic does")
@@ -154,16 +159,16 @@ pub fn assess(old_policy: Policy, converted: [Record], loads: Loads) -> Assessme
   claim (result.harmful_count() > 0) == adds_overload(old_policy, converted, loads)
 
   // No traffic is lost or counted twice, in any situation or either model.
-  claim every Demand.situation returned situation {
-    situation.accounts_for(loads.traffic.values().sum())
+  claim every Demand.distribute returned distribution {
+    distribution.accounts_for(loads.traffic.values().sum())
   }
 
   sites = loads.capacity.keys()
   traffic = Demand.of(old_policy, converted, loads.traffic, sites)
-  normal = traffic.situation(none)
-  proof situation_shows_exact_harm(normal, traffic, old_policy, converted, loads, Set())
+  normal = traffic.distribute(:normal)
+  proof distribution_shows_exact_harm(normal, traffic, old_policy, converted, loads)
   var found = Assessment {
-    sites: normal.loads.map(load => SiteLoads { normal: load, peak: load, lost_site: none }),
+    sites: normal.loads.map(load => SiteLoads { normal: load, peak: load, situation: :normal }),
     unanswered: [],
     overloads: with_causes(overloads_in(normal, normal, loads.capacity), traffic, normal),
   }
@@ -171,19 +176,12 @@ pub fn assess(old_policy: Policy, converted: [Record], loads: Loads) -> Assessme
   for done, lost_site in sites {
     invariant has_harmful_row(found.overloads)
       == (shows_harm(normal, loads.capacity) or any earlier in 0..done {
-        adds_overload_in(outage_of(sites[earlier]), old_policy, converted, loads)
+        adds_overload_in(:outage(sites[earlier]), old_policy, converted, loads)
       })
 
-    outage = traffic.situation(lost_site)
-    proof situation_shows_exact_harm(
-      outage,
-      traffic,
-      old_policy,
-      converted,
-      loads,
-      outage_of(lost_site),
-    )
-    for at, load in outage.loads { found.sites[at].raise_peaks(load, lost_site) }
+    outage = traffic.distribute(:outage(lost_site))
+    proof distribution_shows_exact_harm(outage, traffic, old_policy, converted, loads)
+    for at, load in outage.loads { found.sites[at].raise_peaks(load, outage.situation) }
     if outage.unanswered > 0 {
       found.unanswered.push(Unanswered { lost_site, traffic: outage.unanswered })
     }

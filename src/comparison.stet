@@ -2,9 +2,10 @@
 import ./fraction { Fraction }
 import ./lists { Lists, is_outage_of_all, is_safe }
 import ./policy { Policy, Step, are_shares, can_reach, is_path, share, treats_alike }
+import ./ratio { Ratio }
 import ./records { Record }
 import ./shares { Shares }
-import ./ratio { Ratio }
+import ./situation { Situation }
 
 // Regions that take the same path through the old policy, so that one can stand for them all.
 // Sharing a record isn't enough, since different policies can flatten to the same lists.
@@ -93,17 +94,14 @@ pub spec fn covers(found: [Group], record: Record) -> Bool {
   }
 }
 
-pub fn outage_of(site: Str) -> Set<Text> {
-  claim every name: Text { result.has(name) == (name == site) }
-  claim result.size == 1
-
-  var down = Set<Text>()
-  down.add(site)
-  down
+// Losing a site that normally gets none of the group's traffic changes nothing in either model, so
+// there's no need to compare the models again.
+pub fn Group.needs_comparing_in(self, situation: Situation) -> Bool {
+  match situation {
+    :normal => true
+    :outage(site) => @lists.primary.has(site)
+  }
 }
-
-// Losing a site that normally gets none of the group's traffic changes nothing in either model.
-pub fn Group.is_affected_by(self, lost_site: Str) -> Bool { @lists.primary.has(lost_site) }
 
 pub spec fn Group.is_served_normally(self, down: Set<Text>) -> Bool {
   every site: Text {
@@ -113,11 +111,11 @@ pub spec fn Group.is_served_normally(self, down: Set<Text>) -> Bool {
 }
 
 // So the report loses nothing by skipping such an outage.
-pub proof fn unaffected_group_is_served_normally(group: Group, lost_site: Str) {
-  require not group.is_affected_by(lost_site)
-  claim group.is_served_normally(outage_of(lost_site))
+pub proof fn unaffected_group_is_served_normally(group: Group, situation: Situation) {
+  require not group.needs_comparing_in(situation)
+  claim group.is_served_normally(situation.sites_down())
 
-  down = outage_of(lost_site)
+  down = situation.sites_down()
   prove group.lists.primary.healthy_weight(down) == group.lists.primary.healthy_weight(Set())
   prove every site: Text { group.old_share(down, site) == group.old_share(Set(), site) } by {
     policy.idle_outage_keeps_shares(group.old_policy, group.regions[0], down, site)

@@ -6,26 +6,25 @@ fn groups_of(old_policy: Policy, limit: SmallLimit = 20) -> List<Group> {
 }
 
 // In whole percentages.
-fn describe(old_policy: Policy, lost_site: Str?) -> Text {
-  down = if lost_site is some(name) { outage_of(name) } else { Set<Text>() }
-  outcome = groups_of(old_policy)[0].compare(down)
+fn describe(old_policy: Policy, situation: Situation) -> Text {
+  outcome = groups_of(old_policy)[0].compare(situation.sites_down())
   sites = outcome.changes.map(it => " {it.site}:{it.before.of(100)}>{it.after.of(100)}")
   "{outcome.moved.of(100)} moved{sites.join("")}"
 }
 
 test "a standby for part of the traffic is missed by the new model" {
   partly = split([(60, failover([site("a"), site("c")])), (40, site("b"))])
-  expect describe(partly, none) == "0 moved a:60>60 b:40>40"
-  expect describe(partly, "a") == "60 moved b:40>100 c:60>0"
-  expect describe(partly, "b") == "0 moved a:100>100"
+  expect describe(partly, :normal) == "0 moved a:60>60 b:40>40"
+  expect describe(partly, :outage("a")) == "60 moved b:40>100 c:60>0"
+  expect describe(partly, :outage("b")) == "0 moved a:100>100"
 }
 
 test "traffic that stayed in its own split now spreads to every site" {
   nested = split([(50, split([(50, site("a")), (50, site("b"))])), (50, site("c"))])
-  expect describe(nested, "a") == "17 moved b:50>33 c:50>67"
+  expect describe(nested, :outage("a")) == "17 moved b:50>33 c:50>67"
 }
 
-expect describe(site("a"), "a") == "0 moved"
+expect describe(site("a"), :outage("a")) == "0 moved"
 
 test "regions that share a record but not a policy are compared separately" {
   flat = split([(25, site("a")), (25, site("b")), (50, site("c"))])
@@ -67,8 +66,9 @@ test "every region in every outage matches the plain models" (seed: u64, limit: 
   expect found.flat_map(group => group.regions).sorted() == samples.regions.sorted()
   for group in found {
     for lost_site in samples.sites + ["no site"] {
-      down = if group.is_affected_by(lost_site) { outage_of(lost_site) } else { Set<Text>() }
-      outcome = group.compare(down)
+      outage = Situation.outage(lost_site)
+      compared = if group.needs_comparing_in(outage) { outage } else { Situation.normal }
+      outcome = group.compare(compared.sites_down())
       for region in group.regions {
         expect_as_modeled(outcome, sample, group.lists, region, set_of([lost_site]))
       }

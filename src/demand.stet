@@ -1,7 +1,7 @@
 // How much traffic each site gets in the two models, normally or with one site down.
 part lemmas/conserving, lemmas/grouping
 
-import ./comparison { Group, outage_of }
+import ./comparison { Group }
 import ./fraction { Count, Fraction, nat }
 import ./input { Amount }
 import ./lists
@@ -10,6 +10,7 @@ import ./policy { Policy, can_reach }
 import ./ratio { Member, Ratio, Term, weighted_sum }
 import ./records { Record, times_listed }
 import ./shares { Shares, Stream }
+import ./situation { Situation }
 
 // One region's traffic. `group` is its group's position in the list.
 data Source { region: Text, traffic: Amount, group: Size }
@@ -160,17 +161,18 @@ pub fn Load.equals(self, other: Load) -> Bool {
   @before.equals(other.before) and @after.equals(other.after)
 }
 
-// `loads` is in the order of the sites. `unanswered` is the traffic that neither model answers.
-// `before` and `after` say where each group's traffic goes.
-pub data Situation {
-  lost_site: Text?,
+// Where the traffic goes in one situation. `loads` is in the order of the sites. `unanswered` is
+// the traffic that neither model answers. `before` and `after` say where each group's traffic goes.
+pub data Distribution {
+  situation: Situation,
   loads: List<Load>,
   unanswered: Count,
   before: List<Stream>,
   after: List<Stream>,
 }
 
-pub spec fn Situation.has_loads_of(self, demand: Demand, down: Set<Text>) -> Bool {
+pub spec fn Distribution.has_loads_of(self, demand: Demand) -> Bool {
+  down = @situation.sites_down()
   @loads.size == demand.sites.size and every at, site in demand.sites {
     @loads[at].before.value().equals(demand.load(:before, down, site))
       and @loads[at].after.value().equals(demand.load(:after, down, site))
@@ -178,7 +180,7 @@ pub spec fn Situation.has_loads_of(self, demand: Demand, down: Set<Text>) -> Boo
 }
 
 // In each model, the sites' loads and the unanswered traffic add up to the total.
-pub spec fn Situation.accounts_for(self, total: Int) -> Bool {
+pub spec fn Distribution.accounts_for(self, total: Int) -> Bool {
   add_up_to(@loads.map(load => load.before), total - @unanswered)
     and add_up_to(@loads.map(load => load.after), total - @unanswered)
 }
@@ -188,12 +190,11 @@ spec fn add_up_to(loads: [Fraction], amount: Int) -> Bool {
     .equals(Ratio.of(amount, 1))
 }
 
-pub fn Demand.situation(self, lost_site: Text?) -> Situation {
+pub fn Demand.distribute(self, situation: Situation) -> Distribution {
   claim result.accounts_for(@total())
-  claim result.lost_site == lost_site
-  claim result.has_loads_of(self, sites_down(lost_site))
+  claim result.situation == situation, result.has_loads_of(self)
 
-  down = sites_down(lost_site)
+  down = situation.sites_down()
   var before = List<Stream>(), after = List<Stream>(), unanswered: Count = 0
   for at, group in @groups {
     invariant before.size == at and after.size == at
@@ -236,18 +237,18 @@ pub fn Demand.situation(self, lost_site: Text?) -> Situation {
   proof streams_give_loads(self, after, new_loads, :after, down)
   loads = List.filled_by(@sites.size, at => Load { before: old_loads[at], after: new_loads[at] })
   prove loads.map(load => load.before) == old_loads and loads.map(load => load.after) == new_loads
-  Situation { lost_site, loads, unanswered, before, after }
+  Distribution { situation, loads, unanswered, before, after }
 }
 
 // The region whose traffic to a site grows most from the old model to the new, and by how much.
 pub data Growth { region: Text, amount: Fraction }
 
 // Has each site that some region would send more traffic to. A tie goes to the first region.
-pub fn Demand.largest_growths(self, situation: Situation) -> Map<Text, Growth> {
+pub fn Demand.largest_growths(self, found: Distribution) -> Map<Text, Growth> {
   var largest = Map<Text, Growth>()
   for source in @busiest {
-    before = situation.before[source.group].shares
-    after = situation.after[source.group].shares
+    before = found.before[source.group].shares
+    after = found.after[source.group].shares
     total_before = before.total()
     total_after = after.total()
     for site, _ in after.parts {
@@ -260,10 +261,6 @@ pub fn Demand.largest_growths(self, situation: Situation) -> Map<Text, Growth> {
   }
 
   largest
-}
-
-pub fn sites_down(lost_site: Text?) -> Set<Text> {
-  if lost_site is some(site) { outage_of(site) } else { Set() }
 }
 
 // A site's load is its share of all the traffic that gets an answer.

@@ -31,9 +31,9 @@ test "a load is the sum of traffic times share, and no traffic is lost" (
   sample = samples.convertible_policy(seed)
   traffic = samples.loads_of(amounts, []).traffic
   demand = demand_for(sample, traffic)
-  for lost_site in samples.situations() {
-    down = Set.of(samples.sites.filter(name => lost_site == name))
-    found = demand.situation(lost_site)
+  for situation in samples.situations() {
+    down = Set.of(samples.sites.filter(name => situation == :outage(name)))
+    found = demand.distribute(situation)
     for at, name in samples.sites {
       var before = 0.0, after = 0.0
       for region, amount in traffic {
@@ -55,12 +55,12 @@ test "a load is the sum of traffic times share, and no traffic is lost" (
 test "a region with no answer adds nothing to the other regions' sites" {
   regional = by_region("east", site("a"), split([(50, site("a")), (50, site("b"))]))
   demand = demand_for(regional, Map.of_pairs([("east", 70), ("west", 5)]))
-  found = demand.situation("a")
+  found = demand.distribute(:outage("a"))
   expect found.unanswered == 70
   expect found.loads[0].after.is_zero() and is_near_load(found.loads[1].after, 5.0)
 }
 
 test "with no traffic at all, every load is zero" {
-  found = demand_for(site("a"), Map.of_pairs([("east", 0)])).situation(none)
+  found = demand_for(site("a"), Map.of_pairs([("east", 0)])).distribute(:normal)
   expect found.loads[0].before.is_zero() and found.loads[0].after.is_zero()
 }

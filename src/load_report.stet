@@ -3,6 +3,7 @@ import unicode
 import ./capacity { Assessment }
 import ./input { Amount }
 import ./report { indented }
+import ./situation { Situation }
 
 pub fn sections(found: Assessment, capacities: Map<Text, Amount>) -> Text {
   var sections: List<Text> = [loads_section(found, capacities)]
@@ -24,7 +25,7 @@ fn loads_section(found: Assessment, capacities: Map<Text, Amount>) -> Text {
       "{row.normal.after.rounded_up()}",
       "{row.peak.before.rounded_up()}",
       "{row.peak.after.rounded_up()}",
-      situation_name(row.lost_site),
+      situation_name(row.situation),
     ])
   }
 
@@ -34,7 +35,7 @@ fn loads_section(found: Assessment, capacities: Map<Text, Amount>) -> Text {
 
 fn unanswered_section(found: Assessment) -> Text {
   cells: List<List<Text>> =
-    found.unanswered.map(row => [situation_name(row.lost_site), "{row.traffic}"])
+    found.unanswered.map(row => [situation_name(:outage(row.lost_site)), "{row.traffic}"])
   "Traffic with no answer in either model\n"
     + indented("  ", unicode.format_table(cells, [:left, :right]))
 }
@@ -48,7 +49,7 @@ fn overloads_section(found: Assessment, capacities: Map<Text, Amount>) -> Text {
   ]
   for row in found.overloads {
     cells.push([
-      situation_name(row.lost_site),
+      situation_name(row.situation),
       row.site,
       "{capacities[row.site]}",
       "{row.load.before.rounded_up()}",
@@ -71,6 +72,6 @@ fn verdict(harmful_count: Size) -> Text {
   }
 }
 
-fn situation_name(lost_site: Text?) -> Text {
-  if lost_site is some(site) { "{site} down" } else { "normally" }
+fn situation_name(situation: Situation) -> Text {
+  if situation is :outage(site) { "{site} down" } else { "normally" }
 }

@@ -1,9 +1,10 @@
 // What the operator reads before switching to the new records.
 import unicode
-import ./comparison { Group, Outcome, outage_of }
+import ./comparison { Group, Outcome }
 import ./fraction { Fraction }
 import ./input { Network }
 import ./records { Record }
+import ./situation { Situation }
 import ./summary { Row, Shift, Worst }
 import ./weights { WeightedList }
 
@@ -19,11 +20,11 @@ pub fn report(
   groups = comparison.groups(network.policy, converted)
   var sections: List<Text> = [
     records_section(converted, count_before_merging),
-    shares_section(groups, none),
+    shares_section(groups, :normal),
   ]
 
   if details {
-    for site in network.sites { sections.push(shares_section(groups, site)) }
+    for site in network.sites { sections.push(shares_section(groups, :outage(site))) }
   }
 
   sections.push(outage_summary(groups, network.sites))
@@ -55,15 +56,15 @@ fn list_text(list: WeightedList) -> Text {
 const not_used = "no region uses it normally"
 const no_answer = "no answer in either model"
 
-fn shares_section(groups: [Group], lost_site: Str?) -> Text {
-  down = if lost_site is some(site) { outage_of(site) } else { Set<Text>() }
+fn shares_section(groups: [Group], situation: Situation) -> Text {
+  down = situation.sites_down()
   var text = ""
   for group in groups {
-    if lost_site is some(site) and not group.is_affected_by(site) { continue }
+    if not group.needs_comparing_in(situation) { continue }
     text.add(shares_block(group, group.compare(down)))
   }
 
-  title = if lost_site is some(site) { "With {site} down" } else { "Normal conditions" }
+  title = if situation is :outage(site) { "With {site} down" } else { "Normal conditions" }
   "{title} (old -> new)\n" + if text.is_empty() { "  {not_used}\n" } else { text }
 }
 
@@ -93,7 +94,7 @@ fn verdict(groups: [Group], worst: Worst?) -> Text {
   claim (result == models_agree) == (worst is none)
 
   found = worst else return models_agree
-  when = if found.lost_site is some(site) { "{site} down" } else { "every site healthy" }
+  when = if found.situation is :outage(site) { "{site} down" } else { "every site healthy" }
   "At worst, {percent(found.moved)} moves, for {short_name(groups[found.group])} with {when}."
 }
 

@@ -5,6 +5,7 @@ import ./fraction { nat }
 import ./input { Amount, Loads }
 import ./policy { Branch, Branches, Policy, Rule, Rules }
 import ./shares { Shares }
+import ./situation { Situation }
 
 // With so few names, a random policy often uses the same one in several places.
 pub const sites: List<Text> = ["a", "b", "c", "d", "e"]
@@ -14,10 +15,8 @@ pub const regions: List<Text> = ["east", "west", "north"]
 pub type SmallLimit = Int where 1 <= it <= 30
 
 // Normal conditions, and then each site's outage.
-pub fn situations() -> List<Text?> {
-  var lost_sites: List<Text?> = [none]
-  for name in sites { lost_sites.push(name) }
-  lost_sites
+pub fn situations() -> List<Situation> {
+  [Situation.normal] + sites.map(name => Situation.outage(name))
 }
 
 pub fn site(name: Str) -> Policy { :site(name) }

@@ -1,7 +1,8 @@
 // The figures in the report's table of single-site outages, and in its verdict.
-import ./comparison { Change, Group, Outcome, outage_of }
+import ./comparison { Change, Group, Outcome }
 import ./fraction { Fraction }
 import ./ratio { Ratio }
+import ./situation { Situation }
 
 // How the models differ for one group, with one site down. `group` is its position in the list.
 pub data Row { lost_site: Text, group: Size, moved: Fraction, shift: Shift }
@@ -10,40 +11,42 @@ pub data Row { lost_site: Text, group: Size, moved: Fraction, shift: Shift }
 pub type Shift = unanswered | unchanged | largest(loss: Change, gain: Change)
 
 pub spec fn Row.is_true(self, groups: [Group]) -> Bool {
-  @group < groups.size and groups[@group].is_measured_by(@moved, outage_of(@lost_site))
+  @group < groups.size
+    and groups[@group].is_measured_by(@moved, Situation.outage(@lost_site).sites_down())
 }
 
 pub spec fn has_row(rows: [Row], lost_site: Str, group: Int) -> Bool {
   any row in rows { row.lost_site == lost_site and row.group == group }
 }
 
-// The most that moves for any group. With no `lost_site`, that's with every site healthy.
-pub data Worst { lost_site: Text?, group: Size, moved: Fraction }
+// The most that moves for any group in any situation.
+pub data Worst { situation: Situation, group: Size, moved: Fraction }
 
 spec fn Worst.is_true(self, groups: [Group], sites: [Text]) -> Bool {
-  @group < groups.size and match @lost_site {
-    none => groups[@group].is_measured_by(@moved, Set())
-    some(site) => sites.has(site) and groups[@group].is_measured_by(@moved, outage_of(site))
-  }
+  @situation.is_among(sites)
+    and @group < groups.size
+    and groups[@group].is_measured_by(@moved, @situation.sites_down())
 }
 
 pub data Summary { rows: List<Row>, worst: Worst? }
 
 pub fn summarize(groups: [Group], sites: [Text]) -> Summary {
   claim result.rows == outage_rows(groups, sites)
-  claim (result.worst is none) == every group in groups {
-    group.has_same_shares(Set()) and every site in sites { group.has_same_shares(outage_of(site)) }
-  }
-
-  claim if result.worst is some(worst) {
-    every group in groups { group.differs_by_at_most(worst.moved, Set()) }
+  claim (result.worst is none) == every situation: Situation {
+    every group in groups {
+      if situation.is_among(sites) { group.has_same_shares(situation.sites_down()) }
+    }
   }
 
   claim if result.worst is some(worst) {
     worst.is_true(groups, sites)
       and (every row in result.rows { row.moved.value().is_at_most(worst.moved.value()) })
-      and every site in sites {
-        every group in groups { group.differs_by_at_most(worst.moved, outage_of(site)) }
+      and every situation: Situation {
+        every group in groups {
+          if situation.is_among(sites) {
+            group.differs_by_at_most(worst.moved, situation.sites_down())
+          }
+        }
       }
   }
 
@@ -51,19 +54,25 @@ pub fn summarize(groups: [Group], sites: [Text]) -> Summary {
   normal = normal_moves(groups)
   worst = most_moved(rows, normal)
 
-  // An outage that has no row moves just what moves normally.
-  prove every site in sites {
+  // A situation that has no row moves just what moves normally.
+  prove every situation: Situation {
     every at, group in groups {
-      group.is_measured_by(normal[at], outage_of(site))
-        or any row in rows { group.is_measured_by(row.moved, outage_of(site)) }
+      if situation.is_among(sites) {
+        group.is_measured_by(normal[at], situation.sites_down())
+          or any row in rows { group.is_measured_by(row.moved, situation.sites_down()) }
+      }
     }
   }
 
   proof if worst is some(found) {
-    prove every site in sites {
-      every group in groups { group.differs_by_at_most(found.moved, outage_of(site)) }
+    prove every situation: Situation {
+      every group in groups {
+        if situation.is_among(sites) {
+          group.differs_by_at_most(found.moved, situation.sites_down())
+        }
+      }
     } by {
-      worst_bounds_group(found, group, rows, normal, outage_of(site))
+      worst_bounds_group(found, group, rows, normal, situation.sites_down())
     }
   }
 
@@ -103,12 +112,12 @@ fn most_moved(rows: [Row], normal: [Fraction]) -> Worst? {
   var worst: Worst? = none
   for row in rows {
     if exceeds(row.moved, worst) {
-      worst = Worst { lost_site: row.lost_site, group: row.group, moved: row.moved }
+      worst = Worst { situation: :outage(row.lost_site), group: row.group, moved: row.moved }
     }
   }
 
   for group, moved in normal {
-    if exceeds(moved, worst) { worst = Worst { lost_site: none, group, moved } }
+    if exceeds(moved, worst) { worst = Worst { situation: :normal, group, moved } }
   }
 
   worst
@@ -123,7 +132,7 @@ spec fn is_within(moved: Fraction, worst: Worst?) -> Bool {
 }
 
 spec fn Worst.is_among(self, rows: [Row], normal: [Fraction]) -> Bool {
-  site = @lost_site else return @group < normal.size and identical(normal[@group], @moved)
+  :outage(site) = @situation else return @group < normal.size and identical(normal[@group], @moved)
   any row in rows {
     row.lost_site == site and row.group == @group and identical(row.moved, @moved)
   }
@@ -134,14 +143,14 @@ pub fn outage_rows(groups: [Group], sites: [Text]) -> List<Row> {
   claim every row in result { sites.has(row.lost_site) and row.is_true(groups) }
   claim every site in sites {
     every at, group in groups {
-      if group.is_affected_by(site) { has_row(result, site, at) }
+      if group.needs_comparing_in(:outage(site)) { has_row(result, site, at) }
     }
   }
 
   // A group that has no row for a site is served as it is normally, in both models.
   claim every site in sites {
     every at, group in groups {
-      has_row(result, site, at) or group.is_served_normally(outage_of(site))
+      has_row(result, site, at) or group.is_served_normally(Situation.outage(site).sites_down())
     }
   }
 
@@ -150,38 +159,34 @@ pub fn outage_rows(groups: [Group], sites: [Text]) -> List<Row> {
 
   prove every site in sites {
     every group in groups {
-      group.is_affected_by(site) or group.is_served_normally(outage_of(site))
+      group.needs_comparing_in(:outage(site))
+        or group.is_served_normally(Situation.outage(site).sites_down())
     }
   } by {
-    if not group.is_affected_by(site) {
-      comparison.unaffected_group_is_served_normally(group, site)
+    if not group.needs_comparing_in(:outage(site)) {
+      comparison.unaffected_group_is_served_normally(group, :outage(site))
     }
   }
 
   rows
 }
 
-fn rows_for(lost_site: Str, groups: [Group]) -> List<Row> {
+fn rows_for(lost_site: Text, groups: [Group]) -> List<Row> {
   claim every row in result { row.lost_site == lost_site and row.is_true(groups) }
-
   claim every at, group in groups {
-    if group.is_affected_by(lost_site) { has_row(result, lost_site, at) }
+    if group.needs_comparing_in(:outage(lost_site)) { has_row(result, lost_site, at) }
   }
 
+  situation = Situation.outage(lost_site)
+  down = situation.sites_down()
   var rows = List<Row>()
   for at, group in groups {
-    if group.is_affected_by(lost_site) { rows.push(row_for(lost_site, at, groups)) }
+    if not group.needs_comparing_in(situation) { continue }
+    outcome = group.compare(down)
+    rows.push(Row { lost_site, group: at, moved: outcome.moved, shift: shift_in(outcome) })
   }
 
   rows
-}
-
-fn row_for(lost_site: Str, group: Size, groups: [Group]) -> Row {
-  require group < groups.size
-  claim result.lost_site == lost_site and result.group == group and result.is_true(groups)
-
-  outcome = groups[group].compare(outage_of(lost_site))
-  Row { lost_site, group, moved: outcome.moved, shift: shift_in(outcome) }
 }
 
 fn shift_in(outcome: Outcome) -> Shift {

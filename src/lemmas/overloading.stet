@@ -5,9 +5,9 @@ spec fn is_harmful(load: Load, capacity: Int) -> Bool {
   is_above_both(load.after.value(), capacity, load.before.value())
 }
 
-spec fn shows_harm(situation: Situation, capacities: Map<Text, Amount>) -> Bool {
+spec fn shows_harm(current: Distribution, capacities: Map<Text, Amount>) -> Bool {
   any at, entry in capacities.entry_list() {
-    at < situation.loads.size and is_harmful(situation.loads[at], entry.value)
+    at < current.loads.size and is_harmful(current.loads[at], entry.value)
   }
 }
 
@@ -26,27 +26,27 @@ proof fn equal_loads_are_as_high(
   claim is_above_both(after, capacity, before) == is_above_both(same_after, capacity, same_before)
 }
 
-proof fn situation_shows_exact_harm(
-  situation: Situation,
+proof fn distribution_shows_exact_harm(
+  current: Distribution,
   traffic: Demand,
   old_policy: Policy,
   converted: [Record],
   loads: Loads,
-  down: Set<Text>,
 ) {
   require traffic.stands_for(old_policy, converted, loads.traffic)
-  require situation.has_loads_of(traffic, down), traffic.sites == loads.capacity.keys()
-  claim shows_harm(situation, loads.capacity)
-    == adds_overload_in(down, old_policy, converted, loads)
+  require current.has_loads_of(traffic), traffic.sites == loads.capacity.keys()
+  claim shows_harm(current, loads.capacity)
+    == adds_overload_in(current.situation, old_policy, converted, loads)
 
+  down = current.situation.sites_down()
   prove every at, entry in loads.capacity.entry_list() {
-    is_harmful(situation.loads[at], entry.value) == is_above_both(
+    is_harmful(current.loads[at], entry.value) == is_above_both(
       exact_load(:after, old_policy, converted, loads.traffic, down, entry.key),
       entry.value,
       exact_load(:before, old_policy, converted, loads.traffic, down, entry.key),
     )
   } by {
-    load = situation.loads[at]
+    load = current.loads[at]
     before = exact_load(:before, old_policy, converted, loads.traffic, down, entry.key)
     after = exact_load(:after, old_policy, converted, loads.traffic, down, entry.key)
 
