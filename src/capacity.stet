@@ -140,12 +140,12 @@ fn with_causes(
 }
 
 // It takes an outage, since a policy that leaves a region with no answer normally is refused.
-pub data Unanswered { lost_site: Text, traffic: Count }
+pub data UnansweredTraffic { lost_site: Text, traffic: Count }
 
 // Each list is in the policy's order of the sites.
 pub data Assessment {
   sites: List<SiteLoads>,
-  unanswered: List<Unanswered>,
+  unanswered: List<UnansweredTraffic>,
   overloads: List<Overload>,
 }
 
@@ -183,7 +183,7 @@ pub fn assess(old_policy: Policy, converted: [Record], loads: Loads) -> Assessme
     proof distribution_shows_exact_harm(outage, traffic, old_policy, converted, loads)
     for at, load in outage.loads { found.sites[at].raise_peaks(load, outage.situation) }
     if outage.unanswered > 0 {
-      found.unanswered.push(Unanswered { lost_site, traffic: outage.unanswered })
+      found.unanswered.push(UnansweredTraffic { lost_site, traffic: outage.unanswered })
     }
 
     rows = overloads_in(outage, normal, loads.capacity)

@@ -1,4 +1,5 @@
-// Compares the old policy with the new records, normally and with one site down.
+// Compares the old policy with the new records, normally, with one site down, and with all of a
+// group's primary sites down.
 import ./fraction { Fraction }
 import ./lists { Lists, is_outage_of_all, is_safe }
 import ./policy { Policy, Step, are_shares, can_reach, is_path, share, treats_alike }

@@ -8,8 +8,10 @@ fn groups_of(old_policy: Policy, limit: SmallLimit = 20) -> List<Group> {
 // In whole percentages.
 fn describe(old_policy: Policy, situation: Situation) -> Text {
   outcome = groups_of(old_policy)[0].compare(situation.sites_down())
-  sites = outcome.changes.map(it => " {it.site}:{it.before.of(100)}>{it.after.of(100)}")
-  "{outcome.moved.of(100)} moved{sites.join("")}"
+  sites = outcome.changes.map(
+    it => " {it.site}:{it.before.rounded_to_scale(100)}>{it.after.rounded_to_scale(100)}"
+  )
+  "{outcome.moved.rounded_to_scale(100)} moved{sites.join("")}"
 }
 
 test "a standby for part of the traffic is missed by the new model" {
@@ -56,7 +58,7 @@ test "a dropped site is reachable and unlisted, and no single outage uses it" (s
 
 // The tolerance is absolute, since a difference between two shares may be nearly nothing.
 fn is_near_share(exact: Fraction, expected: F64) -> Bool {
-  (F64(exact.of(1_000_000_000_000)) / 1e12 - expected).abs() < 1e-11
+  (F64(exact.rounded_to_scale(1_000_000_000_000)) / 1e12 - expected).abs() < 1e-11
 }
 
 // This also tries the regions that another stands for, and the outages that a report skips.

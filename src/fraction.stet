@@ -9,8 +9,6 @@ pub spec fn Fraction.value(self) -> Ratio { Ratio.of(@numerator.value(), @denomi
 
 pub fn Fraction.zero() -> Fraction { Fraction { numerator: Nat.zero(), denominator: nat(1) } }
 
-pub fn Fraction.all() -> Fraction { Fraction { numerator: nat(1), denominator: nat(1) } }
-
 pub fn Fraction.whole(number: Size) -> Fraction {
   Fraction { numerator: nat(number), denominator: nat(1) }
 }
@@ -49,7 +47,10 @@ pub fn Fraction.rounded_up(self) -> Nat {
   if division.remainder.is_zero() { division.quotient } else { division.quotient.add(nat(1)) }
 }
 
-pub fn Fraction.of(self, scale: Size) -> Int { rescale(@numerator, @denominator, scale) }
+// Returns the nearest whole number to `scale` times the fraction, so 100 gives a percentage.
+pub fn Fraction.rounded_to_scale(self, scale: Size) -> Int {
+  rescale(@numerator, @denominator, scale)
+}
 
 // Returns `scale` times `part` divided by `whole`, to the nearest whole number. A half rounds up.
 pub fn rescale(part: Nat, whole: Nat, scale: Size) -> Int {

@@ -113,8 +113,8 @@ fn run(options: Options) {
   is_refused = prepared.adds_overload and not options.allow_overload
   if not is_refused and options.out is some(out) { save_records(out.path(), prepared.records_json) }
   io.with_stdout(add => {
-    add(prepared.report)
-    add(prepared.load_report)
+    add(prepared.report_text)
+    add(prepared.loads_text)
   }) catch e {
     fail Failure.write_failed("the report is incomplete: {e}")
   }

@@ -9,11 +9,11 @@ import ./records { Record, lists_differ, suits_its_regions, times_listed }
 import ./report
 import ./weights { Weight }
 
-// `load_report` is the text that follows the report, and is empty without loads.
+// `loads_text` follows `report_text`, and is empty without loads.
 pub data Migration {
   records_json: Text,
-  report: Text,
-  load_report: Text = "",
+  report_text: Text,
+  loads_text: Text = "",
   adds_overload: Bool = false,
 }
 
@@ -42,7 +42,7 @@ pub fn prepare(
     any report.report(reported, converted, _, _) returned text {
       identical(reported, network)
         and output.has_records(result.records_json, converted)
-        and result.report == text
+        and result.report_text == text
     }
   }
 
@@ -63,13 +63,13 @@ pub fn prepare(
   records_json = output.records_json(converted)
   prove output.has_records(records_json, converted)
     and keep_rules(converted, network, limit, merge_within)
-  comparison = report.report(network, converted, details, count_before_merging)
-  given = loads else return Migration { records_json, report: comparison }
+  report_text = report.report(network, converted, details, count_before_merging)
+  given = loads else return Migration { records_json, report_text }
   found = capacity.assess(network.policy, converted, given)
   Migration {
     records_json,
-    report: comparison,
-    load_report: "\n" + load_report.sections(found, given.capacity),
+    report_text,
+    loads_text: "\n" + load_report.sections(found, given.capacity),
     adds_overload: found.harmful_count() > 0,
   }
 }

@@ -6,7 +6,7 @@ import ./weights { Weight }
 pub data Record { regions: List<Text>, lists: Lists }
 
 // The policy sends this region nowhere, even with every site healthy.
-pub data Unanswered { region: Text }
+pub data UnansweredRegion { region: Text }
 
 // Records come in the order of their first regions, and each keeps its regions in the given order.
 pub fn convert(old_policy: Policy, regions: [Text], limit: Weight) -> List<Record> {
@@ -61,7 +61,7 @@ pub fn convert(old_policy: Policy, regions: [Text], limit: Weight) -> List<Recor
     }
 
     own_lists = flatten(old_policy, path, limit)
-    if own_lists.primary.weights.is_empty() { fail Unanswered { region } }
+    if own_lists.primary.weights.is_empty() { fail UnansweredRegion { region } }
 
     key = own_lists.key()
     if keys.position(key) is some(same) {

@@ -6,7 +6,7 @@ fn groups(old_policy: Policy, limit: Weight = 20) -> Text {
 
 expect groups(site("a")) == "east+west+north"
 expect groups(by_region("west", site("a"), site("b"))) == "east+north west"
-expect groups(by_region("east", site("a"))) fails Unanswered { region: "west" }
+expect groups(by_region("east", site("a"))) fails UnansweredRegion { region: "west" }
 
 test "regions are combined however their policies are written" {
   flat = split([(75, site("a")), (25, site("b"))])

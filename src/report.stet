@@ -160,8 +160,8 @@ fn percent(portion: Fraction) -> Text {
   claim (result == "0%") == (portion.value().top == 0)
 
   if portion.is_zero() { return "0%" }
-  if not portion.is_less_than(Fraction.all()) { return "100%" }
-  match portion.of(10_000) {
+  if not portion.is_less_than(Fraction.whole(1)) { return "100%" }
+  match portion.rounded_to_scale(10_000) {
     0 => "<0.01%"
     10_000 => ">99.99%"
     hundredths => "{hundredths / 100}.{(hundredths % 100).zero_pad(2)}%"

@@ -13,7 +13,7 @@ data Trial { policy: Policy, limit: Weight, sections: List<Text> }
 fn Trial.new(seed: u64, limit: Weight) -> Trial {
   policy = samples.convertible_policy(seed)
   network = Network { sites: Set.of(samples.sites), regions: Set.of(samples.regions), policy }
-  printed = prepare(network, limit, true).report
+  printed = prepare(network, limit, true).report_text
 
   // With no spaces in a list of regions, it's one word.
   Trial {

@@ -169,7 +169,7 @@ pub fn moved(before: Shares, after: Shares) -> Fraction {
   prove if not before.is_empty() { before.share(before.parts.keys()[0]).top > 0 }
   prove if not after.is_empty() { after.share(after.parts.keys()[0]).top > 0 }
   if before.is_empty() and after.is_empty() { return Fraction.zero() }
-  if before.is_empty() or after.is_empty() { return Fraction.all() }
+  if before.is_empty() or after.is_empty() { return Fraction.whole(1) }
 
   total_before = before.total()
   total_after = after.total()

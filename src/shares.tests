@@ -1,7 +1,7 @@
 import ./samples { shares_of }
 
 fn percent_moved(before: [Int], after: [Int]) -> Int {
-  moved(shares_of(before), shares_of(after)).of(100)
+  moved(shares_of(before), shares_of(after)).rounded_to_scale(100)
 }
 
 expect percent_moved([1, 3], [25, 75]) == 0
@@ -24,6 +24,6 @@ test "the traffic moved is half the sum of the differences" (before: [u8; 4], af
   }
 
   found = moved(shares_of(before.map(it => Int(it))), shares_of(after.map(it => Int(it))))
-  expect found.of(2 * total_before * total_after) == differences
+  expect found.rounded_to_scale(2 * total_before * total_after) == differences
   expect found.is_zero() == (differences == 0)
 }
