@@ -111,18 +111,6 @@ pub spec fn Group.is_served_normally(self, down: Set<Text>) -> Bool {
   }
 }
 
-// So the report loses nothing by skipping such an outage.
-pub proof fn unaffected_group_is_served_normally(group: Group, situation: Situation) {
-  require not group.needs_comparing_in(situation)
-  claim group.is_served_normally(situation.sites_down())
-
-  down = situation.sites_down()
-  prove group.lists.primary.healthy_weight(down) == group.lists.primary.healthy_weight(Set())
-  prove every site: Text { group.old_share(down, site) == group.old_share(Set(), site) } by {
-    policy.idle_outage_keeps_shares(group.old_policy, group.regions[0], down, site)
-  }
-}
-
 // Returns the standbys that two lists have no room for, such as a failover's third choice. No
 // single outage shows that they're gone.
 pub fn Group.dropped_sites(self) -> List<Text> {

@@ -1,6 +1,9 @@
 // The figures in the report's table of single-site outages, and in its verdict.
+part lemmas/summarizing
+
 import ./comparison { Change, Group, Outcome }
 import ./fraction { Fraction }
+import ./policy
 import ./ratio { Ratio }
 import ./situation { Situation }
 
@@ -79,20 +82,6 @@ pub fn summarize(groups: [Group], sites: [Text]) -> Summary {
   Summary { rows, worst }
 }
 
-proof fn worst_bounds_group(
-  worst: Worst,
-  group: Group,
-  rows: [Row],
-  normal: [Fraction],
-  down: Set<Text>,
-) {
-  require every row in rows { is_within(row.moved, worst) }
-  require every moved in normal { is_within(moved, worst) }
-  require (any row in rows { group.is_measured_by(row.moved, down) })
-    or any moved in normal { group.is_measured_by(moved, down) }
-  claim group.differs_by_at_most(worst.moved, down)
-}
-
 fn normal_moves(groups: [Group]) -> List<Fraction> {
   claim result.size == groups.size
   claim every at, group in groups { group.is_measured_by(result[at], Set()) }
@@ -164,7 +153,7 @@ pub fn outage_rows(groups: [Group], sites: [Text]) -> List<Row> {
     }
   } by {
     if not group.needs_comparing_in(:outage(site)) {
-      comparison.unaffected_group_is_served_normally(group, :outage(site))
+      unaffected_group_is_served_normally(group, :outage(site))
     }
   }
 

@@ -1,4 +1,6 @@
 // The new service's lists, and how exact shares become their small whole-number weights.
+part lemmas/sorting
+
 import ./fraction { Count, nat, rescale, rounded }
 import ./ratio { Ratio }
 import ./shares { Shares }
@@ -31,24 +33,6 @@ pub fn WeightedList.entries(self) -> List<Entry> {
   claim every at in 1..result.size { result[at - 1].site < result[at].site }
 
   @weights.map((site, weight) => Entry { site, weight }).sorted_by(entry => entry.site[..])
-}
-
-pub proof fn entries_tell_lists_apart(a: WeightedList, b: WeightedList) {
-  claim (a.entries() == b.entries()) == (a == b)
-
-  if a == b { sorted_entries_agree(a, b, a.entries(), b.entries()) }
-}
-
-proof fn sorted_entries_agree(a: WeightedList, b: WeightedList, of_a: [Entry], of_b: [Entry]) {
-  require a == b, a.is_written_as(of_a), b.is_written_as(of_b)
-  require every at in 1..of_a.size { of_a[at - 1].site < of_a[at].site }
-  require every at in 1..of_b.size { of_b[at - 1].site < of_b[at].site }
-  claim of_a == of_b
-
-  prove every entry in of_a { b.weights.get(entry.site) == entry.weight }
-  prove every entry in of_b { a.weights.get(entry.site) == entry.weight }
-
-  same_members_sorted(of_a, of_b, (x, y) => x.site < y.site)
 }
 
 pub spec fn WeightedList.healthy_weight(self, down: Set<Text>) -> Int {
