@@ -1,11 +1,6 @@
 // Ways to add up weighted terms that give the same sum.
 part of ratio
 
-pub proof fn equality_is_transitive(a: Ratio, b: Ratio, c: Ratio) {
-  require a.equals(b), b.equals(c)
-  claim a.equals(c)
-}
-
 proof fn adding_equal_ratios(a: Ratio, same_as_a: Ratio, b: Ratio, same_as_b: Ratio) {
   require a.equals(same_as_a), b.equals(same_as_b)
   claim a.plus(b).equals(same_as_a.plus(same_as_b))
@@ -37,6 +32,77 @@ proof fn weightless_terms_add_nothing(terms: [Term]) {
 pub proof fn sum_from_mean(terms: [Term], average: Ratio) {
   require average.equals(mean(terms)), every term in terms { term.weight >= 0 }
   claim average.times(terms.sum(term => term.weight)).equals(weighted_sum(terms))
+}
+
+// If each weighted term is some amount over one common denominator, the amounts can just be added.
+pub proof fn mean_over_common_denominator(terms: [Term], amounts: [Int], common: Int) {
+  require common > 0, amounts.size == terms.size
+  require every at, term in terms {
+    Ratio.of(amounts[at], common).equals(term.value.times(term.weight))
+  }
+
+  claim Ratio.of(amounts.sum(), common * terms.sum(term => term.weight)).equals(mean(terms))
+
+  sum_over_common_denominator(terms, amounts, common)
+}
+
+pub proof fn sum_over_common_denominator(terms: [Term], amounts: [Int], common: Int) {
+  require common > 0, amounts.size == terms.size
+  require every at, term in terms {
+    Ratio.of(amounts[at], common).equals(term.value.times(term.weight))
+  }
+
+  claim Ratio.of(amounts.sum(), common).equals(weighted_sum(terms))
+  decreases terms.size
+
+  if terms.size > 0 {
+    last = terms.size - 1
+    sum_over_common_denominator(terms[..last], amounts[..last], common)
+  }
+}
+
+// Terms that have no weight can be left out. `positions` says where each of the picked ones is.
+pub proof fn picked_terms_have_same_mean(picked: [Term], positions: [Int], all: [Term]) {
+  require are_picked_from(picked, positions, all)
+  claim mean(picked).equals(mean(all))
+
+  picked_terms_have_same_sum(picked, positions, all)
+}
+
+pub spec fn are_picked_from(picked: [Term], positions: [Int], all: [Term]) -> Bool {
+  picked.size == positions.size
+    and (every i, at in positions {
+      0 <= at < all.size
+        and picked[i].weight == all[at].weight
+        and picked[i].value.equals(all[at].value)
+    })
+    and (every i in 0..positions.size {
+      every j in 0..i { positions[j] < positions[i] }
+    })
+    and every at, term in all { positions.has(at) or term.weight == 0 }
+}
+
+proof fn picked_terms_have_same_sum(picked: [Term], positions: [Int], all: [Term]) {
+  require are_picked_from(picked, positions, all)
+  claim weighted_sum(picked).equals(weighted_sum(all))
+  claim picked.sum(term => term.weight) == all.sum(term => term.weight)
+  decreases all.size
+
+  if all.size > 0 {
+    last = all.size - 1
+    if positions.last() == last {
+      others = picked[..picked.size - 1]
+      picked_terms_have_same_sum(others, positions[..others.size], all[..last])
+      adding_equal_ratios(
+        weighted_sum(others),
+        weighted_sum(all[..last]),
+        picked[others.size].value.times(all[last].weight),
+        all[last].value.times(all[last].weight),
+      )
+    } else {
+      picked_terms_have_same_sum(picked, positions, all[..last])
+    }
+  }
 }
 
 spec fn with_more_weight(terms: [Term], at: Int, extra: Int) -> [Term] {
