@@ -80,10 +80,3 @@ pub fn Lists.has(self, site: Str) -> Bool { @primary.has(site) or @backup.has(si
 pub spec fn Lists.has_same_sites(self, other: Lists) -> Bool {
   @primary.has_same_sites(other.primary) and @backup.has_same_sites(other.backup)
 }
-
-// Stands for the lists in a Map, whose keys can't hold Maps themselves.
-pub data ListsKey { primary: List<Entry>, backup: List<Entry> }
-
-pub fn Lists.key(self) -> ListsKey {
-  ListsKey { primary: @primary.entries(), backup: @backup.entries() }
-}

@@ -1,5 +1,8 @@
 // The new service's records. Regions with identical lists share one.
-import ./lists { Lists, ListsKey, flatten, is_faithful, is_safe }
+part lemmas/converting
+
+import ./distinct { DistinctLists, are_distinct }
+import ./lists { Lists, flatten, is_faithful, is_safe }
 import ./policy { Policy, Step, answers, is_path }
 import ./weights { Weight }
 
@@ -26,71 +29,73 @@ pub fn convert(old_policy: Policy, regions: [Text], limit: Weight) -> List<Recor
     every region: Text { times_listed(result, region) == regions.count_of(region) }
   }
 
-  // Only the first region on each path is flattened, since a great many may share it.
-  var records = List<Record>(), keys = Set<ListsKey>(), by_path = Map<List<Step>, Size>()
+  Flattened { all_lists, positions } = flatten_regions(old_policy, regions, limit)
+  prove every at, region in regions {
+    is_faithful(all_lists[positions[at]], old_policy, region, limit)
+      and answers(old_policy, region, Set())
+  } by {
+    own_lists_are_faithful(all_lists[positions[at]], old_policy, region, limit)
+  }
+
+  gather(all_lists, regions, positions)
+}
+
+// Each different pair of lists, and the position of each region's among them.
+data Flattened { all_lists: List<Lists>, positions: List<Size> }
+
+// Only the first region on each path is flattened, since a great many may share it.
+fn flatten_regions(old_policy: Policy, regions: [Text], limit: Weight) -> Flattened {
+  claim if fails {
+    any region in regions { not answers(old_policy, region, Set()) }
+  }
+
+  claim if succeeds { result.is_for(old_policy, regions, limit) }
+
+  var found = DistinctLists.new(), by_path = Map<List<Step>, Size>(), positions = List<Size>()
   for at, region in regions {
-    // Each record's key has the same position as the record.
-    invariant keys.size == records.size
-    invariant every position, record in records { keys.keys()[position] == record.lists.key() }
-
-    // Each region so far has gone into one record.
-    invariant every name: Text { times_listed(records, name) == regions[..at].count_of(name) }
-
-    // A path leads to the record with its lists.
+    invariant positions.size == at
+    invariant every position in 0..found.items.size { positions.has(position) }
     invariant every path, position in by_path {
-      position < records.size and records[position].lists == flatten(old_policy, path, limit)
+      position < found.items.size and are_for_path(found.items[position], old_policy, path, limit)
     }
 
-    invariant every path, position in by_path {
-      every name: Text {
-        if is_path(old_policy, name, path) {
-          is_faithful(records[position].lists, old_policy, name, limit)
-            and answers(old_policy, name, Set())
-        }
-      }
+    invariant every done, position in positions {
+      position < found.items.size
+        and are_for_region(found.items[position], old_policy, regions[done], limit)
     }
-
-    invariant every record in records { suits_its_regions(record, old_policy, limit) }
-    invariant every record in records { record.is_converted_from(old_policy) }
-    invariant every done in 0..at { answers(old_policy, regions[done], Set()) }
 
     path = old_policy.path(region)
-    if by_path.get(path) is some(same) {
-      records[same].regions.push(region)
-      continue
-    }
+    position = by_path.get_or_insert_by(path, () => {
+      own = flatten(old_policy, path, limit)
+      if own.primary.weights.is_empty() { fail UnansweredRegion { region } }
+      found.add(own)
+    })
 
-    own_lists = flatten(old_policy, path, limit)
-    if own_lists.primary.weights.is_empty() { fail UnansweredRegion { region } }
+    positions.push(position)
+  }
 
-    key = own_lists.key()
-    if keys.position(key) is some(same) {
-      prove records[same].lists == own_lists by {
-        lists.keys_tell_lists_apart(records[same].lists, own_lists)
+  Flattened { all_lists: found.into_items(), positions }
+}
+
+// Makes a record of each pair of lists, with the regions that have its position.
+fn gather(take all_lists: List<Lists>, regions: [Text], positions: [Size]) -> List<Record> {
+  proved require positions.size == regions.size
+  claim result.size == (old all_lists).size
+  claim every region: Text { times_listed(result, region) == regions.count_of(region) }
+  claim every position, record in result {
+    identical(record.lists, (old all_lists)[position])
+      and (if positions.has(position) { record.regions.size > 0 })
+      and every region in record.regions {
+        any at in 0..regions.size { regions[at] == region and positions[at] == position }
       }
+  }
 
-      prove every name: Text {
-        if is_path(old_policy, name, path) {
-          is_faithful(records[same].lists, old_policy, name, limit)
-        }
-      } by {
-        if is_path(old_policy, name, path) {
-          lists.equal_lists_are_faithful(own_lists, records[same].lists, old_policy, name, limit)
-        }
-      }
+  var records = List<Record>()
+  for shared in take all_lists { records.push(Record { regions: [], lists: shared }) }
+  for at, region in regions {
+    invariant every name: Text { times_listed(records, name) == regions[..at].count_of(name) }
 
-      by_path[path] = same
-      records[same].regions.push(region)
-    } else {
-      // A new key means new lists.
-      prove every record in records { record.lists != own_lists } by {
-        lists.keys_tell_lists_apart(record.lists, own_lists)
-      }
-
-      by_path[path] = records.size
-      keys.add(key)
-      records.push(Record { regions: [region], lists: own_lists })
-    }
+    records[positions[at]].regions.push(region)
   }
 
   records

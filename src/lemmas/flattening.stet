@@ -149,11 +149,3 @@ pub proof fn safe_lists_answer_when_policy_does(
     prove is_outage_of_all(lists.primary, down)
   }
 }
-
-pub proof fn keys_tell_lists_apart(a: Lists, b: Lists) {
-  claim (a.key() == b.key()) == (a == b)
-
-  // Each list's entries are sorted, so they don't depend on its Map's order.
-  weights.entries_tell_lists_apart(a.primary, b.primary)
-  weights.entries_tell_lists_apart(a.backup, b.backup)
-}
