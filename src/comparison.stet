@@ -2,7 +2,10 @@
 // group's primary sites down.
 import ./fraction { Fraction }
 import ./lists { Lists, is_outage_of_all, is_safe }
-import ./policy { Policy, Step, are_shares, can_reach, is_path, share, treats_alike }
+import ./policy {
+  Policy, Step, are_shares, can_reach, has_no_spare_steps, is_path, meet_same_rules, share,
+  treats_alike,
+}
 import ./ratio { Ratio }
 import ./records { Record }
 import ./shares { Shares }
@@ -45,6 +48,7 @@ pub fn groups(old_policy: Policy, converted: [Record]) -> List<Group> {
   }
 
   claim every record in converted { covers(result, record) }
+  claim every record in converted { keeps_alike_together(result, record, old_policy) }
 
   var found = List<Group>()
   for record in converted { found.append(groups_in(record, old_policy)) }
@@ -59,12 +63,12 @@ fn groups_in(record: Record, old_policy: Policy) -> List<Group> {
     identical(group.old_policy, old_policy) and group.is_part_of(record)
   }
 
-  claim covers(result, record)
+  claim covers(result, record), keeps_alike_together(result, record, old_policy)
 
   var by_path = Map<List<Step>, List<Text>>()
   for at, region in record.regions {
     invariant every path, regions in by_path {
-      regions.size > 0 and every member in regions {
+      regions.size > 0 and has_no_spare_steps(old_policy, path) and every member in regions {
         is_path(old_policy, member, path) and record.regions.has(member)
       }
     }
@@ -82,6 +86,20 @@ fn groups_in(record: Record, old_policy: Policy) -> List<Group> {
     policy.same_path_treats_alike(old_policy, regions[0], region, path)
   }
 
+  prove every path, regions in by_path {
+    every other_path, others in by_path {
+      every a in regions {
+        every b in others {
+          if meet_same_rules(old_policy, a, b) { path == other_path }
+        }
+      }
+    }
+  } by {
+    if meet_same_rules(old_policy, a, b) {
+      policy.same_rules_give_same_path(old_policy, a, b, path, other_path)
+    }
+  }
+
   by_path.map((path, regions) => Group { regions, old_policy, lists: record.lists, path })
 }
 
@@ -92,6 +110,17 @@ pub spec fn Group.is_part_of(self, record: Record) -> Bool {
 pub spec fn covers(found: [Group], record: Record) -> Bool {
   every region in record.regions {
     any group in found { group.regions.has(region) and group.is_part_of(record) }
+  }
+}
+
+// Any two of the record's regions that meet the same rules are in one group.
+pub spec fn keeps_alike_together(found: [Group], record: Record, old_policy: Policy) -> Bool {
+  every a in record.regions {
+    every b in record.regions {
+      if meet_same_rules(old_policy, a, b) {
+        any group in found { group.regions.has(a) and group.regions.has(b) }
+      }
+    }
   }
 }
 
