@@ -180,6 +180,8 @@ pub fn assess(old_policy: Policy, converted: [Record], loads: Loads) -> Assessme
       })
 
     outage = traffic.distribute(:outage(lost_site))
+
+    // What's worked out for the groups is harmful just if the exact sum over the regions is.
     proof distribution_shows_exact_harm(outage, traffic, old_policy, converted, loads)
     for at, load in outage.loads { found.sites[at].raise_peaks(load, outage.situation) }
     if outage.unanswered > 0 {

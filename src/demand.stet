@@ -215,8 +215,6 @@ pub fn Demand.distribute(self, situation: Situation) -> Distribution {
     after.push(Stream { size, shares: group.lists.shares(down) })
     prove every site: Text {
       if before[at].shares.has(site) { @sites.has(site) }
-    } by {
-      policy.serves_only_reachable_sites(group.old_policy, group.regions[0], down, site)
     }
 
     prove before[at].shares.is_empty() == after[at].shares.is_empty() by {

@@ -37,12 +37,6 @@ fn path_through(branches: Branches, region: Str) -> List<Step> {
   var path = List<Step>()
   for done, at in positions {
     invariant is_ordered(path), every step in path { positions[..done].has(step.at) }
-    invariant every step in path { is_needed(step, branches) }
-    invariant every earlier, branch in branches.list {
-      if positions[..done].has(earlier) {
-        is_path(branch.policy, region, steps_below(path, earlier))
-      }
-    }
 
     add_step(edit path, at, branches.list[at].policy.path(region))
   }

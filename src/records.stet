@@ -92,11 +92,7 @@ fn gather(take all_lists: List<Lists>, regions: [Text], positions: [Size]) -> Li
 
   var records = List<Record>()
   for shared in take all_lists { records.push(Record { regions: [], lists: shared }) }
-  for at, region in regions {
-    invariant every name: Text { times_listed(records, name) == regions[..at].count_of(name) }
-
-    records[positions[at]].regions.push(region)
-  }
+  for at, region in regions { records[positions[at]].regions.push(region) }
 
   records
 }

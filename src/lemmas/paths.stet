@@ -20,8 +20,6 @@ pub proof fn same_rules_give_same_path(policy: Policy, a: Str, b: Str, of_a: [St
   match policy {
     :site(_) => {}
     :split(branches) | :failover(branches) => {
-      prove every step in of_a { steps_below(of_a, step.at) == step.below }
-      prove every step in of_b { steps_below(of_b, step.at) == step.below }
       prove every at, branch in branches.list {
         steps_below(of_a, at) == steps_below(of_b, at)
       } by {
@@ -30,6 +28,8 @@ pub proof fn same_rules_give_same_path(policy: Policy, a: Str, b: Str, of_a: [St
 
       prove every step in of_a { of_b.has(step) }
       prove every step in of_b { of_a.has(step) }
+
+      // The paths have the same steps, and both are in order.
       same_members_sorted(of_a, of_b, (x, y) => x.at < y.at)
     }
     :by_region(rules) => if deciding_rule(rules.list, a) is some(at) {
