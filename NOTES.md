@@ -29,19 +29,23 @@ None.
 - Both files are read, and compared with `--out`, before either is parsed. A mistake in the policy's text is reported before one in the loads file.
 
 ### The records
-- Equal shares get equal weights, even where other weights would move less traffic. If two lists of weights are equally close, the smaller weights win.
+- Unless a record is merged, equal shares get equal weights, even where other weights would move less traffic. If two lists of weights are equally close, the smaller weights win.
 - A list is never cut, and is sorted by site name. Records and regions keep the order of the file's `regions`.
+- A record that was merged away can't be joined. The one that's kept keeps its place.
 
 ### The report
+- With `--merge-within`, the `Records` section ends with the number of records before and after, even if none was merged.
 - The situations are `normally`, and then each site down in the policy's order.
 - The verdict compares what moves exactly. It says `with every site healthy` if more moves normally than in every row of the table. A tie goes to the first row of the table, and otherwise to the first group under `Normal conditions`.
 - `Backup lists that differ` has the order and layout of `Normal conditions`, and covers a group even if it has only one primary site.
 - Percentages are rounded to two places, but only nothing is `0%` and only everything is `100%`. What would round to those is `<0.01%` or `>99.99%`.
-- "Most added by" names a single region and not a group. A tie goes to the first in the file's `regions`.
+- `Site loads` has each model's own peak, and names the first situation that gives the new one. `Traffic with no answer in either model` is left out if there's none.
+- `Overloads` has a row wherever either model overloads a site, except in an outage that leaves both of its loads exactly as they are normally.
+- "Most added by" is the single region whose traffic to the site grows most. A tie goes to the first in the file's `regions`.
 
 ### The command line
 - An option or a flag other than `--help` that's given more than once is refused before any file is read, however it's spelled and even with the same value. The message has its long name.
-- `--allow-overload` needs `--loads`.
+- `--allow-overload` needs `--loads`, and doesn't change the report.
 - Like a percentage in the policy, `--merge-within` goes by its value, so `5.00000` and `5e0` are 5. `5%` and `5.00001` exit with 2.
 - If the disk can't say whether `--out` is one of the input files, nothing is saved and the exit code is 3.
 - The records are saved before the report is printed. If standard output is redirected to the file that `--out` names, that file ends up with just the records.
