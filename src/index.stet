@@ -27,6 +27,7 @@ pub fn Rules.of(take list: List<Rule>) -> Rules {
 // Returns the position of the first rule that covers the region.
 fn Rules.find(self, region: Str) -> Size? { @first_listed_in.get(region) else @otherwise }
 
+// The branches of one split or failover, in order.
 pub type Branches { pub readonly list: List<Branch>, index: Index }
   claim every at, branch in @list { @index.covers(at, branch.policy) }
 

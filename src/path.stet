@@ -2,9 +2,9 @@
 // worked out from a path holds for every region that takes it.
 part of policy
 
-// A path has a step, in order, for each branch or rule that leads to a rule that lists the
-// region. So it stays short however many others there are, and a region that's never listed has
-// none. `below` is the path through that part of the policy.
+// A path has a step, in order, for each branch or rule that leads to a rule that lists the region.
+// So it stays short however many others there are, and a region that's never listed has none.
+// `below` is the path through that part of the policy.
 pub data Step { at: Size, below: List<Step> }
 
 pub fn Policy.path(self, region: Str) -> List<Step> {
